@@ -1,0 +1,19 @@
+// Carries out the commands that write. Nothing here waits, so its tests need no fakes.
+import ./protocol { Command }
+import ./replies { Ack, Rejection }
+import ./state { State }
+
+// Returns the reply.
+pub fn run(edit state: State, command: Command) -> Text {
+  ack = apply(edit state, command) catch reason { return "ERR {reason.name}\n" }
+  match ack {
+    :accepted => "OK\n"
+    :duplicate => "OK duplicate\n"
+  }
+}
+
+fn apply(edit state: State, command: Command) -> Ack fails Rejection {
+  match command {
+    :open(build, plan) => state.open(build, plan)
+  }
+}

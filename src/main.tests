@@ -1,0 +1,60 @@
+// These tests run the real main on a simulated network, disk and clock.
+import server/scenarios { checkpoint, power_loss, send_sigterm, set_disk_fault, start, write_bytes }
+
+with scenarios
+
+fn with_server(scenario: fn()) {
+  scenarios.run(main, settings: ["--listen", "127.0.0.1:8090"], scenario)
+}
+
+// Sends lines on the named connection, which stays open, and returns the lines that come back.
+fn send(connection: Str, lines: [Str]) -> List<Text> {
+  text = lines.map(line => "{line}\n").join("")
+  write_bytes(connection, text, 1s).bytes().utf8_lossy().lines().map(line => "{line}")
+}
+
+test "a build that was opened survives a power failure" {
+  with_server(() => {
+    expect send("before", ["OPEN b app r1 60"]) == ["OK"]
+    power_loss()
+    start([])
+    expect send("after", ["OPEN b app r1 60", "OPEN b app r2 60"])
+      == ["OK duplicate", "ERR conflict"]
+  })
+}
+
+test "a line that isn't a command closes the connection, and the lines after it aren't run" {
+  with_server(() => {
+    reply = write_bytes("stranger", "OPEN b\nHELLO\nOPEN b app r1 60\n", 1s)
+    expect reply.bytes() == "ERR bad\nERR unknown\n"
+    expect reply.is_closed()
+    expect send("ci", ["OPEN b app r1 60"]) == ["OK"]
+  })
+}
+
+test "a line that's too long closes the connection" {
+  with_server(() => {
+    reply = write_bytes("ci", "OPEN {"b".repeat(3_000)} app r1 60\n", 1s)
+    expect reply.bytes() == "ERR long\n"
+    expect reply.is_closed()
+  })
+}
+
+test "a command that can't be saved isn't confirmed, and the lines after it aren't run" {
+  with_server(() => {
+    set_disk_fault(:full)
+    expect send("first", ["OPEN a app r1 60", "OPEN b app r1 60"]) == ["ERR down"]
+    set_disk_fault(:ok)
+    expect send("second", ["OPEN a app r1 60", "OPEN b app r1 60"]) == ["OK", "OK"]
+  })
+}
+
+test "a shutdown doesn't wait for an idle client" {
+  with_server(() => {
+    expect send("ci", ["OPEN b app r1 60"]) == ["OK"]
+    since = checkpoint()
+    send_sigterm()
+    expect since.exit_codes() == [0]
+    expect checkpoint().at - since.at < 1000
+  })
+}

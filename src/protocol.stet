@@ -1,0 +1,37 @@
+// Parses a line into a request. README.md lists the commands.
+import ./builds { Plan }
+import ./replies { Rejection }
+import ./words { Name, Seconds }
+
+pub type Command = open(build: Name, plan: Plan)
+
+pub fn parse(line: [u8]) -> Command fails Rejection {
+  (verb, arguments) = line.cut(' ')
+  var fields = Fields { rest: arguments }
+  command: Command = match verb.utf8() else "" {
+    "OPEN" => :open(fields.name(), Plan {
+      suite: fields.name(),
+      revision: fields.name(),
+      timeout: fields.seconds(),
+    })
+    else => fail Rejection.unknown
+  }
+
+  if fields.rest is not none { fail Rejection.bad }
+  command
+}
+
+// The arguments that haven't been read yet. One space comes between each and the next.
+type Fields { rest: [u8]? }
+
+fn Fields.word(edit self) -> Text {
+  (word, rest) = (@rest else fail Rejection.bad).cut(' ')
+  @rest = rest
+  word.utf8() else fail Rejection.bad
+}
+
+fn Fields.name(edit self) -> Name { Name.of(@word()) else fail Rejection.bad }
+
+fn Fields.number(edit self) -> Int { @word().parse_digits(10) else fail Rejection.bad }
+
+fn Fields.seconds(edit self) -> Seconds { Seconds.of(@number()) else fail Rejection.bad }

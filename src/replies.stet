@@ -1,0 +1,10 @@
+// How a command can turn out.
+
+// A duplicate repeats what the server already knows, so it's safe to send any command again.
+pub type Ack = accepted | duplicate
+
+// The client gets "ERR" and the case's name.
+pub type Rejection =
+  | unknown   // There's no such command.
+  | bad       // An argument is missing, malformed or out of range.
+  | conflict  // It contradicts what was sent before, which stands.
