@@ -15,5 +15,7 @@ pub fn run(edit state: State, command: Command) -> Text {
 fn apply(edit state: State, command: Command) -> Ack fails Rejection {
   match command {
     :open(build, plan) => state.open(build, plan)
+    :list(build, test_name) => state.list(build, test_name)
+    :seal(build, count) => state.seal(build, count)
   }
 }

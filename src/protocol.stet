@@ -1,9 +1,12 @@
 // Parses a line into a request. README.md lists the commands.
 import ./builds { Plan }
 import ./replies { Rejection }
-import ./words { Name, Seconds }
+import ./words { Name, Seconds, TestCount, TestName }
 
-pub type Command = open(build: Name, plan: Plan)
+pub type Command =
+  | open(build: Name, plan: Plan)
+  | list(build: Name, test_name: TestName)
+  | seal(build: Name, count: TestCount)
 
 pub fn parse(line: [u8]) -> Command fails Rejection {
   (verb, arguments) = line.cut(' ')
@@ -14,6 +17,8 @@ pub fn parse(line: [u8]) -> Command fails Rejection {
       revision: fields.name(),
       timeout: fields.seconds(),
     })
+    "LIST" => :list(fields.name(), fields.test_name())
+    "SEAL" => :seal(fields.name(), fields.count())
     else => fail Rejection.unknown
   }
 
@@ -35,3 +40,11 @@ fn Fields.name(edit self) -> Name { Name.of(@word()) else fail Rejection.bad }
 fn Fields.number(edit self) -> Int { @word().parse_digits(10) else fail Rejection.bad }
 
 fn Fields.seconds(edit self) -> Seconds { Seconds.of(@number()) else fail Rejection.bad }
+
+fn Fields.count(edit self) -> TestCount { TestCount.of(@number()) else fail Rejection.bad }
+
+// Takes the rest of the line.
+fn Fields.test_name(edit self) -> TestName {
+  text = @rest.take()?.utf8() else fail Rejection.bad
+  TestName.of(text) else fail Rejection.bad
+}

@@ -8,3 +8,7 @@ pub type Rejection =
   | unknown   // There's no such command.
   | bad       // An argument is missing, malformed or out of range.
   | conflict  // It contradicts what was sent before, which stands.
+  | nobuild   // There's no such build.
+  | sealed    // The build's list is sealed, so no test can be added.
+  | count     // The list doesn't have the number of tests that SEAL gave.
+  | quota     // It would go past one of the server's quotas.
