@@ -17,5 +17,7 @@ fn apply(edit state: State, command: Command) -> Ack fails Rejection {
     :open(build, plan) => state.open(build, plan)
     :list(build, test_name) => state.list(build, test_name)
     :seal(build, count) => state.seal(build, count)
+    :assign(build, worker, test_name) => state.assign(build, worker, test_name)
+    :record(build, id, outcome, test_name) => state.record(build, test_name, id, outcome)
   }
 }

@@ -12,6 +12,13 @@ fn expect_replies(edit state: State, exchanges: [(Str, Str)]) {
   for (line, reply) in exchanges { expect (line, send(edit state, line)) == (line, "{reply}") }
 }
 
+// Opens and seals a build of the suite "app".
+fn start_build(edit state: State, build: Str, revision: Str, test_names: [Str]) {
+  send_all(edit state, ["OPEN {build} app {revision} 60"])
+  for name in test_names { send_all(edit state, ["LIST {build} {name}"]) }
+  send_all(edit state, ["SEAL {build} {test_names.size}"])
+}
+
 test "a list is sealed only with its exact count, and then can't grow" {
   var state = State.new()
   expect_replies(edit state, [
@@ -27,5 +34,51 @@ test "a list is sealed only with its exact count, and then can't grow" {
     ("SEAL b 2", "OK duplicate"),
     ("LIST b login works", "OK duplicate"),
     ("LIST b another", "ERR sealed"),
+  ])
+}
+
+test "a worker can report only a listed test that it has announced" {
+  var state = State.new()
+  expect_replies(edit state, [
+    ("ASSIGN b w1 t", "ERR nobuild"),
+    ("OPEN b app r1 60", "OK"),
+    ("LIST b t", "OK"),
+    ("ASSIGN b w1 t", "ERR unsealed"),
+    ("RESULT b w1 1 pass t", "ERR unsealed"),
+    ("SEAL b 1", "OK"),
+    ("ASSIGN b w1 other", "ERR unlisted"),
+    ("RESULT b w1 1 pass other", "ERR unlisted"),
+    ("RESULT b w1 1 pass t", "ERR unassigned"),
+    ("ASSIGN b w1 t", "OK"),
+    ("ASSIGN b w1 t", "OK duplicate"),
+    ("RESULT b w2 1 pass t", "ERR unassigned"),
+    ("RESULT b w1 1 pass t", "OK"),
+  ])
+}
+
+test "a resent result is a duplicate, but a retry or another worker's result is new" {
+  var state = State.new()
+  start_build(edit state, "b", "r1", ["t"])
+  send_all(edit state, ["ASSIGN b w1 t", "ASSIGN b w2 t"])
+  expect_replies(edit state, [
+    ("RESULT b w1 2 fail t", "OK"),
+    ("RESULT b w1 2 fail t", "OK duplicate"),
+    ("RESULT b w1 2 pass t", "ERR conflict"),
+    ("RESULT b w1 1 fail t", "OK"),
+    ("RESULT b w2 2 pass t", "OK"),
+    ("RESULT b w1 2 fail t", "OK duplicate"),
+  ])
+}
+
+test "a test has at most 100 workers and 500 results, and a resend still works then" {
+  var state = State.new()
+  start_build(edit state, "b", "r1", ["t"])
+  for n in 1..=100 { send_all(edit state, ["ASSIGN b w{n} t"]) }
+  for n in 1..=500 { send_all(edit state, ["RESULT b w1 {n} fail t"]) }
+  expect_replies(edit state, [
+    ("ASSIGN b w101 t", "ERR quota"),
+    ("ASSIGN b w100 t", "OK duplicate"),
+    ("RESULT b w1 501 pass t", "ERR quota"),
+    ("RESULT b w1 500 fail t", "OK duplicate"),
   ])
 }

@@ -1,3 +1,43 @@
-// What a build knows about one of its listed tests.
+// What a build knows about one of its listed tests: who has it, and what they reported.
+import server/store
+import ./replies { Ack, Rejection }
+import ./words { Attempt, Name, Outcome }
 
-pub data Entry {}
+const max_workers_per_test = 100
+const max_results_per_test = 500
+
+// A result is identified by who ran it and which try it was. A retry has a new id, and a resent
+// result has the same one.
+pub data ResultId { worker: Name, attempt: Attempt }
+
+pub type Entry {
+  // There are several if a dead worker's tests were handed on.
+  pub readonly workers: List<Name> = [],
+  pub readonly results: Map<ResultId, Outcome> = Map(),
+}
+
+pub Entry is store.Row
+
+pub fn Entry.new() -> Entry { Entry {} }
+
+pub fn Entry.assign(edit self, worker: Name) fails Rejection {
+  require not @workers.has(worker)
+
+  if @workers.size >= max_workers_per_test { fail Rejection.quota }
+  @workers.push(worker)
+}
+
+// Returns whether this very result is already here. A different outcome under its id is refused.
+pub fn Entry.has_result(self, id: ResultId, outcome: Outcome) -> Bool fails Rejection {
+  known = @results.get(id) else return false
+  if known != outcome { fail Rejection.conflict }
+  true
+}
+
+pub fn Entry.record(edit self, id: ResultId, outcome: Outcome) fails Rejection {
+  require not @results.has(id)
+
+  if not @workers.has(id.worker) { fail Rejection.unassigned }
+  if @results.size >= max_results_per_test { fail Rejection.quota }
+  @results[id] = outcome
+}

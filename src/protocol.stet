@@ -1,12 +1,15 @@
 // Parses a line into a request. README.md lists the commands.
 import ./builds { Plan }
+import ./entries { ResultId }
 import ./replies { Rejection }
-import ./words { Name, Seconds, TestCount, TestName }
+import ./words { Attempt, Name, Outcome, Seconds, TestCount, TestName }
 
 pub type Command =
   | open(build: Name, plan: Plan)
   | list(build: Name, test_name: TestName)
   | seal(build: Name, count: TestCount)
+  | assign(build: Name, worker: Name, test_name: TestName)
+  | record(build: Name, id: ResultId, outcome: Outcome, test_name: TestName)
 
 pub fn parse(line: [u8]) -> Command fails Rejection {
   (verb, arguments) = line.cut(' ')
@@ -19,6 +22,8 @@ pub fn parse(line: [u8]) -> Command fails Rejection {
     })
     "LIST" => :list(fields.name(), fields.test_name())
     "SEAL" => :seal(fields.name(), fields.count())
+    "ASSIGN" => :assign(fields.name(), fields.name(), fields.test_name())
+    "RESULT" => :record(fields.name(), fields.result_id(), fields.outcome(), fields.test_name())
     else => fail Rejection.unknown
   }
 
@@ -42,6 +47,20 @@ fn Fields.number(edit self) -> Int { @word().parse_digits(10) else fail Rejectio
 fn Fields.seconds(edit self) -> Seconds { Seconds.of(@number()) else fail Rejection.bad }
 
 fn Fields.count(edit self) -> TestCount { TestCount.of(@number()) else fail Rejection.bad }
+
+fn Fields.result_id(edit self) -> ResultId {
+  worker = @name()
+  ResultId { worker, attempt: Attempt.of(@number()) else fail Rejection.bad }
+}
+
+fn Fields.outcome(edit self) -> Outcome {
+  match @word() {
+    "pass" => :pass
+    "fail" => :failure
+    "skip" => :skip
+    else => fail Rejection.bad
+  }
+}
 
 // Takes the rest of the line.
 fn Fields.test_name(edit self) -> TestName {

@@ -19,6 +19,10 @@ test "a malformed argument is refused" {
     "LIST b {"t".repeat(1_025)}",
     "SEAL b -1",
     "SEAL b 1000001",
+    "ASSIGN b w",
+    "RESULT b w 0 pass t",
+    "RESULT b w 1 passed t",
+    "RESULT b w 1 pass",
   )
   expect parse(line) fails :bad
 }
@@ -28,6 +32,6 @@ expect parse("") fails :unknown
 expect parse("open b app r1 60") fails :unknown
 
 test "any arguments are either parsed or refused" (arguments: List<u8>) {
-  verb = each("OPEN ", "LIST b ", "SEAL b ")
+  verb = each("OPEN ", "LIST b ", "SEAL b ", "ASSIGN b ", "RESULT b w ")
   _ = parse(concat([verb, arguments])) catch reason { expect reason == :bad }
 }

@@ -5,10 +5,13 @@ pub type Ack = accepted | duplicate
 
 // The client gets "ERR" and the case's name.
 pub type Rejection =
-  | unknown   // There's no such command.
-  | bad       // An argument is missing, malformed or out of range.
-  | conflict  // It contradicts what was sent before, which stands.
-  | nobuild   // There's no such build.
-  | sealed    // The build's list is sealed, so no test can be added.
-  | count     // The list doesn't have the number of tests that SEAL gave.
-  | quota     // It would go past one of the server's quotas.
+  | unknown     // There's no such command.
+  | bad         // An argument is missing, malformed or out of range.
+  | conflict    // It contradicts what was sent before, which stands.
+  | nobuild     // There's no such build.
+  | sealed      // The build's list is sealed, so no test can be added.
+  | count       // The list doesn't have the number of tests that SEAL gave.
+  | quota       // It would go past one of the server's quotas.
+  | unsealed    // The build's list isn't sealed yet, so workers can't start.
+  | unlisted    // The test isn't on the build's list.
+  | unassigned  // The worker hasn't announced that test.

@@ -2,9 +2,9 @@
 import server/saved_state
 import server/store
 import ./builds { Build, Plan }
-import ./entries { Entry }
+import ./entries { Entry, ResultId }
 import ./replies { Ack, Rejection }
-import ./words { Name, TestCount, TestName }
+import ./words { Name, Outcome, TestCount, TestName }
 
 pub type State {
   builds: store.Table<Name, Build, store.OnDisk> = store.Table(),
@@ -20,7 +20,15 @@ pub const database = saved_state.Database<State>.new()
 pub fn State.new() -> State { State {} }
 
 pub State is saved_state.Stored {
-  fn rules(_before: State, _after: State, edit _tx: saved_state.Tx) {}
+  // This runs after every change, and nothing is saved if a rule is broken.
+  fn rules(before: State, after: State, edit tx: saved_state.Tx) {
+    keeps_results = after.entries.all_changes(before.entries, (_, old_entry, new_entry) => {
+      was = old_entry else return true
+      new_entry is some(now) and was.results.all((id, outcome) => now.results.get(id) == outcome)
+    })
+
+    tx.guard_rule("a listed test or a result is never changed or removed", keeps_results)
+  }
 }
 
 pub fn State.build(self, id: Name) -> Build fails Rejection {
@@ -45,7 +53,7 @@ pub fn State.list(edit self, id: Name, test_name: TestName) -> Ack {
   if build.phase is not :listing { fail Rejection.sealed }
   if build.listed >= words.max_tests_per_build { fail Rejection.quota }
 
-  @entries.insert((id, test_name), Entry {})
+  @entries.insert((id, test_name), Entry.new())
   build.listed += 1
   @builds.put(id, build)
   :accepted
@@ -60,4 +68,35 @@ pub fn State.seal(edit self, id: Name, count: TestCount) -> Ack {
   build.phase = :running
   @builds.put(id, build)
   :accepted
+}
+
+// ## What workers send
+
+pub fn State.assign(edit self, id: Name, worker: Name, test_name: TestName) -> Ack {
+  var entry = @entry_to_run(id, test_name)
+  if entry.workers.has(worker) { return :duplicate }
+
+  entry.assign(worker)
+  @entries.put((id, test_name), entry)
+  :accepted
+}
+
+pub fn State.record(
+  edit self,
+  id: Name,
+  test_name: TestName,
+  result_id: ResultId,
+  outcome: Outcome,
+) -> Ack {
+  var entry = @entry_to_run(id, test_name)
+  if entry.has_result(result_id, outcome) { return :duplicate }
+
+  entry.record(result_id, outcome)
+  @entries.put((id, test_name), entry)
+  :accepted
+}
+
+fn State.entry_to_run(self, id: Name, test_name: TestName) -> Entry fails Rejection {
+  if @build(id).phase is :listing { fail Rejection.unsealed }
+  @entries.get((id, test_name)) else fail Rejection.unlisted
 }

@@ -10,6 +10,11 @@ pub type Name = Text where is_name(it)
 // A test's name comes last on a line, so it may have spaces.
 pub type TestName = Text where is_test_name(it)
 
+pub type Outcome = pass | failure | skip
+
+// A worker numbers its own tries of each test.
+pub type Attempt = Int where 1 <= it
+
 pub type TestCount = Int where 1 <= it <= max_tests_per_build
 pub type Seconds = Int where 1 <= it <= max_timeout_seconds
 

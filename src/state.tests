@@ -1,0 +1,29 @@
+// These tests break each rule in `State.rules` on purpose, which the commands never do.
+
+// Returns a State whose build "b" is running. Its test "t" has failed, and "u" has no result.
+fn running_state() -> State {
+  var state = State.new()
+  _ = state.open("b", Plan { suite: "app", revision: "r1", timeout: 60 })
+  for name in ["t", "u"] { _ = state.list("b", "{name}") }
+  _ = state.seal("b", 2)
+  _ = state.assign("b", "w", "t")
+  _ = state.record("b", "t", ResultId { worker: "w", attempt: 1 }, :failure)
+  state
+}
+
+fn is_allowed(before: State, make_edit: fn(edit State) fails Rejection) -> Bool {
+  var after = copy before, tx = saved_state.fake_tx("", Moment.epoch())
+  make_edit(edit after)
+  saved_state.run_rules(before, after, edit tx)
+  tx.broken_rule is none
+}
+
+test "a result can be added, but neither it nor a listed test can be removed" {
+  before = running_state()
+  expect is_allowed(before, state => {
+    _ = state.record("b", "t", ResultId { worker: "w", attempt: 2 }, :pass)
+  })
+
+  expect not is_allowed(before, state => state.entries.put(("b", "t"), Entry.new()))
+  expect not is_allowed(before, state => state.entries.remove(("b", "u")))
+}
