@@ -4,7 +4,15 @@ import ./words { Name, Seconds }
 // What a build is opened with. A worker that's silent for `timeout` is taken for dead.
 pub data Plan { suite: Name, revision: Name, timeout: Seconds }
 
-// A build's tests are listed first, and workers can report only once that list is sealed.
-pub type Phase = listing | running
+pub data Build {
+  plan: Plan,
+  is_sealed: Bool = false,  // Workers can report only once the list is sealed.
+  has_ended: Bool = false,  // A build can be ended even before it's sealed.
+  listed: Size = 0,
+  reported: Size = 0,  // How many of the listed tests have a result.
+}
 
-pub data Build { plan: Plan, phase: Phase = :listing, listed: Size = 0 }
+// A result for every test isn't enough, since a worker that's still at work may retry one.
+pub fn Build.is_complete(self, workers_at_work: Int) -> Bool {
+  @is_sealed and @reported == @listed and workers_at_work == 0
+}

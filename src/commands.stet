@@ -19,5 +19,8 @@ fn apply(edit state: State, command: Command) -> Ack fails Rejection {
     :seal(build, count) => state.seal(build, count)
     :assign(build, worker, test_name) => state.assign(build, worker, test_name)
     :record(build, id, outcome, test_name) => state.record(build, test_name, id, outcome)
+    :ping(build, worker) => state.ping(build, worker)
+    :finish(build, worker) => state.finish(build, worker)
+    :close(build) => state.close(build)
   }
 }

@@ -82,3 +82,58 @@ test "a test has at most 100 workers and 500 results, and a resend still works t
     ("RESULT b w1 500 fail t", "OK duplicate"),
   ])
 }
+
+test "a build ends when every test has a result and every worker is done" {
+  var state = State.new()
+  start_build(edit state, "b", "r1", ["t", "u"])
+  send_all(edit state, [
+    "ASSIGN b w1 t",
+    "RESULT b w1 1 fail t",
+    "RESULT b w1 2 fail t",
+    "DONE b w1",
+  ])
+  expect not state.has_ended("b")
+
+  // This worker starts after the first has finished, and a third has nothing to run.
+  send_all(edit state, ["ASSIGN b w2 u", "PING b w3", "RESULT b w2 1 pass u", "DONE b w2"])
+  expect not state.has_ended("b")
+  send_all(edit state, ["DONE b w3"])
+  expect state.has_ended("b")
+}
+
+test "a worker that's done can only resend" {
+  var state = State.new()
+  start_build(edit state, "b", "r1", ["t", "u"])
+  send_all(edit state, ["ASSIGN b w1 t", "RESULT b w1 1 fail t", "DONE b w1"])
+  expect_replies(edit state, [
+    ("ASSIGN b w1 t", "OK duplicate"),
+    ("RESULT b w1 1 fail t", "OK duplicate"),
+    ("DONE b w1", "OK duplicate"),
+    ("ASSIGN b w1 u", "ERR done"),
+    ("RESULT b w1 2 pass t", "ERR done"),
+    ("PING b w1", "ERR done"),
+  ])
+
+  // Its resends didn't put it back to work.
+  send_all(edit state, ["ASSIGN b w2 u", "RESULT b w2 1 pass u", "DONE b w2"])
+  expect state.has_ended("b")
+}
+
+test "a closed build takes nothing new" {
+  var state = State.new()
+  start_build(edit state, "b", "r1", ["t"])
+  send_all(edit state, ["ASSIGN b w1 t", "RESULT b w1 1 fail t", "CLOSE b"])
+  send_all(edit state, ["OPEN early app r1 60", "LIST early t", "CLOSE early"])
+  expect_replies(edit state, [
+    ("RESULT b w1 1 fail t", "OK duplicate"),
+    ("SEAL b 1", "OK duplicate"),
+    ("CLOSE b", "OK duplicate"),
+    ("RESULT b w1 2 pass t", "ERR ended"),
+    ("ASSIGN b w2 t", "ERR ended"),
+    ("PING b w1", "ERR ended"),
+    ("DONE b w1", "ERR ended"),
+    ("LIST early u", "ERR ended"),
+    ("SEAL early 1", "ERR ended"),
+    ("CLOSE other", "ERR nobuild"),
+  ])
+}

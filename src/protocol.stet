@@ -10,6 +10,9 @@ pub type Command =
   | seal(build: Name, count: TestCount)
   | assign(build: Name, worker: Name, test_name: TestName)
   | record(build: Name, id: ResultId, outcome: Outcome, test_name: TestName)
+  | ping(build: Name, worker: Name)
+  | finish(build: Name, worker: Name)
+  | close(build: Name)
 
 pub fn parse(line: [u8]) -> Command fails Rejection {
   (verb, arguments) = line.cut(' ')
@@ -24,6 +27,9 @@ pub fn parse(line: [u8]) -> Command fails Rejection {
     "SEAL" => :seal(fields.name(), fields.count())
     "ASSIGN" => :assign(fields.name(), fields.name(), fields.test_name())
     "RESULT" => :record(fields.name(), fields.result_id(), fields.outcome(), fields.test_name())
+    "PING" => :ping(fields.name(), fields.name())
+    "DONE" => :finish(fields.name(), fields.name())
+    "CLOSE" => :close(fields.name())
     else => fail Rejection.unknown
   }
 

@@ -15,3 +15,5 @@ pub type Rejection =
   | unsealed    // The build's list isn't sealed yet, so workers can't start.
   | unlisted    // The test isn't on the build's list.
   | unassigned  // The worker hasn't announced that test.
+  | done        // The worker has said that it's done.
+  | ended       // The build has ended.

@@ -6,11 +6,23 @@ import ./entries { Entry, ResultId }
 import ./replies { Ack, Rejection }
 import ./words { Name, Outcome, TestCount, TestName }
 
+const max_workers_per_build = 10_000
+const max_workers_at_work = 100_000
+
+data AtWork {}
+
+// A lost worker can come back until its build ends. One that's done can't.
+pub type Departure = done | lost
+
 pub type State {
   builds: store.Table<Name, Build, store.OnDisk> = store.Table(),
 
   // Each build's full list, by the build and the test.
   entries: store.Table<(Name, TestName), Entry, store.OnDisk> = store.Table(),
+
+  // Each worker is in one of these, by the build and the worker.
+  working: store.Table<(Name, Name), AtWork> = store.Table(),
+  departed: store.Table<(Name, Name), Departure, store.OnDisk> = store.Table(),
 }
 
 pub State is store.Tables
@@ -28,12 +40,19 @@ pub State is saved_state.Stored {
     })
 
     tx.guard_rule("a listed test or a result is never changed or removed", keeps_results)
+
+    ended_are_fixed = after.builds.all_old_rows(before.builds, build => not build.has_ended)
+      and after.entries.all_changes(before.entries, ((id, _), _, _) => not before.has_ended(id))
+      and after.departed.all_changes(before.departed, ((id, _), _, _) => not before.has_ended(id))
+    tx.guard_rule("nothing changes in a build that has ended", ended_are_fixed)
   }
 }
 
 pub fn State.build(self, id: Name) -> Build fails Rejection {
   @builds.get(id) else fail Rejection.nobuild
 }
+
+pub fn State.has_ended(self, id: Name) -> Bool { @builds.get(id)?.has_ended == true }
 
 // ## Setting up a build
 
@@ -50,7 +69,8 @@ pub fn State.open(edit self, id: Name, plan: Plan) -> Ack {
 pub fn State.list(edit self, id: Name, test_name: TestName) -> Ack {
   var build = @build(id)
   if @entries.has((id, test_name)) { return :duplicate }
-  if build.phase is not :listing { fail Rejection.sealed }
+  if build.has_ended { fail Rejection.ended }
+  if build.is_sealed { fail Rejection.sealed }
   if build.listed >= words.max_tests_per_build { fail Rejection.quota }
 
   @entries.insert((id, test_name), Entry.new())
@@ -63,21 +83,25 @@ pub fn State.list(edit self, id: Name, test_name: TestName) -> Ack {
 pub fn State.seal(edit self, id: Name, count: TestCount) -> Ack {
   var build = @build(id)
   if count != build.listed { fail Rejection.count }
-  if build.phase is not :listing { return :duplicate }
+  if build.is_sealed { return :duplicate }
+  if build.has_ended { fail Rejection.ended }
 
-  build.phase = :running
+  build.is_sealed = true
   @builds.put(id, build)
   :accepted
 }
 
 // ## What workers send
+// A worker joins a build by its first command, and each one shows that it's alive.
 
 pub fn State.assign(edit self, id: Name, worker: Name, test_name: TestName) -> Ack {
   var entry = @entry_to_run(id, test_name)
-  if entry.workers.has(worker) { return :duplicate }
-
+  if entry.workers.has(worker) { return @hear_repeat(id, worker) }
+  if @refusal(id, worker) is some(reason) { fail reason }
   entry.assign(worker)
+
   @entries.put((id, test_name), entry)
+  @hear_from(id, worker)
   :accepted
 }
 
@@ -88,15 +112,81 @@ pub fn State.record(
   result_id: ResultId,
   outcome: Outcome,
 ) -> Ack {
-  var entry = @entry_to_run(id, test_name)
-  if entry.has_result(result_id, outcome) { return :duplicate }
-
+  var build = @build(id), entry = @entry_to_run(id, test_name)
+  if entry.has_result(result_id, outcome) { return @hear_repeat(id, result_id.worker) }
+  if @refusal(id, result_id.worker) is some(reason) { fail reason }
+  if entry.results.is_empty() { build.reported += 1 }
   entry.record(result_id, outcome)
+
   @entries.put((id, test_name), entry)
+  @builds.put(id, build)
+  @hear_from(id, result_id.worker)
+  :accepted
+}
+
+pub fn State.ping(edit self, id: Name, worker: Name) -> Ack {
+  if @refusal(id, worker) is some(reason) { fail reason }
+  @hear_from(id, worker)
+  :accepted
+}
+
+pub fn State.finish(edit self, id: Name, worker: Name) -> Ack {
+  if @departed.get((id, worker)) == :done { return :duplicate }
+  if @refusal(id, worker) is some(reason) { fail reason }
+  @depart(id, worker, :done)
+  @end_if_complete(id)
   :accepted
 }
 
 fn State.entry_to_run(self, id: Name, test_name: TestName) -> Entry fails Rejection {
-  if @build(id).phase is :listing { fail Rejection.unsealed }
+  if not @build(id).is_sealed { fail Rejection.unsealed }
   @entries.get((id, test_name)) else fail Rejection.unlisted
+}
+
+// Returns why this worker can't work on the build, or none if it can.
+fn State.refusal(self, id: Name, worker: Name) -> Rejection? {
+  build = @builds.get(id) else return :nobuild
+  if build.has_ended { return :ended }
+  if not build.is_sealed { return :unsealed }
+  if @working.has((id, worker)) { return none }
+
+  departure = @departed.get((id, worker))
+  if departure == :done { return :done }
+  if @working.size() >= max_workers_at_work { return :quota }
+  if departure == :lost { return none }
+  if @working.count_under(id) + @departed.count_under(id) >= max_workers_per_build { return :quota }
+  none
+}
+
+fn State.hear_from(edit self, id: Name, worker: Name) {
+  if not @working.has((id, worker)) { @departed.remove((id, worker)) }
+  @working.put((id, worker), AtWork {})
+}
+
+// A resend is confirmed even if its worker is done or its build has ended.
+fn State.hear_repeat(edit self, id: Name, worker: Name) -> Ack {
+  if @refusal(id, worker) is none { @hear_from(id, worker) }
+  :duplicate
+}
+
+fn State.depart(edit self, id: Name, worker: Name, departure: Departure) {
+  @working.remove((id, worker))
+  @departed.put((id, worker), departure)
+}
+
+// ## Ending a build
+
+// Ends the build as it stands. Any workers that are still at work count as lost.
+pub fn State.close(edit self, id: Name) -> Ack {
+  if @build(id).has_ended { return :duplicate }
+  for (_, worker) in @working.all().under(id).keys() { @depart(id, worker, :lost) }
+  _ = @builds.update(id, build => { build.has_ended = true })
+  :accepted
+}
+
+fn State.end_if_complete(edit self, id: Name) {
+  workers_at_work = @working.count_under(id)
+  _ = @builds.update(id, build => {
+    if build.is_complete(workers_at_work) { build.has_ended = true }
+  })
 }

@@ -27,3 +27,14 @@ test "a result can be added, but neither it nor a listed test can be removed" {
   expect not is_allowed(before, state => state.entries.put(("b", "t"), Entry.new()))
   expect not is_allowed(before, state => state.entries.remove(("b", "u")))
 }
+
+test "nothing can change in a build that has ended" {
+  var before = running_state()
+  _ = before.close("b")
+  expect is_allowed(before, state => { _ = state.close("b") })
+  expect not is_allowed(before, state => state.entries.put(("b", "new"), Entry.new()))
+  expect not is_allowed(before, state => state.departed.remove(("b", "w")))
+  expect not is_allowed(before, state => {
+    _ = state.builds.update("b", build => { build.has_ended = false })
+  })
+}
