@@ -1,23 +1,4 @@
-// Handles a line as talk.stet does, but without a disk, and returns the reply.
-fn send(edit state: State, line: Str) -> Text {
-  command = protocol.parse(line) catch reason { return "ERR {reason.name}" }
-  run(edit state, command).trim_end()
-}
-
-fn send_all(edit state: State, lines: [Str]) {
-  for line in lines { expect (line, send(edit state, line)) == (line, "OK") }
-}
-
-fn expect_replies(edit state: State, exchanges: [(Str, Str)]) {
-  for (line, reply) in exchanges { expect (line, send(edit state, line)) == (line, "{reply}") }
-}
-
-// Opens and seals a build of the suite "app".
-fn start_build(edit state: State, build: Str, revision: Str, test_names: [Str]) {
-  send_all(edit state, ["OPEN {build} app {revision} 60"])
-  for name in test_names { send_all(edit state, ["LIST {build} {name}"]) }
-  send_all(edit state, ["SEAL {build} {test_names.size}"])
-}
+import ./helpers { expect_replies, send_all, start_build }
 
 test "a list is sealed only with its exact count, and then can't grow" {
   var state = State.new()

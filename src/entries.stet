@@ -41,3 +41,22 @@ pub fn Entry.record(edit self, id: ResultId, outcome: Outcome) fails Rejection {
   if @results.size >= max_results_per_test { fail Rejection.quota }
   @results[id] = outcome
 }
+
+pub fn Entry.count(self, outcome: Outcome) -> Size {
+  @results.count((_, known) => known == outcome)
+}
+
+// What a verdict says of a test.
+pub type Finding = passed | skipped | flaky | new | missing
+
+pub fn Entry.finding(self) -> Finding {
+  if @results.is_empty() { return :missing }
+  match (@count(:pass) > 0, @count(:failure) > 0) {
+    (false, false) => :skipped
+    (true, true) => :flaky
+    (true, false) => :passed
+    (false, true) => :new
+  }
+}
+
+pub fn Entry.fails_build(self) -> Bool { @count(:failure) > 0 and @count(:pass) == 0 }

@@ -13,6 +13,41 @@ fn send(connection: Str, lines: [Str]) -> List<Text> {
   write_bytes(connection, text, 1s).bytes().utf8_lossy().lines().map(line => "{line}")
 }
 
+// Opens and seals the build "b", whose workers may be silent for a minute.
+fn start_build(test_names: [Str]) {
+  expect send("ci", ["OPEN b app r1 60"]) == ["OK"]
+  for name in test_names { expect send("ci", ["LIST b {name}"]) == ["OK"] }
+  expect send("ci", ["SEAL b {test_names.size}"]) == ["OK"]
+}
+
+// Returns the lines of the verdict on "b", with just the status in place of the first.
+fn verdict() -> List<Text> {
+  var lines = send("reader", ["VERDICT b"])
+  lines[0] = "{lines[0].words().list()[1]}"
+  lines
+}
+
+test "a reader gets the verdict on what two workers sent" {
+  with_server(() => {
+    expect send("reader", ["VERDICT b"]) == ["ERR nobuild"]
+    start_build(["t", "u"])
+    _ = send("w1", ["ASSIGN b w1 t", "RESULT b w1 1 fail t", "RESULT b w1 2 pass t", "DONE b w1"])
+    expect verdict() == ["running", "flaky 1 1 t", "missing 0 0 u", "END"]
+    _ = send("w2", ["ASSIGN b w2 u", "RESULT b w2 1 pass u", "DONE b w2"])
+    expect verdict() == ["passed", "flaky 1 1 t", "END"]
+  })
+}
+
+test "a line that a dying worker cuts short isn't a result for some other test" {
+  with_server(() => {
+    start_build(["t", "t2"])
+    _ = send("w", ["ASSIGN b w t", "ASSIGN b w t2"])
+    _ = write_bytes("w", "RESULT b w 1 pass t", 1s)
+    scenarios.close("w")
+    expect verdict() == ["running", "missing 0 0 t", "missing 0 0 t2", "END"]
+  })
+}
+
 test "a build that was opened survives a power failure" {
   with_server(() => {
     expect send("before", ["OPEN b app r1 60"]) == ["OK"]

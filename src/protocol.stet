@@ -4,6 +4,11 @@ import ./entries { ResultId }
 import ./replies { Rejection }
 import ./words { Attempt, Name, Outcome, Seconds, TestCount, TestName }
 
+pub type Request = command(Command) | query(Query)
+
+// STATUS asks for just the first line of a verdict.
+pub data Query { build: Name, names_tests: Bool }
+
 pub type Command =
   | open(build: Name, plan: Plan)
   | list(build: Name, test_name: TestName)
@@ -14,10 +19,21 @@ pub type Command =
   | finish(build: Name, worker: Name)
   | close(build: Name)
 
-pub fn parse(line: [u8]) -> Command fails Rejection {
-  (verb, arguments) = line.cut(' ')
+pub fn parse(line: [u8]) -> Request fails Rejection {
+  (first_word, arguments) = line.cut(' ')
+  verb = first_word.utf8() else fail Rejection.unknown
   var fields = Fields { rest: arguments }
-  command: Command = match verb.utf8() else "" {
+  request: Request = match verb {
+    "STATUS" | "VERDICT" => :query(Query { build: fields.name(), names_tests: verb == "VERDICT" })
+    else => :command(parse_command(verb, edit fields))
+  }
+
+  if fields.rest is not none { fail Rejection.bad }
+  request
+}
+
+fn parse_command(verb: Str, edit fields: Fields) -> Command {
+  match verb {
     "OPEN" => :open(fields.name(), Plan {
       suite: fields.name(),
       revision: fields.name(),
@@ -32,9 +48,6 @@ pub fn parse(line: [u8]) -> Command fails Rejection {
     "CLOSE" => :close(fields.name())
     else => fail Rejection.unknown
   }
-
-  if fields.rest is not none { fail Rejection.bad }
-  command
 }
 
 // The arguments that haven't been read yet. One space comes between each and the next.

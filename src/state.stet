@@ -9,20 +9,20 @@ import ./words { Name, Outcome, TestCount, TestName }
 const max_workers_per_build = 10_000
 const max_workers_at_work = 100_000
 
-data AtWork {}
+pub data AtWork {}
 
 // A lost worker can come back until its build ends. One that's done can't.
 pub type Departure = done | lost
 
 pub type State {
-  builds: store.Table<Name, Build, store.OnDisk> = store.Table(),
+  pub readonly builds: store.Table<Name, Build, store.OnDisk> = store.Table(),
 
   // Each build's full list, by the build and the test.
-  entries: store.Table<(Name, TestName), Entry, store.OnDisk> = store.Table(),
+  pub readonly entries: store.Table<(Name, TestName), Entry, store.OnDisk> = store.Table(),
 
   // Each worker is in one of these, by the build and the worker.
-  working: store.Table<(Name, Name), AtWork> = store.Table(),
-  departed: store.Table<(Name, Name), Departure, store.OnDisk> = store.Table(),
+  pub readonly working: store.Table<(Name, Name), AtWork> = store.Table(),
+  pub readonly departed: store.Table<(Name, Name), Departure, store.OnDisk> = store.Table(),
 }
 
 pub State is store.Tables

@@ -1,11 +1,15 @@
 // Handles one connection. A command gets its reply only once it's safely on disk.
+import error
 import net
 import server/listener
 import server/rules
+import server/store
 import ./commands
-import ./protocol
+import ./protocol { Query }
+import ./replies { Rejection }
 import ./state { database }
-import ./words
+import ./verdicts
+import ./words { TestName }
 
 const max_line_size = 2_048
 
@@ -20,23 +24,43 @@ pub fn handle_connection(edit connection: listener.Connection) {
   loop {
     connection.mark_idle()  // A shutdown doesn't wait for a connection that is between requests.
     line = connection.read_line(max_line_size)
-    command = protocol.parse(line) catch reason {
-      connection.send("ERR {reason.name}\n")
-
-      // The client may be speaking another protocol, so its later lines mustn't run as commands.
-      if reason is :unknown { return }
-      continue
+    respond(edit connection, line) catch e {
+      match e {
+        // The client may be speaking another protocol, so its later lines mustn't run as commands.
+        Rejection(:unknown) => return connection.send("ERR unknown\n")
+        Rejection(reason) => connection.send("ERR {reason.name}\n")
+        listener.EndReason(reason) => fail reason
+        error.Error(failure) => {
+          Log.line("the store failed: {failure}")
+          return connection.send("ERR down\n")
+        }
+      }
     }
+  }
+}
 
-    reply = database.change(
-      rules.no_caller(),
-      (state, _) => commands.run(edit state, command),
-    ) catch e {
-      Log.line("can't save a change: {e}")
-      return connection.send("ERR down\n")
+fn respond(edit connection: listener.Connection, line: [u8]) {
+  match protocol.parse(line) {
+    :query(query) => send_verdict(edit connection, query)
+    :command(command) => {
+      reply = database.change(rules.no_caller(), (state, _) => commands.run(edit state, command))
+      connection.send(reply)
     }
+  }
+}
 
-    connection.send(reply)
+// A verdict can be large, so it's sent in pages. They all come from one snapshot, and so add up.
+fn send_verdict(edit connection: listener.Connection, query: Query) {
+  snapshot = database.state()
+  summary = store.read_state(copy snapshot, state => verdicts.summarize(state, query.build))
+  connection.send(summary.first_line())
+  if not query.names_tests { return }
+
+  var after: TestName? = none
+  loop {
+    page = store.read_state(copy snapshot, state => verdicts.page(state, query.build, after))
+    connection.send(page.lines)
+    after = page.last else return connection.send(summary.last_lines())
   }
 }
 

@@ -1,0 +1,46 @@
+// Helpers for the tests that run commands on a plain State, with no server.
+import ./commands
+import ./protocol { Query }
+import ./state { State }
+import ./verdicts
+import ./words { TestName }
+
+// Handles a line as talk.stet does, and returns the reply.
+pub fn send(edit state: State, line: Str) -> Text {
+  reply = respond(edit state, line) catch reason { "ERR {reason.name}" }
+  reply.trim_end()
+}
+
+fn respond(edit state: State, line: Str) -> Text {
+  match protocol.parse(line) {
+    :command(command) => commands.run(edit state, command)
+    :query(query) => verdict(state, query)
+  }
+}
+
+// Its pages are tiny, so that most verdicts have several.
+fn verdict(state: State, query: Query) -> Text {
+  summary = verdicts.summarize(state, query.build)
+  var reply = summary.first_line(), after: TestName? = none
+  if not query.names_tests { return reply }
+  loop {
+    page = verdicts.page(state, query.build, after, size: 2)
+    reply.add(page.lines)
+    after = page.last else return reply + summary.last_lines()
+  }
+}
+
+pub fn send_all(edit state: State, lines: [Str]) {
+  for line in lines { expect (line, send(edit state, line)) == (line, "OK") }
+}
+
+pub fn expect_replies(edit state: State, exchanges: [(Str, Str)]) {
+  for (line, reply) in exchanges { expect (line, send(edit state, line)) == (line, "{reply}") }
+}
+
+// Opens and seals a build of the suite "app".
+pub fn start_build(edit state: State, build: Str, revision: Str, test_names: [Str]) {
+  send_all(edit state, ["OPEN {build} app {revision} 60"])
+  for name in test_names { send_all(edit state, ["LIST {build} {name}"]) }
+  send_all(edit state, ["SEAL {build} {test_names.size}"])
+}

@@ -1,0 +1,87 @@
+// Works out what readers are told about a build.
+import ./builds { Build }
+import ./entries { Finding }
+import ./replies { Rejection }
+import ./state { State }
+import ./words { Name, TestName }
+
+pub const tests_per_page = 1_000
+
+pub type Status = listing | running | passed | failed | incomplete
+
+// How many of a build's tests have each finding.
+pub data Tally { passed: Int = 0, skipped: Int = 0, flaky: Int = 0, new: Int = 0, missing: Int = 0 }
+
+pub data Summary { status: Status, listed: Int, tally: Tally, lost_workers: List<Name> }
+
+fn Tally.add(edit self, finding: Finding) {
+  match finding {
+    :passed => @passed += 1
+    :skipped => @skipped += 1
+    :flaky => @flaky += 1
+    :new => @new += 1
+    :missing => @missing += 1
+  }
+}
+
+// This reads every test and doesn't trust the build's counters, so that a slip in those can't make
+// a build pass.
+pub fn summarize(state: State, id: Name) -> Summary fails Rejection {
+  build = state.build(id)
+  var tally = Tally {}, has_failure = false
+  for row in state.entries.all().under(id) {
+    entry = row.value()
+    tally.add(entry.finding())
+    if entry.fails_build() { has_failure = true }
+  }
+
+  status = status_of(build, has_failure, tally.missing > 0)
+  Summary { status, listed: build.listed, tally, lost_workers: lost_workers(state, id) }
+}
+
+fn status_of(build: Build, has_failure: Bool, has_missing: Bool) -> Status {
+  if not build.has_ended {
+    return if build.is_sealed { :running } else { :listing }
+  }
+
+  if has_failure { return :failed }
+  if has_missing or not build.is_sealed { :incomplete } else { :passed }
+}
+
+fn lost_workers(state: State, id: Name) -> List<Name> {
+  var lost = List<Name>()
+  for ((_, worker), departure) in state.departed.all().under(id).to_list() {
+    if departure is :lost { lost.push(worker) }
+  }
+
+  lost
+}
+
+pub fn Summary.first_line(self) -> Text {
+  Tally { passed, skipped, flaky, new, missing } = @tally
+  "OK {@status.name} listed={@listed} passed={passed} new={new} "
+    + "flaky={flaky} missing={missing} skipped={skipped} lost={@lost_workers.size}\n"
+}
+
+pub fn Summary.last_lines(self) -> Text {
+  @lost_workers.map(worker => "lost {worker}\n").join("") + "END\n"
+}
+
+// `last` is where the next page goes on from, or none if there are no more tests.
+pub data Page { lines: Text, last: TestName? }
+
+// Looks at the next `size` tests, and returns a line for each one that didn't simply pass.
+pub fn page(state: State, id: Name, after: TestName?, size: Int = tests_per_page) -> Page {
+  var page = Page { lines: "", last: none }
+  for row in state.entries.all().under(id).after(after.map(name => (id, name))).limit(size) {
+    (name, entry) = (row.key().1, row.value())
+    finding = entry.finding()
+    if finding is not :passed {
+      page.lines.add("{finding.name} {entry.count(:pass)} {entry.count(:failure)} {name}\n")
+    }
+
+    page.last = name
+  }
+
+  page
+}
