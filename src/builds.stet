@@ -6,6 +6,7 @@ pub data Plan { suite: Name, revision: Name, timeout: Seconds }
 
 pub data Build {
   plan: Plan,
+  position: Int,            // Where its revision comes in the suite's history.
   is_sealed: Bool = false,  // Workers can report only once the list is sealed.
   has_ended: Bool = false,  // A build can be ended even before it's sealed.
   listed: Size = 0,

@@ -1,5 +1,6 @@
 // What a build knows about one of its listed tests: who has it, and what they reported.
 import server/store
+import ./history { Earlier }
 import ./replies { Ack, Rejection }
 import ./words { Attempt, Name, Outcome }
 
@@ -14,6 +15,10 @@ pub type Entry {
   // There are several if a dead worker's tests were handed on.
   pub readonly workers: List<Name> = [],
   pub readonly results: Map<ResultId, Outcome> = Map(),
+
+  // The history as it was at the latest result. It's copied here so that later builds can't change
+  // this one's verdict.
+  pub readonly earlier: Earlier = Earlier {},
 }
 
 pub Entry is store.Row
@@ -34,12 +39,13 @@ pub fn Entry.has_result(self, id: ResultId, outcome: Outcome) -> Bool fails Reje
   true
 }
 
-pub fn Entry.record(edit self, id: ResultId, outcome: Outcome) fails Rejection {
+pub fn Entry.record(edit self, id: ResultId, outcome: Outcome, earlier: Earlier) fails Rejection {
   require not @results.has(id)
 
   if not @workers.has(id.worker) { fail Rejection.unassigned }
   if @results.size >= max_results_per_test { fail Rejection.quota }
   @results[id] = outcome
+  @earlier = earlier
 }
 
 pub fn Entry.count(self, outcome: Outcome) -> Size {
@@ -47,16 +53,19 @@ pub fn Entry.count(self, outcome: Outcome) -> Size {
 }
 
 // What a verdict says of a test.
-pub type Finding = passed | skipped | flaky | new | missing
+pub type Finding = passed | skipped | flaky | new | longstanding | missing
 
 pub fn Entry.finding(self) -> Finding {
   if @results.is_empty() { return :missing }
+  seen = @earlier.on_this_revision
   match (@count(:pass) > 0, @count(:failure) > 0) {
     (false, false) => :skipped
     (true, true) => :flaky
-    (true, false) => :passed
-    (false, true) => :new
+    (true, false) => if seen.has_failed { :flaky } else { :passed }
+    (false, true) if seen.has_passed => :flaky
+    (false, true) => if @earlier.was_broken { :longstanding } else { :new }
   }
 }
 
+// A pass in an earlier build makes the test flaky, but doesn't excuse this one.
 pub fn Entry.fails_build(self) -> Bool { @count(:failure) > 0 and @count(:pass) == 0 }

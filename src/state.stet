@@ -3,6 +3,7 @@ import server/saved_state
 import server/store
 import ./builds { Build, Plan }
 import ./entries { Entry, ResultId }
+import ./history { History }
 import ./replies { Ack, Rejection }
 import ./words { Name, Outcome, TestCount, TestName }
 
@@ -23,6 +24,8 @@ pub type State {
   // Each worker is in one of these, by the build and the worker.
   pub readonly working: store.Table<(Name, Name), AtWork> = store.Table(),
   pub readonly departed: store.Table<(Name, Name), Departure, store.OnDisk> = store.Table(),
+
+  history: History = History.new(),
 }
 
 pub State is store.Tables
@@ -62,7 +65,8 @@ pub fn State.open(edit self, id: Name, plan: Plan) -> Ack {
     return :duplicate
   }
 
-  @builds.insert(id, Build { plan })
+  position = @history.place_revision(plan.suite, plan.revision)
+  @builds.insert(id, Build { plan, position })
   :accepted
 }
 
@@ -116,8 +120,9 @@ pub fn State.record(
   if entry.has_result(result_id, outcome) { return @hear_repeat(id, result_id.worker) }
   if @refusal(id, result_id.worker) is some(reason) { fail reason }
   if entry.results.is_empty() { build.reported += 1 }
-  entry.record(result_id, outcome)
+  entry.record(result_id, outcome, @history.earlier(build, test_name))
 
+  @history.add(build, test_name, outcome)
   @entries.put((id, test_name), entry)
   @builds.put(id, build)
   @hear_from(id, result_id.worker)

@@ -10,7 +10,14 @@ pub const tests_per_page = 1_000
 pub type Status = listing | running | passed | failed | incomplete
 
 // How many of a build's tests have each finding.
-pub data Tally { passed: Int = 0, skipped: Int = 0, flaky: Int = 0, new: Int = 0, missing: Int = 0 }
+pub data Tally {
+  passed: Int = 0,
+  skipped: Int = 0,
+  flaky: Int = 0,
+  new: Int = 0,
+  longstanding: Int = 0,
+  missing: Int = 0,
+}
 
 pub data Summary { status: Status, listed: Int, tally: Tally, lost_workers: List<Name> }
 
@@ -20,6 +27,7 @@ fn Tally.add(edit self, finding: Finding) {
     :skipped => @skipped += 1
     :flaky => @flaky += 1
     :new => @new += 1
+    :longstanding => @longstanding += 1
     :missing => @missing += 1
   }
 }
@@ -58,8 +66,8 @@ fn lost_workers(state: State, id: Name) -> List<Name> {
 }
 
 pub fn Summary.first_line(self) -> Text {
-  Tally { passed, skipped, flaky, new, missing } = @tally
-  "OK {@status.name} listed={@listed} passed={passed} new={new} "
+  Tally { passed, skipped, flaky, new, longstanding, missing } = @tally
+  "OK {@status.name} listed={@listed} passed={passed} new={new} longstanding={longstanding} "
     + "flaky={flaky} missing={missing} skipped={skipped} lost={@lost_workers.size}\n"
 }
 

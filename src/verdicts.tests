@@ -34,7 +34,7 @@ test "a verdict counts every test, and names each one that didn't simply pass" {
     ("is skipped", "skip"),
   ])
   expect send(edit state, "VERDICT b") == """
-    OK failed listed=5 passed=1 new=1 flaky=1 missing=1 skipped=1 lost=0
+    OK failed listed=5 passed=1 new=1 longstanding=0 flaky=1 missing=1 skipped=1 lost=0
     new 0 2 breaks
     skipped 0 0 is skipped
     missing 0 0 never runs
@@ -82,4 +82,63 @@ test "a resent result is counted once, and can't stand in for a missing one" {
   for line in ["RESULT b w 1 fail t", "RESULT b w 2 pass t"] { _ = send(edit state, line) }
   send_all(edit state, ["CLOSE b"])
   expect verdict(edit state, "b") == ["incomplete", "flaky 1 1 t", "missing 0 0 u", "lost w"]
+}
+
+// Runs a build of the one test "t" for each step, and returns the verdict on the last.
+fn last_verdict(steps: [(Str, Str)]) -> List<Text> {
+  var state = State.new()
+  for index, (revision, outcomes) in steps {
+    run_build(edit state, "b{index + 1}", revision, [("t", outcomes)])
+  }
+
+  verdict(edit state, "b{steps.size}")
+}
+
+test "a test that changes its answer on one revision is flaky, even across builds" {
+  expect last_verdict([("r1", "fail"), ("r1", "pass")]) == ["passed", "flaky 1 0 t"]
+  expect last_verdict([("r1", "pass"), ("r2", "pass"), ("r1", "fail")]) == ["failed", "flaky 0 1 t"]
+}
+
+test "a test that changes its answer between revisions isn't flaky" {
+  expect last_verdict([("r1", "pass"), ("r2", "fail")]) == ["failed", "new 0 1 t"]
+  expect last_verdict([("r1", "fail"), ("r2", "pass")]) == ["passed"]
+  expect last_verdict([("r1", "fail pass"), ("r2", "fail")]) == ["failed", "new 0 1 t"]
+}
+
+test "a failure is longstanding if the last earlier revision that ran the test was broken too" {
+  longstanding: List<Text> = ["failed", "longstanding 0 1 t"]
+  expect last_verdict([("r1", "fail"), ("r2", "fail")]) == longstanding
+  expect last_verdict([("z", "fail"), ("y", "skip"), ("x", ""), ("a", "fail")]) == longstanding
+  expect last_verdict([("r1", "fail"), ("r2", "pass"), ("r3", "fail")]) == ["failed", "new 0 1 t"]
+}
+
+test "running a revision again doesn't make its breakage longstanding" {
+  expect last_verdict([("r1", "fail"), ("r1", "fail")]) == ["failed", "new 0 1 t"]
+  expect last_verdict([("r1", "fail"), ("r2", "fail"), ("r1", "fail")]) == ["failed", "new 0 1 t"]
+}
+
+test "an earlier build's result doesn't stand in for a missing one" {
+  expect last_verdict([("r1", "pass"), ("r1", "")]) == ["incomplete", "missing 0 0 t"]
+}
+
+test "suites don't share their history" {
+  revision = each("r1", "r2")
+  var state = State.new()
+  run_build(edit state, "b1", "r1", [("t", "pass"), ("u", "fail")])
+  send_all(edit state, ["OPEN b2 windows {revision} 60", "LIST b2 t", "LIST b2 u", "SEAL b2 2"])
+  for name in ["t", "u"] {
+    send_all(edit state, ["ASSIGN b2 w {name}", "RESULT b2 w 1 fail {name}"])
+  }
+
+  expect verdict(edit state, "b2") == ["running", "new 0 1 t", "new 0 1 u"]
+}
+
+test "later builds don't change a verdict" {
+  var state = State.new()
+  run_build(edit state, "b1", "r1", [("t", "fail")])
+  run_build(edit state, "b2", "r2", [("t", "fail")])
+  run_build(edit state, "b3", "r1", [("t", "pass")])
+  run_build(edit state, "b4", "r2", [("t", "pass")])
+  expect verdict(edit state, "b1") == ["failed", "new 0 1 t"]
+  expect verdict(edit state, "b2") == ["failed", "longstanding 0 1 t"]
 }
