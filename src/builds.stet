@@ -11,6 +11,7 @@ pub data Build {
   has_ended: Bool = false,  // A build can be ended even before it's sealed.
   listed: Size = 0,
   reported: Size = 0,  // How many of the listed tests have a result.
+  activity: Size = 0,  // This goes up whenever the build is worked on.
 }
 
 // A result for every test isn't enough, since a worker that's still at work may retry one.

@@ -1,5 +1,7 @@
 // These tests run the real main on a simulated network, disk and clock.
-import server/scenarios { checkpoint, power_loss, send_sigterm, set_disk_fault, start, write_bytes }
+import server/scenarios {
+  checkpoint, power_loss, send_sigterm, set_disk_fault, start, wait, write_bytes,
+}
 
 with scenarios
 
@@ -91,5 +93,98 @@ test "a shutdown doesn't wait for an idle client" {
     send_sigterm()
     expect since.exit_codes() == [0]
     expect checkpoint().at - since.at < 1000
+  })
+}
+
+// ## Silence
+
+test "a dead worker's tests are missing, after one timeout for it and one for a replacement" {
+  with_server(() => {
+    start_build(["t", "u"])
+    _ = send("w1", ["ASSIGN b w1 t", "ASSIGN b w1 u", "RESULT b w1 1 pass t"])
+    wait(58s)
+    expect verdict() == ["running", "missing 0 0 u", "END"]
+    wait(5s)
+    expect verdict() == ["running", "missing 0 0 u", "lost w1", "END"]
+    wait(55s)
+    expect verdict()[0] == "running"
+    wait(6s)
+    expect verdict() == ["incomplete", "missing 0 0 u", "lost w1", "END"]
+    expect send("w1", ["RESULT b w1 1 pass u"]) == ["ERR ended"]
+  })
+}
+
+test "a replacement can finish a dead worker's tests" {
+  with_server(() => {
+    start_build(["t"])
+    _ = send("w1", ["ASSIGN b w1 t"])
+    _ = send("w2", ["ASSIGN b w2 t", "RESULT b w2 1 pass t", "DONE b w2"])
+    expect verdict() == ["running", "END"]
+    wait(63s)
+    expect verdict() == ["passed", "lost w1", "END"]
+  })
+}
+
+test "a lost worker can come back while its build runs" {
+  with_server(() => {
+    start_build(["t"])
+    _ = send("w", ["ASSIGN b w t"])
+    wait(90s)
+    expect send("w", ["RESULT b w 1 pass t"]) == ["OK"]
+    expect verdict() == ["running", "END"]
+    expect send("w", ["DONE b w"]) == ["OK"]
+    expect verdict() == ["passed", "END"]
+  })
+}
+
+test "a ping or a resend keeps its own worker alive, and no other" {
+  line = each("PING b slow", "ASSIGN b slow t")
+  with_server(() => {
+    start_build(["t"])
+    _ = send("w", ["ASSIGN b slow t", "PING b dead"])
+    for _ in 0..4 {
+      wait(50s)
+      expect send("w", [line])[0].starts_with("OK")
+    }
+
+    expect verdict() == ["running", "missing 0 0 t", "lost dead", "END"]
+  })
+}
+
+test "a build that nobody works on ends by itself" {
+  with_server(() => {
+    _ = send("ci", ["OPEN b app r1 60"])
+    wait(50s)
+    _ = send("ci", ["LIST b t"])
+    wait(50s)
+    expect verdict()[0] == "listing"
+    wait(15s)
+    expect verdict() == ["incomplete", "missing 0 0 t", "END"]
+  })
+}
+
+test "the server's own trouble isn't counted as a worker's silence" {
+  trouble = each("restart", "date", "disk")
+  with_server(() => {
+    start_build(["t"])
+    _ = send("w", ["ASSIGN b w t"])
+    match trouble {
+      "restart" => {
+        scenarios.kill()
+        wait(1h, jumps: 1)
+        start([])
+      }
+      "date" => scenarios.move_clock(24h)
+      else => {
+        set_disk_fault(:full)
+        wait(130s)
+        set_disk_fault(:ok)
+      }
+    }
+
+    wait(30s)
+    expect verdict() == ["running", "missing 0 0 t", "END"]
+    wait(100s)
+    expect verdict() == ["incomplete", "missing 0 0 t", "lost w", "END"]
   })
 }

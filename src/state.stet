@@ -5,18 +5,28 @@ import ./builds { Build, Plan }
 import ./entries { Entry, ResultId }
 import ./history { History }
 import ./replies { Ack, Rejection }
-import ./words { Name, Outcome, TestCount, TestName }
+import ./words { Name, Outcome, Seconds, TestCount, TestName }
 
+const max_open_builds = 10_000
 const max_workers_per_build = 10_000
 const max_workers_at_work = 100_000
 
-pub data AtWork {}
+pub data BuildIndexes { stage: store.Index<Text> }
+
+pub BuildIndexes is store.Indexes<Name, Build> {
+  fn add_keys(edit self, _id: Name, build: Build) {
+    if not build.has_ended { @stage.add("open") }
+  }
+}
+
+// `activity` is what the build's was at this worker's latest command.
+pub data AtWork { activity: Size }
 
 // A lost worker can come back until its build ends. One that's done can't.
 pub type Departure = done | lost
 
 pub type State {
-  pub readonly builds: store.Table<Name, Build, store.OnDisk> = store.Table(),
+  pub readonly builds: store.Table<Name, Build, store.OnDisk, BuildIndexes> = store.Table(),
 
   // Each build's full list, by the build and the test.
   pub readonly entries: store.Table<(Name, TestName), Entry, store.OnDisk> = store.Table(),
@@ -65,6 +75,7 @@ pub fn State.open(edit self, id: Name, plan: Plan) -> Ack {
     return :duplicate
   }
 
+  if @builds.count_by(it => it.stage, "open") >= max_open_builds { fail Rejection.quota }
   position = @history.place_revision(plan.suite, plan.revision)
   @builds.insert(id, Build { plan, position })
   :accepted
@@ -79,6 +90,7 @@ pub fn State.list(edit self, id: Name, test_name: TestName) -> Ack {
 
   @entries.insert((id, test_name), Entry.new())
   build.listed += 1
+  build.activity += 1
   @builds.put(id, build)
   :accepted
 }
@@ -91,6 +103,7 @@ pub fn State.seal(edit self, id: Name, count: TestCount) -> Ack {
   if build.has_ended { fail Rejection.ended }
 
   build.is_sealed = true
+  build.activity += 1
   @builds.put(id, build)
   :accepted
 }
@@ -165,7 +178,15 @@ fn State.refusal(self, id: Name, worker: Name) -> Rejection? {
 
 fn State.hear_from(edit self, id: Name, worker: Name) {
   if not @working.has((id, worker)) { @departed.remove((id, worker)) }
-  @working.put((id, worker), AtWork {})
+  activity = @note_activity(id)
+  @working.put((id, worker), AtWork { activity })
+}
+
+fn State.note_activity(edit self, id: Name) -> Size {
+  var build = @builds.get(id) else panic("a worker's build exists")
+  build.activity += 1
+  @builds.put(id, build)
+  build.activity
 }
 
 // A resend is confirmed even if its worker is done or its build has ended.
@@ -177,6 +198,7 @@ fn State.hear_repeat(edit self, id: Name, worker: Name) -> Ack {
 fn State.depart(edit self, id: Name, worker: Name, departure: Departure) {
   @working.remove((id, worker))
   @departed.put((id, worker), departure)
+  _ = @note_activity(id)
 }
 
 // ## Ending a build
@@ -185,13 +207,46 @@ fn State.depart(edit self, id: Name, worker: Name, departure: Departure) {
 pub fn State.close(edit self, id: Name) -> Ack {
   if @build(id).has_ended { return :duplicate }
   for (_, worker) in @working.all().under(id).keys() { @depart(id, worker, :lost) }
-  _ = @builds.update(id, build => { build.has_ended = true })
+  @end(id)
   :accepted
 }
 
+fn State.end(edit self, id: Name) {
+  _ = @builds.update(id, build => { build.has_ended = true })
+}
+
 fn State.end_if_complete(edit self, id: Name) {
-  workers_at_work = @working.count_under(id)
-  _ = @builds.update(id, build => {
-    if build.is_complete(workers_at_work) { build.has_ended = true }
-  })
+  if @builds.get(id) is some(build) and build.is_complete(@working.count_under(id)) { @end(id) }
+}
+
+// ## Silence
+
+// The latest sign of life from a worker, or from an open build that has no worker at work. Any new
+// sign gives a different pulse.
+pub data Pulse { build: Name, worker: Name?, activity: Size, timeout: Seconds }
+
+pub fn State.pulses(self) -> List<Pulse> {
+  var pulses = List<Pulse>()
+  for (id, build) in @builds.all_with_key(it => it.stage, "open").to_list() {
+    pulse = Pulse { build: id, worker: none, activity: build.activity, timeout: build.plan.timeout }
+    workers = @working.all().under(id).to_list()
+    if workers.is_empty() { pulses.push(pulse) }
+    for ((_, worker), at_work) in workers {
+      pulses.push(Pulse { ..pulse, worker, activity: at_work.activity })
+    }
+  }
+
+  pulses
+}
+
+// Gives up on a silent worker or build, unless it has been heard from since this pulse.
+pub fn State.give_up(edit self, pulse: Pulse) {
+  id = pulse.build
+  if pulse.worker is some(worker) {
+    if @working.get((id, worker))?.activity != pulse.activity { return }
+    @depart(id, worker, :lost)
+    @end_if_complete(id)
+  } else if @builds.get(id)?.activity == pulse.activity {
+    @end(id)
+  }
 }

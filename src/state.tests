@@ -38,3 +38,17 @@ test "nothing can change in a build that has ended" {
     _ = state.builds.update("b", build => { build.has_ended = false })
   })
 }
+
+test "a worker that speaks just before the watchdog acts isn't lost, and its build goes on" {
+  var state = running_state()
+  [worker_pulse] = state.pulses() else panic("one worker is at work")
+  _ = state.ping("b", "w")
+  state.give_up(worker_pulse)
+  expect state.working.has(("b", "w"))
+
+  _ = state.finish("b", "w")
+  [build_pulse] = state.pulses() else panic("the build is open")
+  _ = state.ping("b", "late")
+  state.give_up(build_pulse)
+  expect not state.has_ended("b")
+}

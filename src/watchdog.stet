@@ -1,0 +1,41 @@
+// Notices the workers and builds that have gone silent.
+//
+// It counts its own ticks and reads no clock. So nobody is taken for dead because the server was
+// down or paused, or because the date was changed.
+import tasks
+import server/rules
+import server/store
+import ./state { database, Pulse }
+
+const pulses_per_change = 1_000
+
+pub fn run() {
+  var silent_seconds = Map<Pulse, Int>()
+  while tasks.sleep(1s) is :woke {
+    tick(edit silent_seconds) catch e {
+      if tasks.is_canceled() { return }
+      Log.line("can't check for silent workers: {e}")
+
+      // If the store is failing, workers can't be heard either, so they all get a fresh start.
+      silent_seconds.clear()
+    }
+  }
+}
+
+fn tick(edit silent_seconds: Map<Pulse, Int>) {
+  pulses = store.read_state(database.state(), state => state.pulses())
+  silent_seconds =
+    Map.of(pulses, pulse => (pulse, silent_seconds.get(pulse).map(n => n + 1) else 0))
+
+  overdue = silent_seconds.filter_map((pulse, seconds) => if seconds >= pulse.timeout {
+    pulse
+  } else {
+    none
+  })
+
+  for batch in overdue.chunks(pulses_per_change) {
+    database.change(rules.no_caller(), (state, _) => {
+      for pulse in batch { state.give_up(pulse) }
+    })
+  }
+}
