@@ -188,3 +188,28 @@ test "the server's own trouble isn't counted as a worker's silence" {
     expect verdict() == ["incomplete", "missing 0 0 t", "lost w", "END"]
   })
 }
+
+// ## Waiting
+
+test "a waiting reader gets the verdict as soon as the build ends" {
+  with_server(() => {
+    start_build(["t"])
+    expect send("reader", ["STATUS other 600", "VERDICT b 600"]) == ["ERR nobuild"]
+    _ = send("w", ["ASSIGN b w t", "RESULT b w 1 pass t"])
+    expect send("reader", []) == []
+    _ = send("w", ["DONE b w"])
+    expect write_bytes("reader", "", 10ms).bytes().starts_with("OK passed ")
+  })
+}
+
+test "a waiting reader is told that the build is running, when its time is up or the server stops" {
+  stops = each(false, true)
+  with_server(() => {
+    start_build(["t"])
+    expect send("reader", ["STATUS b 10"]) == []
+    wait(7s)
+    expect send("reader", []) == []
+    if stops { send_sigterm() } else { wait(1s) }
+    expect send("reader", [])[0].starts_with("OK running ")
+  })
+}

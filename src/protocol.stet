@@ -6,8 +6,9 @@ import ./words { Attempt, Name, Outcome, Seconds, TestCount, TestName }
 
 pub type Request = command(Command) | query(Query)
 
-// STATUS asks for just the first line of a verdict.
-pub data Query { build: Name, names_tests: Bool }
+// STATUS asks for just the first line of a verdict. `patience` is how long to wait for the build to
+// end.
+pub data Query { build: Name, patience: Seconds?, names_tests: Bool }
 
 pub type Command =
   | open(build: Name, plan: Plan)
@@ -24,7 +25,11 @@ pub fn parse(line: [u8]) -> Request fails Rejection {
   verb = first_word.utf8() else fail Rejection.unknown
   var fields = Fields { rest: arguments }
   request: Request = match verb {
-    "STATUS" | "VERDICT" => :query(Query { build: fields.name(), names_tests: verb == "VERDICT" })
+    "STATUS" | "VERDICT" => :query(Query {
+      build: fields.name(),
+      patience: if fields.rest is none { none } else { fields.seconds() },
+      names_tests: verb == "VERDICT",
+    })
     else => :command(parse_command(verb, edit fields))
   }
 

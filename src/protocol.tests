@@ -19,6 +19,8 @@ test "a malformed argument is refused" {
     "LIST b {"t".repeat(1_025)}",
     "SEAL b -1",
     "SEAL b 1000001",
+    "VERDICT b soon",
+    "STATUS b 5 5",
     "ASSIGN b w",
     "RESULT b w 0 pass t",
     "RESULT b w 1 passed t",

@@ -9,7 +9,7 @@ import ./protocol { Query }
 import ./replies { Rejection }
 import ./state { database }
 import ./verdicts
-import ./words { TestName }
+import ./words { Name, TestName }
 
 const max_line_size = 2_048
 
@@ -41,11 +41,30 @@ pub fn handle_connection(edit connection: listener.Connection) {
 
 fn respond(edit connection: listener.Connection, line: [u8]) {
   match protocol.parse(line) {
-    :query(query) => send_verdict(edit connection, query)
+    :query(query) => {
+      if query.patience is some(seconds) {
+        wait_for_end(edit connection, query.build, Duration.from_seconds(seconds))
+      }
+
+      send_verdict(edit connection, query)
+    }
     :command(command) => {
       reply = database.change(rules.no_caller(), (state, _) => commands.run(edit state, command))
       connection.send(reply)
     }
+  }
+}
+
+// Returns when the build has ended, the time is up or the server is stopping.
+fn wait_for_end(edit connection: listener.Connection, id: Name, patience: Duration) {
+  connection.flush()
+  deadline = Clock.monotonic() + patience
+  while Clock.monotonic() < deadline and not listener.is_draining() {
+    if store.read_state(database.state(), state => state.build(id).has_ended) { return }
+    news = database.watch(state => state.has_ended(id))
+
+    // A shutdown doesn't end this wait, so it's kept short.
+    _ = connection.wait_for(news.key, min(deadline - Clock.monotonic(), 1s), () => news.is_due())
   }
 }
 
