@@ -3,8 +3,15 @@ import ./protocol { Command }
 import ./replies { Ack, Rejection }
 import ./state { State }
 
-// Returns the reply.
-pub fn run(edit state: State, command: Command) -> Text {
+// Returns a line of reply for each command.
+pub fn run(edit state: State, batch: [Command]) -> Text {
+  var replies = ""
+  for command in batch { replies.add(reply_to(edit state, command)) }
+  replies
+}
+
+// A batch is saved even if some of it is rejected, so each command checks before it edits.
+fn reply_to(edit state: State, command: Command) -> Text {
   ack = apply(edit state, command) catch reason { return "ERR {reason.name}\n" }
   match ack {
     :accepted => "OK\n"

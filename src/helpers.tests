@@ -13,7 +13,7 @@ pub fn send(edit state: State, line: Str) -> Text {
 
 fn respond(edit state: State, line: Str) -> Text {
   match protocol.parse(line) {
-    :command(command) => commands.run(edit state, command)
+    :command(command) => commands.run(edit state, [command])
     :query(query) => verdict(state, query)
   }
 }

@@ -1,4 +1,5 @@
 // These tests run the real main on a simulated network, disk and clock.
+import tasks
 import server/scenarios {
   checkpoint, power_loss, send_sigterm, set_disk_fault, start, wait, write_bytes,
 }
@@ -211,5 +212,71 @@ test "a waiting reader is told that the build is running, when its time is up or
     expect send("reader", []) == []
     if stops { send_sigterm() } else { wait(1s) }
     expect send("reader", [])[0].starts_with("OK running ")
+  })
+}
+
+// ## Streams, races and crashes
+
+test "streamed lines are answered in order, and a rejected one doesn't affect its neighbors" {
+  with_server(() => {
+    start_build(["t"])
+    expect send("w", [
+      "ASSIGN b w t\r",
+      "RESULT b stranger 1 fail t",
+      "RESULT b w 1 pass t\r",
+      "RESULT b w one fail t",
+      "RESULT b w 1 pass t",
+      "STATUS other",
+      "DONE b w",
+      "PING b {"w".repeat(3_000)}",
+    ]) == ["OK", "ERR unassigned", "OK", "ERR bad", "OK duplicate", "ERR nobuild", "OK", "ERR long"]
+    expect verdict() == ["passed", "END"]
+  })
+}
+
+test "a result that's sent on two connections at once is counted once" {
+  with_server(() => {
+    start_build(["t"])
+    _ = send("w", ["ASSIGN b w t"])
+    replies =
+      simulate(only: [], () => tasks.map_index(2, i => send("w-{i}", ["RESULT b w 1 fail t"])[0]))
+    expect replies.sorted() == ["OK", "OK duplicate"]
+    expect verdict() == ["running", "new 0 1 t", "END"]
+  })
+}
+
+test "a result that races with CLOSE is in the verdict exactly if it was confirmed" {
+  with_server(() => {
+    start_build(["t"])
+    _ = send("w", ["ASSIGN b w t"])
+    (reply, _) = simulate(
+      only: [],
+      () => tasks.all(() => send("w", ["RESULT b w 1 pass t"]), () => send("ci", ["CLOSE b"])),
+    )
+    if reply == ["OK"] {
+      expect verdict() == ["passed", "lost w", "END"]
+    } else {
+      expect reply == ["ERR ended"]
+      expect verdict() == ["incomplete", "missing 0 0 t", "lost w", "END"]
+    }
+  })
+}
+
+// This runs many times, with a crash, a power loss or a bad disk at each write and sync in turn.
+test "whatever fails, a confirmed result is kept, and sending it all again counts each once" {
+  set_time_limit(120s)
+  with_server(() => {
+    start_build(["t"])
+    lines = ["ASSIGN b w t", "RESULT b w 1 fail t", "RESULT b w 2 pass t", "DONE b w"]
+    first = simulate(() => send("first", lines))
+
+    again = send("again", lines)
+    for index, reply in first {
+      if reply == "OK" { expect again[index] == "OK duplicate" }
+    }
+
+    power_loss()
+    start([])
+    expect verdict() == ["passed", "flaky 1 1 t", "END"]
   })
 }

@@ -5,13 +5,14 @@ import server/listener
 import server/rules
 import server/store
 import ./commands
-import ./protocol { Query }
+import ./protocol { Command, Query }
 import ./replies { Rejection }
 import ./state { database }
 import ./verdicts
 import ./words { Name, TestName }
 
 const max_line_size = 2_048
+const max_batch_size = 500
 
 pub const options: listener.Options = listener.Options {
   // A worker may be silent for as long as its build allows.
@@ -49,10 +50,26 @@ fn respond(edit connection: listener.Connection, line: [u8]) {
       send_verdict(edit connection, query)
     }
     :command(command) => {
-      reply = database.change(rules.no_caller(), (state, _) => commands.run(edit state, command))
-      connection.send(reply)
+      // Commands that are streamed together are saved together, and so share one sync of the disk.
+      var batch: List<Command> = [command]
+      while batch.size < max_batch_size {
+        batch.push(take_ready_command(edit connection) else break)
+      }
+
+      replies = database.change(rules.no_caller(), (state, _) => commands.run(edit state, batch))
+      connection.send(replies)
     }
   }
+}
+
+// Takes the next line if it has fully arrived and is a command. Anything else is left to be read.
+fn take_ready_command(edit connection: listener.Connection) -> Command? {
+  end = try connection.buffered().first_items(max_line_size).find('\n')
+  line = connection.buffered()[..end]
+  request = protocol.parse(line.strip_suffix("\r") else line) catch _ { return none }
+  :command(command) = request else return none
+  connection.skip(end + 1)
+  command
 }
 
 // Returns when the build has ended, the time is up or the server is stopping.
