@@ -1,11 +1,13 @@
 // collector --listen HOST:PORT [--data DIR]
 //
 // Gathers test results from parallel workers, and gives each build a verdict. README.md has the
-// protocol.
+// protocol. If TOKENS is set, to pairs such as `name:token`, each client has to send one of them.
 import cli
 import net
+import settings
 import system
 import tasks
+import server/config
 import server/listener
 import server/saved_state
 import server/saved_state_disk
@@ -18,13 +20,13 @@ data Options is cli.Cli {
   data: cli.File?,      // the folder that holds the builds (data by default)
 }
 
-fn serve(address: net.Address) {
+fn serve(address: net.Address, tokens: config.Tokens?) {
   has_listened = listener.serve(
     address.host,
     address.port,
     talk.options,
     port => Console.line("listening on {address.line_with_port(port)}"),
-    connection => talk.handle_connection(edit connection),
+    connection => talk.handle_connection(edit connection, tokens),
     talk.send_goodbye,
     background: watchdog.run,
   )
@@ -34,8 +36,14 @@ fn serve(address: net.Address) {
 fn main() {
   system.private_file_modes()
   options = cli.read<Options>("collector")
+  tokens: config.Tokens? = if settings.has("TOKENS") {
+    config.tokens_from_env("TOKENS")
+  } else {
+    none
+  }
+
   data: Path = options.data?.path() else "data"
   with saved_state.Store = saved_state_disk.open_in(database, data) {
-    database.upkeep().run(() => serve(options.listen))
+    database.upkeep().run(() => serve(options.listen, tokens))
   }
 }

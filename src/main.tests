@@ -280,3 +280,18 @@ test "whatever fails, a confirmed result is kept, and sending it all again count
     expect verdict() == ["passed", "flaky 1 1 t", "END"]
   })
 }
+
+// ## Tokens
+
+test "if the server has tokens, nothing is read or changed without one" {
+  token = "0123456789abcdef0123456789abcdef"
+  scenarios.run(main, settings: ["--listen", "127.0.0.1:8090", "TOKENS=ci:{token}"], () => {
+    for index, opening in ["AUTH wrong", "AUTH ", "AUTH", "STATUS b", "OPEN b app r1 60"] {
+      reply = write_bytes("stranger-{index}", "{opening}\nOPEN b app r1 60\n", 10s)
+      expect reply.bytes() == "ERR denied\n"
+      expect reply.is_closed()
+    }
+
+    expect send("ci", ["AUTH {token}", "OPEN b app r1 60"]) == ["OK", "OK"]
+  })
+}

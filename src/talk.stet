@@ -1,6 +1,8 @@
 // Handles one connection. A command gets its reply only once it's safely on disk.
 import error
 import net
+import server/auth_throttle
+import server/config
 import server/listener
 import server/rules
 import server/store
@@ -21,7 +23,30 @@ pub const options: listener.Options = listener.Options {
   shutdown_timeout: 4s,
 }
 
-pub fn handle_connection(edit connection: listener.Connection) {
+pub fn handle_connection(edit connection: listener.Connection, tokens: config.Tokens?) {
+  if tokens is some(accepted) and not sign_in(edit connection, accepted) { return }
+  answer_requests(edit connection)
+}
+
+// The first line has to be "AUTH token". Returns whether the token was good.
+fn sign_in(edit connection: listener.Connection, tokens: config.Tokens) -> Bool {
+  line = connection.read_line(max_line_size)
+  token = line.utf8()?.strip_prefix("AUTH ") else {
+    connection.send("ERR denied\n")
+    return false
+  }
+
+  outcome = auth_throttle.verify_token_text(connection.socket, token, tokens)
+  connection.send(match outcome {
+    :valid(_) => "OK\n"
+    :invalid => "ERR denied\n"
+    :try_later => "ERR busy\n"
+  })
+
+  outcome is :valid(_)
+}
+
+fn answer_requests(edit connection: listener.Connection) {
   loop {
     connection.mark_idle()  // A shutdown doesn't wait for a connection that is between requests.
     line = connection.read_line(max_line_size)
