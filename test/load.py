@@ -10,6 +10,7 @@ import sys
 import threading
 import time
 from concurrent.futures import ThreadPoolExecutor
+from contextlib import suppress
 
 defaults = [20_000, 60, 100]
 TESTS, NAME_SIZE, WORKERS = [int(word) for word in sys.argv[1:]] + defaults[len(sys.argv) - 1:]
@@ -25,15 +26,28 @@ def start_server():
 
 def exchange(lines):
     """Streams the lines on a new connection, and returns all the lines that come back."""
+    for _ in range(120):
+        replies = try_exchange(lines)
+        if replies != ["ERR busy"]:  # A saturated server turns new connections away.
+            return replies
+        time.sleep(1)
+    raise AssertionError("the server stayed busy")
+
+
+def try_exchange(lines):
     with socket.create_connection(("127.0.0.1", PORT), timeout=300) as connection:
         def write():
-            with connection.makefile("w") as stream:
-                stream.writelines(line + "\n" for line in lines)
-            connection.shutdown(socket.SHUT_WR)
+            with suppress(OSError):  # If the server hangs up, the replies will show it.
+                with connection.makefile("w") as stream:
+                    stream.writelines(line + "\n" for line in lines)
+                connection.shutdown(socket.SHUT_WR)
 
         writer = threading.Thread(target=write)
         writer.start()
-        replies = [line.rstrip("\n") for line in connection.makefile()]
+        replies = []
+        with suppress(ConnectionResetError):
+            for line in connection.makefile():
+                replies.append(line.rstrip("\n"))
         writer.join()
         return replies
 
