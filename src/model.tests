@@ -1,0 +1,242 @@
+// Compares every reply and verdict with a plain model, which keeps a log of the results and works
+// everything out from that. It calls none of the server's code.
+import sim
+import ./helpers { send }
+import ./state { State }
+
+data ModelBuild {
+  suite: Text,
+  revision: Text,
+  tests: Set<Text> = Set(),
+  assigned: Set<(Text, Text)> = Set(),  // The worker and the test.
+  workers: Map<Text, Text> = Map(),     // Each is "working", "done" or "lost".
+  is_sealed: Bool = false,
+  has_ended: Bool = false,
+}
+
+data Logged { build: Text, worker: Text, attempt: Text, outcome: Text, name: Text }
+
+type Model { builds: Map<Text, ModelBuild> = Map(), log: List<Logged> = [] }
+
+fn Model.reply(edit self, line: Str) -> Text {
+  words = line.words().list()
+  if words[..] is ["OPEN", id, suite, revision, _] {
+    if @builds.get(id) is some(known) {
+      return if known.suite == suite and known.revision == revision {
+        "OK duplicate"
+      } else {
+        "ERR conflict"
+      }
+    }
+
+    @builds[id] = ModelBuild { suite, revision }
+    return "OK"
+  }
+
+  edit build = @builds.get(words[1]) else return "ERR nobuild"
+  reply = if words[0] is "LIST" | "SEAL" | "CLOSE" {
+    build.manage(words)
+  } else {
+    build.work(words, edit @log)
+  }
+
+  build.end_if_complete(@log.filter(logged => logged.build == words[1]))
+  reply
+}
+
+fn ModelBuild.manage(edit self, words: [Str]) -> Text {
+  match words {
+    ["LIST", _, name] if @tests.has(name) => return "OK duplicate"
+    ["SEAL", _, count] if count != "{@tests.size}" => return "ERR count"
+    ["SEAL", ..] if @is_sealed => return "OK duplicate"
+    ["CLOSE", _] if @has_ended => return "OK duplicate"
+    _ if @has_ended => return "ERR ended"
+    ["LIST", ..] if @is_sealed => return "ERR sealed"
+    ["LIST", _, name] => _ = @tests.add(name)
+    ["SEAL", ..] => @is_sealed = true
+    else => {
+      @lose_workers()
+      @has_ended = true
+    }
+  }
+
+  "OK"
+}
+
+fn ModelBuild.work(edit self, words: [Str], edit log: List<Logged>) -> Text {
+  (verb, id, worker, name) = (words[0], words[1], words[2], words[words.size - 1])
+  is_done = @workers.get(worker) == "done"
+  if verb is "ASSIGN" | "RESULT" {
+    if not @is_sealed { return "ERR unsealed" }
+    if not @tests.has(name) { return "ERR unlisted" }
+  }
+
+  var is_repeat =
+    (verb == "DONE" and is_done) or (verb == "ASSIGN" and @assigned.has((worker, name)))
+  for logged in log {
+    if verb == "RESULT"
+        and logged.build == id
+        and logged.worker == worker
+        and logged.name == name
+        and logged.attempt == words[3] {
+      if logged.outcome != words[4] { return "ERR conflict" }
+      is_repeat = true
+    }
+  }
+
+  if is_repeat {
+    if not is_done and not @has_ended { @workers[worker] = "working" }
+    return "OK duplicate"
+  }
+
+  if @has_ended { return "ERR ended" }
+  if not @is_sealed { return "ERR unsealed" }
+  if is_done { return "ERR done" }
+  if verb == "RESULT" {
+    if not @assigned.has((worker, name)) { return "ERR unassigned" }
+    log.push(Logged { build: id, worker, attempt: words[3], outcome: words[4], name })
+  }
+
+  if verb == "ASSIGN" { _ = @assigned.add((worker, name)) }
+  @workers[worker] = if verb == "DONE" { "done" } else { "working" }
+  "OK"
+}
+
+fn ModelBuild.is_worked_on(self) -> Bool { @workers.any((_, doing) => doing == "working") }
+
+fn ModelBuild.lose_workers(edit self) {
+  for worker in @workers.keys() {
+    if @workers[worker] == "working" { @workers[worker] = "lost" }
+  }
+}
+
+fn ModelBuild.end_if_complete(edit self, results: [Logged]) {
+  has_all = @tests.all(name => results.any(logged => logged.name == name))
+  if @is_sealed and has_all and not @is_worked_on() { @has_ended = true }
+}
+
+// Nothing is heard about this build for one timeout.
+fn Model.fall_silent(edit self, id: Str) {
+  edit build = @builds.get(id) else return
+  if not build.is_worked_on() { build.has_ended = true }
+  build.lose_workers()
+  build.end_if_complete(@log.filter(logged => logged.build == id))
+}
+
+// Returns a test's outcomes on one revision, among the first `count` results.
+fn Model.outcomes(self, suite: Str, revision: Str, name: Str, count: Int) -> List<Text> {
+  @log[..count]
+    .filter(logged => logged.name == name and logged.outcome != "skip")
+    .filter(
+      logged => @builds[logged.build].suite == suite and @builds[logged.build].revision == revision
+    )
+    .map(logged => logged.outcome)
+}
+
+fn Model.finding(self, id: Str, name: Str) -> Text {
+  ModelBuild { suite, revision, .. } = @builds[id]
+  latest =
+    @log.find_last_where(logged => logged.build == id and logged.name == name) else return "missing"
+  if @count(id, name, "pass") + @count(id, name, "fail") == 0 { return "skipped" }
+
+  here = @outcomes(suite, revision, name, latest + 1)
+  if here.has("pass") {
+    return if here.has("fail") { "flaky" } else { "passed" }
+  }
+
+  var revisions = List<Text>()
+  for _, build in @builds {
+    if build.suite == suite { revisions.push_unique(build.revision) }
+  }
+
+  var was_broken = false
+  for earlier in revisions {
+    if earlier == revision { break }
+    there = @outcomes(suite, earlier, name, latest)
+    if not there.is_empty() { was_broken = not there.has("pass") }
+  }
+
+  if was_broken { "longstanding" } else { "new" }
+}
+
+fn Model.count(self, id: Str, name: Str, outcome: Str) -> Int {
+  @log.count(logged => logged.build == id and logged.name == name and logged.outcome == outcome)
+}
+
+fn Model.verdict(self, id: Str) -> Text {
+  build = @builds.get(id) else return "ERR nobuild"
+  names = build.tests.keys().sorted()
+  findings = names.map(name => @finding(id, name))
+  lost = build.workers.keys().filter(worker => build.workers[worker] == "lost").sorted()
+  status = if not build.has_ended {
+    if build.is_sealed { "running" } else { "listing" }
+  } else if names.any(name => @count(id, name, "fail") > 0 and @count(id, name, "pass") == 0) {
+    "failed"
+  } else if findings.has("missing") or not build.is_sealed {
+    "incomplete"
+  } else {
+    "passed"
+  }
+
+  var text = "OK {status} listed={names.size}"
+  for kind in ["passed", "new", "longstanding", "flaky", "missing", "skipped"] {
+    text.add(" {kind}={findings.count(finding => finding == kind)}")
+  }
+
+  text.add(" lost={lost.size}\n")
+  for index, name in names {
+    if findings[index] == "passed" { continue }
+    text.add("{findings[index]} {@count(id, name, "pass")} {@count(id, name, "fail")} {name}\n")
+  }
+
+  for worker in lost { text.add("lost {worker}\n") }
+  text + "END"
+}
+
+fn pick(choices: [Str]) -> Text { choices[Sim.below(choices.size)] }
+
+// Some steps are several lines, so that most builds get far enough to have results.
+fn random_lines(id: Str) -> List<Text> {
+  (worker, name) = (pick(["w", "w2"]), pick(["t", "t", "t2", "t2", "u"]))
+  open = "OPEN {id} {pick(["app", "app", "app", "app2"])} {pick(["r", "r2", "r3"])} 60"
+  assign = "ASSIGN {id} {worker} {name}"
+  report = "RESULT {id} {worker} {pick(["1", "2"])} {pick(["pass", "fail", "fail", "fail", "skip"])} {name}"
+  match Sim.below(30) {
+    0 => [open]
+    1 => ["LIST {id} {name}"]
+    2 => ["SEAL {id} {pick(["1", "2", "3"])}"]
+    3 => ["CLOSE {id}"]
+    4 => ["PING {id} {worker}"]
+    5 => [assign]
+    6 => [report]
+    7..=10 => ["DONE {id} {worker}"]
+    11..=15 => [open, "LIST {id} t", "LIST {id} t2", "SEAL {id} 2"]
+    else => [assign, report]
+  }
+}
+
+test "replies and verdicts agree with the model" {
+  set_time_limit(120s)
+  simulate(() => {
+    ids = ["b", "b1", "b2", "b3", "b4"]
+    var state = State.new(), model = Model {}
+    for _ in 0..100 {
+      id = pick(ids)
+      if Sim.below(30) == 0 {
+        for pulse in state.pulses() {
+          if pulse.build == id { state.give_up(pulse) }
+        }
+
+        model.fall_silent(id)
+      } else {
+        for line in random_lines(id) {
+          expect (line, send(edit state, line)) == (line, model.reply(line))
+        }
+      }
+
+      expect send(edit state, "VERDICT {id}") == model.verdict(id)
+    }
+
+    for id in ids { expect send(edit state, "VERDICT {id}") == model.verdict(id) }
+  })
+}
