@@ -5,8 +5,16 @@ import ./state { State }
 
 // Returns a line of reply for each command.
 pub fn run(edit state: State, batch: [Command]) -> Text {
+  claim state.keeps_results_of(old state)
+  claim state.keeps_ended_builds_of(old state)
+
   var replies = ""
-  for command in batch { replies.add(reply_to(edit state, command)) }
+  for command in batch {
+    invariant state.keeps_results_of(old state) and state.keeps_ended_builds_of(old state)
+
+    replies.add(reply_to(edit state, command))
+  }
+
   replies
 }
 
@@ -20,6 +28,10 @@ fn reply_to(edit state: State, command: Command) -> Text {
 }
 
 fn apply(edit state: State, command: Command) -> Ack fails Rejection {
+  claim state.keeps_results_of(old state)
+  claim state.keeps_ended_builds_of(old state)
+  claim if fails { identical(state, old state) }
+
   match command {
     :open(build, plan) => state.open(build, plan)
     :list(build, test_name) => state.list(build, test_name)

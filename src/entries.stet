@@ -48,7 +48,13 @@ pub fn Entry.record(edit self, id: ResultId, outcome: Outcome, earlier: Earlier)
   @earlier = earlier
 }
 
+pub spec fn Entry.has(self, outcome: Outcome) -> Bool {
+  any _, known in @results { known == outcome }
+}
+
 pub fn Entry.count(self, outcome: Outcome) -> Size {
+  claim (result > 0) == @has(outcome)
+
   @results.count((_, known) => known == outcome)
 }
 
@@ -56,6 +62,16 @@ pub fn Entry.count(self, outcome: Outcome) -> Size {
 pub type Finding = passed | skipped | flaky | new | longstanding | missing
 
 pub fn Entry.finding(self) -> Finding {
+  claim (result is :missing) == @results.is_empty()
+
+  // A test that ran in this build is flaky exactly if it has given both answers.
+  spec has_passed = @has(:pass) or @earlier.on_this_revision.has_passed
+  spec has_failed = @has(:failure) or @earlier.on_this_revision.has_failed
+  claim (result is :flaky) == ((@has(:pass) or @has(:failure)) and has_passed and has_failed)
+
+  // A real breakage is never hidden, and a test that has passed is never blamed for one.
+  claim (result is :new | :longstanding) == (@has(:failure) and not has_passed)
+
   if @results.is_empty() { return :missing }
   seen = @earlier.on_this_revision
   match (@count(:pass) > 0, @count(:failure) > 0) {

@@ -52,12 +52,39 @@ pub State is saved_state.Stored {
       new_entry is some(now) and was.results.all((id, outcome) => now.results.get(id) == outcome)
     })
 
-    tx.guard_rule("a listed test or a result is never changed or removed", keeps_results)
+    kept_results =
+      tx.keeps_rule("a listed test or a result is never changed or removed", keeps_results)
+    proved require kept_results
 
     ended_are_fixed = after.builds.all_old_rows(before.builds, build => not build.has_ended)
       and after.entries.all_changes(before.entries, ((id, _), _, _) => not before.has_ended(id))
       and after.departed.all_changes(before.departed, ((id, _), _, _) => not before.has_ended(id))
-    tx.guard_rule("nothing changes in a build that has ended", ended_are_fixed)
+    kept_ended = tx.keeps_rule("nothing changes in a build that has ended", ended_are_fixed)
+    proved require kept_ended
+  }
+}
+
+// The two rules above, as claims state them.
+pub spec fn State.keeps_results_of(self, before: State) -> Bool {
+  every id: Name, name: TestName {
+    if before.entries.row((id, name)) is some(was) {
+      @entries.row((id, name)) is some(now)
+        and every result_id, outcome in was.results { now.results.get(result_id) == outcome }
+    }
+  }
+}
+
+pub spec fn State.keeps_ended_builds_of(self, before: State) -> Bool {
+  every id: Name {
+    if before.builds.row(id)?.has_ended == true {
+      identical(@builds.row(id), before.builds.row(id))
+        and every name: TestName {
+          identical(@entries.row((id, name)), before.entries.row((id, name)))
+        }
+        and every worker: Name {
+          @departed.row((id, worker)) == before.departed.row((id, worker))
+        }
+    }
   }
 }
 
@@ -129,6 +156,25 @@ pub fn State.record(
   result_id: ResultId,
   outcome: Outcome,
 ) -> Ack {
+  // **Counted once.** A result that's already here is confirmed, and changes no test's results.
+  spec key = (id, test_name)
+  spec known = (old @entries).row(key)?.results.get(result_id)
+  claim if known is not none {
+    identical(@entries, old @entries) and identical(@history, old @history)
+  }
+
+  claim if known == outcome and (old @builds).row(id)?.is_sealed == true {
+    succeeds and result is :duplicate
+  }
+
+  // Whatever is confirmed is here afterward, and no other result is added or changed.
+  claim if succeeds { @entries.row(key)?.results.get(result_id) == outcome }
+  claim @entries.differs_only_at(old @entries, key)
+  claim every other: ResultId {
+    other == result_id
+      or @entries.row(key)?.results.get(other) == (old @entries).row(key)?.results.get(other)
+  }
+
   var build = @build(id), entry = @entry_to_run(id, test_name)
   if entry.has_result(result_id, outcome) { return @hear_repeat(id, result_id.worker) }
   if @refusal(id, result_id.worker) is some(reason) { fail reason }
@@ -241,7 +287,11 @@ pub fn State.pulses(self) -> List<Pulse> {
 
 // Gives up on a silent worker or build, unless it has been heard from since this pulse.
 pub fn State.give_up(edit self, pulse: Pulse) {
+  claim @keeps_results_of(old self)
+  claim @keeps_ended_builds_of(old self)
+
   id = pulse.build
+  if @has_ended(id) { return }
   if pulse.worker is some(worker) {
     if @working.get((id, worker))?.activity != pulse.activity { return }
     @depart(id, worker, :lost)

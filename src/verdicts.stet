@@ -1,6 +1,6 @@
 // Works out what readers are told about a build.
 import ./builds { Build }
-import ./entries { Finding }
+import ./entries { Entry, Finding }
 import ./replies { Rejection }
 import ./state { State }
 import ./words { Name, TestName }
@@ -32,12 +32,43 @@ fn Tally.add(edit self, finding: Finding) {
   }
 }
 
+// The test has a result, and if it failed in this build then it passed in it too.
+spec fn is_in_order(entry: Entry) -> Bool {
+  not entry.results.is_empty() and if entry.has(:failure) { entry.has(:pass) }
+}
+
 // This reads every test and doesn't trust the build's counters, so that a slip in those can't make
 // a build pass.
 pub fn summarize(state: State, id: Name) -> Summary fails Rejection {
+  claim succeeds == (state.builds.row(id) is not none)
+
+  // **Passing.** A build passes exactly when it was sealed, has ended, and every test is in order.
+  claim if succeeds {
+    (result.status is :passed)
+      == (state.builds.row(id) is some(ended)
+        and ended.is_sealed
+        and ended.has_ended
+        and every name: TestName {
+          if state.entries.row((id, name)) is some(listed) { is_in_order(listed) }
+        })
+  }
+
   build = state.build(id)
   var tally = Tally {}, has_failure = false
   for row in state.entries.all().under(id) {
+    invariant tally.missing >= 0
+    invariant if tally.missing == 0 and not has_failure {
+      every name: TestName {
+        if state.entries.row((id, name)) is some(listed) {
+          is_in_order(listed) or _rest.rows_left().has((id, name))
+        }
+      }
+    } else {
+      any name: TestName {
+        state.entries.row((id, name)) is some(listed) and not is_in_order(listed)
+      }
+    }
+
     entry = row.value()
     tally.add(entry.finding())
     if entry.fails_build() { has_failure = true }

@@ -5,7 +5,7 @@
 import tasks
 import server/rules
 import server/store
-import ./state { database, Pulse }
+import ./state { database, Pulse, State }
 
 const pulses_per_change = 1_000
 
@@ -34,8 +34,17 @@ fn tick(edit silent_seconds: Map<Pulse, Int>) {
   })
 
   for batch in overdue.chunks(pulses_per_change) {
-    database.change(rules.no_caller(), (state, _) => {
-      for pulse in batch { state.give_up(pulse) }
-    })
+    database.change(rules.no_caller(), (state, _) => give_up_all(edit state, batch))
+  }
+}
+
+fn give_up_all(edit state: State, pulses: [Pulse]) {
+  claim state.keeps_results_of(old state)
+  claim state.keeps_ended_builds_of(old state)
+
+  for pulse in pulses {
+    invariant state.keeps_results_of(old state) and state.keeps_ended_builds_of(old state)
+
+    state.give_up(pulse)
   }
 }
