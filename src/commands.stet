@@ -1,18 +1,19 @@
 // Carries out the commands that write. Nothing here waits, so its tests need no fakes.
 import ./protocol { Command }
 import ./replies { Ack, Rejection }
-import ./state { State }
+import ./state { State, step_may_follow }
 
 // Returns a line of reply for each command.
 pub fn run(edit state: State, batch: [Command]) -> Text {
-  claim state.keeps_results_of(old state)
-  claim state.keeps_ended_builds_of(old state)
+  claim state.may_follow(old state)
 
   var replies = ""
   for command in batch {
-    invariant state.keeps_results_of(old state) and state.keeps_ended_builds_of(old state)
+    invariant state.may_follow(old state)
 
+    spec before = state
     replies.add(reply_to(edit state, command))
+    proof step_may_follow(before, state)
   }
 
   replies
@@ -20,6 +21,8 @@ pub fn run(edit state: State, batch: [Command]) -> Text {
 
 // A batch is saved even if some of it is rejected, so each command checks before it edits.
 fn reply_to(edit state: State, command: Command) -> Text {
+  claim state.is_step_from(old state)
+
   ack = apply(edit state, command) catch reason { return "ERR {reason.name}\n" }
   match ack {
     :accepted => "OK\n"
@@ -28,8 +31,7 @@ fn reply_to(edit state: State, command: Command) -> Text {
 }
 
 fn apply(edit state: State, command: Command) -> Ack fails Rejection {
-  claim state.keeps_results_of(old state)
-  claim state.keeps_ended_builds_of(old state)
+  claim state.is_step_from(old state)
   claim if fails { identical(state, old state) }
 
   match command {

@@ -1,7 +1,7 @@
 // What a build knows about one of its listed tests: who has it, and what they reported.
 import server/store
 import ./history { Earlier }
-import ./replies { Ack, Rejection }
+import ./replies { Rejection }
 import ./words { Attempt, Name, Outcome }
 
 const max_workers_per_test = 100

@@ -39,6 +39,8 @@ fn key_of(build: Build, test_name: TestName) -> HistoryKey {
 }
 
 pub fn History.earlier(self, build: Build, test_name: TestName) -> Earlier {
+  claim result.on_this_revision == (@seen.row(key_of(build, test_name)) else Seen {})
+
   Earlier {
     on_this_revision: @seen.get(key_of(build, test_name)) else Seen {},
     was_broken: @was_broken(build, test_name),

@@ -1,9 +1,11 @@
 // The stored data, and the changes that can be made to it.
+part invariants
+
 import server/saved_state
 import server/store
 import ./builds { Build, Plan }
 import ./entries { Entry, ResultId }
-import ./history { History }
+import ./history { History, Seen }
 import ./replies { Ack, Rejection }
 import ./words { Name, Outcome, Seconds, TestCount, TestName }
 
@@ -61,29 +63,9 @@ pub State is saved_state.Stored {
       and after.departed.all_changes(before.departed, ((id, _), _, _) => not before.has_ended(id))
     kept_ended = tx.keeps_rule("nothing changes in a build that has ended", ended_are_fixed)
     proved require kept_ended
-  }
-}
 
-// The two rules above, as claims state them.
-pub spec fn State.keeps_results_of(self, before: State) -> Bool {
-  every id: Name, name: TestName {
-    if before.entries.row((id, name)) is some(was) {
-      @entries.row((id, name)) is some(now)
-        and every result_id, outcome in was.results { now.results.get(result_id) == outcome }
-    }
-  }
-}
-
-pub spec fn State.keeps_ended_builds_of(self, before: State) -> Bool {
-  every id: Name {
-    if before.builds.row(id)?.has_ended == true {
-      identical(@builds.row(id), before.builds.row(id))
-        and every name: TestName {
-          identical(@entries.row((id, name)), before.entries.row((id, name)))
-        }
-        and every worker: Name {
-          @departed.row((id, worker)) == before.departed.row((id, worker))
-        }
+    if not tx.skips_proof {
+      proved require if before.is_truthful() { after.is_truthful() }
     }
   }
 }
@@ -97,6 +79,9 @@ pub fn State.has_ended(self, id: Name) -> Bool { @builds.get(id)?.has_ended == t
 // ## Setting up a build
 
 pub fn State.open(edit self, id: Name, plan: Plan) -> Ack {
+  claim @is_step_from(old self)
+  claim if fails { identical(self, old self) }
+
   if @builds.get(id) is some(build) {
     if build.plan != plan { fail Rejection.conflict }
     return :duplicate
@@ -109,6 +94,9 @@ pub fn State.open(edit self, id: Name, plan: Plan) -> Ack {
 }
 
 pub fn State.list(edit self, id: Name, test_name: TestName) -> Ack {
+  claim @is_step_from(old self)
+  claim if fails { identical(self, old self) }
+
   var build = @build(id)
   if @entries.has((id, test_name)) { return :duplicate }
   if build.has_ended { fail Rejection.ended }
@@ -124,6 +112,9 @@ pub fn State.list(edit self, id: Name, test_name: TestName) -> Ack {
 
 // The count catches a LIST that was lost or refused, which would let the build pass without a test.
 pub fn State.seal(edit self, id: Name, count: TestCount) -> Ack {
+  claim @is_step_from(old self)
+  claim if fails { identical(self, old self) }
+
   var build = @build(id)
   if count != build.listed { fail Rejection.count }
   if build.is_sealed { return :duplicate }
@@ -139,6 +130,9 @@ pub fn State.seal(edit self, id: Name, count: TestCount) -> Ack {
 // A worker joins a build by its first command, and each one shows that it's alive.
 
 pub fn State.assign(edit self, id: Name, worker: Name, test_name: TestName) -> Ack {
+  claim @is_step_from(old self)
+  claim if fails { identical(self, old self) }
+
   var entry = @entry_to_run(id, test_name)
   if entry.workers.has(worker) { return @hear_repeat(id, worker) }
   if @refusal(id, worker) is some(reason) { fail reason }
@@ -156,6 +150,9 @@ pub fn State.record(
   result_id: ResultId,
   outcome: Outcome,
 ) -> Ack {
+  claim @is_step_from(old self)
+  claim if fails { identical(self, old self) }
+
   // **Counted once.** A result that's already here is confirmed, and changes no test's results.
   spec key = (id, test_name)
   spec known = (old @entries).row(key)?.results.get(result_id)
@@ -185,16 +182,31 @@ pub fn State.record(
   @entries.put((id, test_name), entry)
   @builds.put(id, build)
   @hear_from(id, result_id.worker)
+  prove @entries.row(key) is some(saved) and saved.results.get(result_id) == outcome
+  proof result_is_a_run(self, id, test_name, result_id, outcome)
+  prove (old @builds).row(id) is some(was)
+    and @has_run(was.plan.suite, was.plan.revision, test_name, outcome)
+  prove @keeps_results_of(old self)
+  prove @keeps_ended_builds_of(old self)
+  prove @keeps_plans_of(old self)
+  prove @adds_only_runs_to(old self)
+  prove @copies_only_history_of(old self)
   :accepted
 }
 
 pub fn State.ping(edit self, id: Name, worker: Name) -> Ack {
+  claim @is_step_from(old self)
+  claim if fails { identical(self, old self) }
+
   if @refusal(id, worker) is some(reason) { fail reason }
   @hear_from(id, worker)
   :accepted
 }
 
 pub fn State.finish(edit self, id: Name, worker: Name) -> Ack {
+  claim @is_step_from(old self)
+  claim if fails { identical(self, old self) }
+
   if @departed.get((id, worker)) == :done { return :duplicate }
   if @refusal(id, worker) is some(reason) { fail reason }
   @depart(id, worker, :done)
@@ -223,6 +235,8 @@ fn State.refusal(self, id: Name, worker: Name) -> Rejection? {
 }
 
 fn State.hear_from(edit self, id: Name, worker: Name) {
+  claim @only_moves_workers(old self, id)
+
   if not @working.has((id, worker)) { @departed.remove((id, worker)) }
   activity = @note_activity(id)
   @working.put((id, worker), AtWork { activity })
@@ -242,6 +256,8 @@ fn State.hear_repeat(edit self, id: Name, worker: Name) -> Ack {
 }
 
 fn State.depart(edit self, id: Name, worker: Name, departure: Departure) {
+  claim @only_moves_workers(old self, id)
+
   @working.remove((id, worker))
   @departed.put((id, worker), departure)
   _ = @note_activity(id)
@@ -251,8 +267,16 @@ fn State.depart(edit self, id: Name, worker: Name, departure: Departure) {
 
 // Ends the build as it stands. Any workers that are still at work count as lost.
 pub fn State.close(edit self, id: Name) -> Ack {
+  claim @is_step_from(old self)
+  claim if fails { identical(self, old self) }
+
   if @build(id).has_ended { return :duplicate }
-  for (_, worker) in @working.all().under(id).keys() { @depart(id, worker, :lost) }
+  for (_, worker) in @working.all().under(id).keys() {
+    invariant @only_moves_workers(old self, id)
+
+    @depart(id, worker, :lost)
+  }
+
   @end(id)
   :accepted
 }
@@ -287,8 +311,7 @@ pub fn State.pulses(self) -> List<Pulse> {
 
 // Gives up on a silent worker or build, unless it has been heard from since this pulse.
 pub fn State.give_up(edit self, pulse: Pulse) {
-  claim @keeps_results_of(old self)
-  claim @keeps_ended_builds_of(old self)
+  claim @is_step_from(old self)
 
   id = pulse.build
   if @has_ended(id) { return }

@@ -5,7 +5,7 @@
 import tasks
 import server/rules
 import server/store
-import ./state { database, Pulse, State }
+import ./state { database, Pulse, State, step_may_follow }
 
 const pulses_per_change = 1_000
 
@@ -39,12 +39,13 @@ fn tick(edit silent_seconds: Map<Pulse, Int>) {
 }
 
 fn give_up_all(edit state: State, pulses: [Pulse]) {
-  claim state.keeps_results_of(old state)
-  claim state.keeps_ended_builds_of(old state)
+  claim state.may_follow(old state)
 
   for pulse in pulses {
-    invariant state.keeps_results_of(old state) and state.keeps_ended_builds_of(old state)
+    invariant state.may_follow(old state)
 
+    spec before = state
     state.give_up(pulse)
+    proof step_may_follow(before, state)
   }
 }
