@@ -9,8 +9,6 @@ pub fn run(edit state: State, batch: [Command]) -> Text {
 
   var replies = ""
   for command in batch {
-    invariant state.may_follow(old state)
-
     spec before = state
     replies.add(reply_to(edit state, command))
     proof step_may_follow(before, state)

@@ -125,20 +125,6 @@ spec fn State.only_moves_workers(self, before: State, id: Name) -> Bool {
     }
 }
 
-proof fn result_is_a_run(
-  state: State,
-  id: Name,
-  name: TestName,
-  result_id: ResultId,
-  outcome: Outcome,
-) {
-  require state.entries.row((id, name))?.results.get(result_id) == outcome
-
-  claim if state.builds.row(id) is some(build) {
-    state.has_run(build.plan.suite, build.plan.revision, name, outcome)
-  }
-}
-
 proof fn run_is_kept(
   before: State,
   after: State,

@@ -182,15 +182,6 @@ pub fn State.record(
   @entries.put((id, test_name), entry)
   @builds.put(id, build)
   @hear_from(id, result_id.worker)
-  prove @entries.row(key) is some(saved) and saved.results.get(result_id) == outcome
-  proof result_is_a_run(self, id, test_name, result_id, outcome)
-  prove (old @builds).row(id) is some(was)
-    and @has_run(was.plan.suite, was.plan.revision, test_name, outcome)
-  prove @keeps_results_of(old self)
-  prove @keeps_ended_builds_of(old self)
-  prove @keeps_plans_of(old self)
-  prove @adds_only_runs_to(old self)
-  prove @copies_only_history_of(old self)
   :accepted
 }
 

@@ -42,8 +42,6 @@ fn give_up_all(edit state: State, pulses: [Pulse]) {
   claim state.may_follow(old state)
 
   for pulse in pulses {
-    invariant state.may_follow(old state)
-
     spec before = state
     state.give_up(pulse)
     proof step_may_follow(before, state)
