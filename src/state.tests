@@ -52,3 +52,42 @@ test "a worker that speaks just before the watchdog acts isn't lost, and its bui
   state.give_up(build_pulse)
   expect not state.has_ended("b")
 }
+
+// ## Quotas
+
+test "a list has at most a million tests" {
+  var state = State.new()
+  _ = state.open("b", Plan { suite: "app", revision: "r1", timeout: 60 })
+  _ = state.builds.update("b", build => { build.listed = 999_999 })
+  expect state.list("b", "last") == :accepted
+  expect state.list("b", "too many") fails :quota
+  expect state.seal("b", 1_000_000) == :accepted
+}
+
+test "at most 10,000 builds are open, and ending one makes room" {
+  set_time_limit(120s)
+  var state = State.new()
+  plan = Plan { suite: "app", revision: "r1", timeout: 60 }
+  for n in 0..10_000 { _ = state.open("b{n}", plan) }
+  expect state.open("next", plan) fails :quota
+  _ = state.close("b0")
+  expect state.open("next", plan) == :accepted
+}
+
+test "a build has at most 10,000 workers, and a lost one keeps its place" {
+  set_time_limit(120s)
+  var state = running_state()
+  state.give_up(state.pulses()[0])
+  for n in 1..10_000 { _ = state.ping("b", "w{n}") }
+  expect state.ping("b", "stranger") fails :quota
+  expect state.ping("b", "w") == :accepted
+}
+
+test "at most 100,000 workers are at work" {
+  set_time_limit(120s)
+  var state = running_state()
+  for n in 1..100_000 { state.working.put(("other", "w{n}"), AtWork { activity: 0 }) }
+  expect state.ping("b", "next") fails :quota
+  expect state.finish("b", "w") == :accepted
+  expect state.ping("b", "next") == :accepted
+}
