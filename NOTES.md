@@ -14,3 +14,18 @@
 4. A result that got `OK` is never lost or changed, even by a crash.
 5. Once a build has ended, its verdict never changes.
 6. A dead worker can't keep a build from ending, and a build doesn't end by itself while a live worker is at work.
+
+## Other rules
+- A suite's revisions are ordered by when each was first opened. The server knows nothing of their ancestry.
+- "Earlier runs" are the results that the server had when the test's latest result in this build arrived. So of two builds that run at once, only the later to report a test is compared with the other.
+- A test that was flaky on the previous revision, and only fails on this one, is a new failure.
+- A test that was skipped or never ran on a revision is compared with the revision before that.
+- A second outcome for the same attempt is refused, and the first stands.
+- A result is refused unless the test is listed and that worker announced it. A refused result has no effect on the verdict.
+- Only silence makes a worker lost, and a dropped connection doesn't. Any command of its own that gets `OK` or `OK duplicate` shows that it's alive.
+- Silence is counted only while the server runs, and starts again after a restart.
+- `CLOSE` counts the workers that are still at work as lost. A lost worker doesn't fail a build by itself.
+- A build that's never sealed ends as `incomplete` after a timeout with no new `LIST`.
+- A list can't be empty, and a build's name can't be used again.
+- A last line with no line ending is dropped, since a dying worker may have cut it short.
+- A connection that's silent for an hour is closed.

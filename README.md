@@ -1,3 +1,93 @@
 # Sharded test result collector
 
 A TCP server that gathers test results from parallel workers, decides when a build is complete, and tells flaky tests from real breakages.
+
+    stet build
+    tmp/main --listen 127.0.0.1:7000 --data data
+
+From another shell, this plays a whole build. Usually each worker has a connection of its own.
+
+    exec 3<>/dev/tcp/127.0.0.1/7000
+    cat >&3 <<END
+    OPEN b1 shop 4f2a9c 60
+    LIST b1 cart adds up
+    LIST b1 login works
+    LIST b1 search sorts
+    SEAL b1 3
+    ASSIGN b1 w1 cart adds up
+    ASSIGN b1 w1 login works
+    ASSIGN b1 w2 search sorts
+    RESULT b1 w1 1 fail cart adds up
+    RESULT b1 w1 1 fail login works
+    RESULT b1 w1 2 pass login works
+    DONE b1 w1
+    CLOSE b1
+    VERDICT b1
+    END
+    sed '/^END$/q' <&3
+
+After an `OK` for each command, it prints:
+
+    OK failed listed=3 passed=0 new=1 longstanding=0 flaky=1 missing=1 skipped=0 lost=1
+    new 0 1 cart adds up
+    flaky 1 1 login works
+    missing 0 0 search sorts
+    lost w2
+    END
+
+## The protocol
+A request is a line of UTF-8, with one space between its fields. A test's name comes last, and may have spaces. You can stream requests without waiting, as long as you read the replies, which come in order.
+
+| Who | Request | Meaning |
+|-|-|-|
+| CI | `OPEN build suite revision timeout` | Starts a build. It's compared with the suite's other builds, so use a suite for each branch and platform. |
+| CI | `LIST build test` | Adds a test to the full list. |
+| CI | `SEAL build count` | Says that the list is whole, and has that many tests. Workers can then start. |
+| CI | `CLOSE build` | Ends the build now, as it stands. This is optional. |
+| Worker | `ASSIGN build worker test` | Announces a test that this worker will run. |
+| Worker | `RESULT build worker attempt outcome test` | Reports `pass`, `fail` or `skip`. Number a test's attempts from 1. |
+| Worker | `PING build worker` | Shows that it's alive during a long test. |
+| Worker | `DONE build worker` | Says that it has nothing more to report. |
+| Reader | `VERDICT build [seconds]` | Gets the verdict, after waiting up to that long for the build to end. |
+| Reader | `STATUS build [seconds]` | The same, but just the first line. |
+
+A command's reply is `OK` once it's on disk, `OK duplicate` if the server already had it, or `ERR word`. src/replies.stet explains the words of a rejected command, which changes nothing. **If a connection drops, connect again and resend whatever you're unsure of.** A result is identified by its build, test, worker and attempt, so a worker that starts over needs a new name or new attempt numbers.
+
+These replies close the connection: `ERR unknown` (not a command), `ERR long` (over 2,048 bytes), `ERR denied` (no good token), `ERR busy` (overloaded) and `ERR down` (the store failed). After the last two, wait a moment and resend.
+
+Anyone who can connect can do anything, unless you set `TOKENS` to pairs such as `ci:SECRET,farm:SECRET2`. A connection then has to begin with `AUTH SECRET`. All tokens have the same rights, and there's no TLS, so keep the server on a private network.
+
+## When a build ends
+- It ends as soon as every listed test has a result and no worker is still at work.
+- A worker that's silent for `timeout` seconds is *lost*. Another can announce its tests, and it can come back itself until the build ends.
+- If tests are missing and nobody is at work, the build waits another `timeout` for a worker, and then ends.
+
+Its status is `listing` or `running` until then. After that it's `failed` if a test failed in it without ever passing in it, or else `incomplete` if a test has no result or the list was never sealed, or else `passed`.
+
+A verdict has a line for each test that didn't simply pass, with its passes and failures in this build, and then one for each lost worker.
+
+| Line | The test |
+|-|-|
+| `new` | has only failed on this revision, and wasn't broken before |
+| `longstanding` | has only failed on this revision, and on the last earlier one that ran it |
+| `flaky` | has both passed and failed on this revision, in this build or with an earlier one |
+| `missing` | has no result |
+| `skipped` | was only skipped |
+
+## Quotas
+A build has up to 1,000,000 tests and 10,000 workers, and a test up to 100 workers and 500 results. At once, 10,000 builds can be open and 100,000 workers at work. A test's name has up to 1,024 bytes, and any other name up to 128 of printable ASCII. A timeout or a wait is 1 to 3,600 seconds.
+
+Builds are kept on disk for good. On a four-core machine, 100 workers reported 100,000 tests in about 6 seconds, and the verdict took 0.3.
+
+## What's proved
+These assume that the library's store does what it claims.
+- A build's status is `passed` exactly when it was sealed and has ended, every listed test has a result, and each one that failed in it also passed in it.
+- A test is found flaky only if builds of the same suite and revision hold both a pass and a failure for it.
+- A resent result is confirmed, and changes neither the results nor the history. A new one adds no result but itself.
+- A rejected command changes nothing.
+- No change removes a listed test, or alters or removes a result. None alters a build that has ended, its tests or its lost workers. These are also checked before each save.
+
+The rest is only tested, much of it against a plain model in src/model.tests. That includes parsing, the verdict's text and counts, telling new from longstanding, noticing every test that's flaky across builds, when a build ends, tokens, and that confirmed results survive a crash. test/load.py runs large builds through the built server.
+
+## The code
+main.stet starts the server, talk.stet handles a connection, and protocol.stet parses its lines. commands.stet applies them to the tables in state.stet, whose rows are in builds.stet, entries.stet and history.stet. verdicts.stet answers readers, watchdog.stet notices silence, and invariants.stet is for the proofs.
