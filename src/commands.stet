@@ -21,6 +21,17 @@ pub fn run(edit state: State, batch: [Command]) -> Text {
 fn reply_to(edit state: State, command: Command) -> Text {
   claim state.is_step_from(old state)
 
+  // **Accepted.** A command gets "OK" exactly if it's new and valid. The quota of open builds comes
+  // from an index on disk, which a proof can't read, so OPEN is left out.
+  claim if command is not :open(..) { (result == "OK\n") == is_new_and_valid(old state, command) }
+
+  // What's confirmed has been done, and anything else has changed nothing.
+  claim if result == "OK\n" or result == "OK duplicate\n" {
+    is_done(state, command)
+  } else {
+    identical(state, old state)
+  }
+
   ack = apply(edit state, command) catch reason { return "ERR {reason.name}\n" }
   match ack {
     :accepted => "OK\n"
@@ -30,7 +41,10 @@ fn reply_to(edit state: State, command: Command) -> Text {
 
 fn apply(edit state: State, command: Command) -> Ack fails Rejection {
   claim state.is_step_from(old state)
-  claim if fails { identical(state, old state) }
+  claim if fails { identical(state, old state) } else { is_done(state, command) }
+  claim if command is not :open(..) {
+    (succeeds and result is :accepted) == is_new_and_valid(old state, command)
+  }
 
   match command {
     :open(build, plan) => state.open(build, plan)
@@ -41,5 +55,34 @@ fn apply(edit state: State, command: Command) -> Ack fails Rejection {
     :ping(build, worker) => state.ping(build, worker)
     :finish(build, worker) => state.finish(build, worker)
     :close(build) => state.close(build)
+  }
+}
+
+spec fn is_new_and_valid(state: State, command: Command) -> Bool {
+  match command {
+    :open(build, _) => state.builds.row(build) is none
+    :list(build, test_name) => state.can_list(build, test_name)
+    :seal(build, count) => state.can_seal(build, count)
+    :assign(build, worker, test_name) => state.can_assign(build, worker, test_name)
+    :record(build, id, _, test_name) => state.can_record(build, test_name, id)
+    :ping(build, worker) => state.can_work(build, worker)
+    :finish(build, worker) => state.can_finish(build, worker)
+    :close(build) => state.builds.row(build)?.has_ended == false
+  }
+}
+
+spec fn is_done(state: State, command: Command) -> Bool {
+  match command {
+    :open(build, plan) => state.builds.row(build)?.plan == plan
+    :list(build, test_name) => state.entries.row((build, test_name)) is not none
+    :seal(build, count) =>
+      state.builds.row(build) is some(sealed) and sealed.is_sealed and sealed.listed == count
+    :assign(build, worker, test_name) =>
+      state.entries.row((build, test_name))?.workers.has(worker) == true
+    :record(build, id, outcome, test_name) =>
+      state.entries.row((build, test_name))?.results.get(id) == outcome
+    :ping(build, worker) => state.is_at_work(build, worker)
+    :finish(build, worker) => state.departed.row((build, worker)) == :done
+    :close(build) => state.builds.row(build)?.has_ended == true
   }
 }

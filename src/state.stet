@@ -1,5 +1,5 @@
 // The stored data, and the changes that can be made to it.
-part invariants
+part acceptance, invariants
 
 import server/saved_state
 import server/store
@@ -81,6 +81,7 @@ pub fn State.has_ended(self, id: Name) -> Bool { @builds.get(id)?.has_ended == t
 pub fn State.open(edit self, id: Name, plan: Plan) -> Ack {
   claim @is_step_from(old self)
   claim if fails { identical(self, old self) }
+  claim if succeeds { @builds.row(id)?.plan == plan }
 
   if @builds.get(id) is some(build) {
     if build.plan != plan { fail Rejection.conflict }
@@ -96,6 +97,8 @@ pub fn State.open(edit self, id: Name, plan: Plan) -> Ack {
 pub fn State.list(edit self, id: Name, test_name: TestName) -> Ack {
   claim @is_step_from(old self)
   claim if fails { identical(self, old self) }
+  claim (succeeds and result is :accepted) == (old self).can_list(id, test_name)
+  claim if succeeds { @entries.row((id, test_name)) is not none }
 
   var build = @build(id)
   if @entries.has((id, test_name)) { return :duplicate }
@@ -114,6 +117,10 @@ pub fn State.list(edit self, id: Name, test_name: TestName) -> Ack {
 pub fn State.seal(edit self, id: Name, count: TestCount) -> Ack {
   claim @is_step_from(old self)
   claim if fails { identical(self, old self) }
+  claim (succeeds and result is :accepted) == (old self).can_seal(id, count)
+  claim if succeeds {
+    @builds.row(id) is some(now) and now.is_sealed and now.listed == count
+  }
 
   var build = @build(id)
   if count != build.listed { fail Rejection.count }
@@ -132,6 +139,10 @@ pub fn State.seal(edit self, id: Name, count: TestCount) -> Ack {
 pub fn State.assign(edit self, id: Name, worker: Name, test_name: TestName) -> Ack {
   claim @is_step_from(old self)
   claim if fails { identical(self, old self) }
+  claim (succeeds and result is :accepted) == (old self).can_assign(id, worker, test_name)
+  claim if succeeds {
+    @entries.row((id, test_name)) is some(now) and now.workers.has(worker)
+  }
 
   var entry = @entry_to_run(id, test_name)
   if entry.workers.has(worker) { return @hear_repeat(id, worker) }
@@ -152,6 +163,7 @@ pub fn State.record(
 ) -> Ack {
   claim @is_step_from(old self)
   claim if fails { identical(self, old self) }
+  claim (succeeds and result is :accepted) == (old self).can_record(id, test_name, result_id)
 
   // **Counted once.** A result that's already here is confirmed, and changes no test's results.
   spec key = (id, test_name)
@@ -188,6 +200,8 @@ pub fn State.record(
 pub fn State.ping(edit self, id: Name, worker: Name) -> Ack {
   claim @is_step_from(old self)
   claim if fails { identical(self, old self) }
+  claim (succeeds and result is :accepted) == (old self).can_work(id, worker)
+  claim if succeeds { @is_at_work(id, worker) }
 
   if @refusal(id, worker) is some(reason) { fail reason }
   @hear_from(id, worker)
@@ -197,6 +211,8 @@ pub fn State.ping(edit self, id: Name, worker: Name) -> Ack {
 pub fn State.finish(edit self, id: Name, worker: Name) -> Ack {
   claim @is_step_from(old self)
   claim if fails { identical(self, old self) }
+  claim (succeeds and result is :accepted) == (old self).can_finish(id, worker)
+  claim if succeeds { @departed.row((id, worker)) == :done }
 
   if @departed.get((id, worker)) == :done { return :duplicate }
   if @refusal(id, worker) is some(reason) { fail reason }
@@ -212,6 +228,8 @@ fn State.entry_to_run(self, id: Name, test_name: TestName) -> Entry fails Reject
 
 // Returns why this worker can't work on the build, or none if it can.
 fn State.refusal(self, id: Name, worker: Name) -> Rejection? {
+  claim (result is none) == @can_work(id, worker)
+
   build = @builds.get(id) else return :nobuild
   if build.has_ended { return :ended }
   if not build.is_sealed { return :unsealed }
@@ -260,6 +278,8 @@ fn State.depart(edit self, id: Name, worker: Name, departure: Departure) {
 pub fn State.close(edit self, id: Name) -> Ack {
   claim @is_step_from(old self)
   claim if fails { identical(self, old self) }
+  claim (succeeds and result is :accepted) == ((old @builds).row(id)?.has_ended == false)
+  claim if succeeds { @builds.row(id)?.has_ended == true }
 
   if @build(id).has_ended { return :duplicate }
   for (_, worker) in @working.all().under(id).keys() {
