@@ -4,7 +4,8 @@ part of state
 pub spec fn State.may_follow(self, before: State) -> Bool {
   @keeps_results_of(before)
     and @keeps_ended_builds_of(before)
-    and if before.is_truthful() { @is_truthful() }
+    and (if before.is_truthful() { @is_truthful() })
+    and (if before.is_counted() { @is_counted() })
 }
 
 spec fn State.keeps_results_of(self, before: State) -> Bool {
@@ -76,6 +77,7 @@ pub spec fn State.is_step_from(self, before: State) -> Bool {
     and @keeps_plans_of(before)
     and @adds_only_runs_to(before)
     and @copies_only_history_of(before)
+    and @keeps_counts_of(before)
 }
 
 spec fn State.keeps_plans_of(self, before: State) -> Bool {
@@ -108,15 +110,13 @@ spec fn State.copies_only_history_of(self, before: State) -> Bool {
   }
 }
 
-// Nothing has changed but one build's workers and counters.
+// Nothing has changed but one build's workers and its `activity`.
 spec fn State.only_moves_workers(self, before: State, id: Name) -> Bool {
   identical(@entries, before.entries)
     and identical(@history, before.history)
     and @builds.row(id) is some(now)
     and before.builds.row(id) is some(was)
-    and now.plan == was.plan
-    and now.position == was.position
-    and now.has_ended == was.has_ended
+    and now == Build { ..was, activity: now.activity }
     and every other: Name {
       other == id or identical(@builds.row(other), before.builds.row(other))
     }

@@ -1,5 +1,5 @@
 // The stored data, and the changes that can be made to it.
-part acceptance, invariants
+part acceptance, counters, invariants
 
 import server/saved_state
 import server/store
@@ -66,6 +66,7 @@ pub State is saved_state.Stored {
 
     if not tx.skips_proof {
       proved require if before.is_truthful() { after.is_truthful() }
+      proved require if before.is_counted() { after.is_counted() }
     }
   }
 }
