@@ -46,6 +46,13 @@ fn apply(edit state: State, command: Command) -> Ack fails Rejection {
     (succeeds and result is :accepted) == is_new_and_valid(old state, command)
   }
 
+  // **Never early.** Only CLOSE ends a build that isn't complete, or stops another's worker.
+  claim match command {
+    :close(closed) => state.stops_nothing_outside(old state, closed)
+    :finish(finished, leaver) => state.stops_only(old state, finished, leaver)
+    else => state.stops_nothing_since(old state)
+  }
+
   match command {
     :open(build, plan) => state.open(build, plan)
     :list(build, test_name) => state.list(build, test_name)
@@ -67,7 +74,7 @@ spec fn is_new_and_valid(state: State, command: Command) -> Bool {
     :record(build, id, _, test_name) => state.can_record(build, test_name, id)
     :ping(build, worker) => state.can_work(build, worker)
     :finish(build, worker) => state.can_finish(build, worker)
-    :close(build) => state.builds.row(build)?.has_ended == false
+    :close(build) => state.is_open(build)
   }
 }
 
@@ -83,6 +90,6 @@ spec fn is_done(state: State, command: Command) -> Bool {
       state.entries.row((build, test_name))?.results.get(id) == outcome
     :ping(build, worker) => state.is_at_work(build, worker)
     :finish(build, worker) => state.departed.row((build, worker)) == :done
-    :close(build) => state.builds.row(build)?.has_ended == true
+    :close(build) => state.is_ended(build)
   }
 }

@@ -6,6 +6,7 @@ pub spec fn State.may_follow(self, before: State) -> Bool {
     and @keeps_ended_builds_of(before)
     and (if before.is_truthful() { @is_truthful() })
     and (if before.is_counted() { @is_counted() })
+    and (if before.is_on_time() { @is_on_time() })
 }
 
 spec fn State.keeps_results_of(self, before: State) -> Bool {
@@ -78,6 +79,7 @@ pub spec fn State.is_step_from(self, before: State) -> Bool {
     and @adds_only_runs_to(before)
     and @copies_only_history_of(before)
     and @keeps_counts_of(before)
+    and @keeps_time_of(before)
 }
 
 spec fn State.keeps_plans_of(self, before: State) -> Bool {
@@ -121,7 +123,9 @@ spec fn State.only_moves_workers(self, before: State, id: Name) -> Bool {
       other == id or identical(@builds.row(other), before.builds.row(other))
     }
     and every other: Name, worker: Name {
-      other == id or @departed.row((other, worker)) == before.departed.row((other, worker))
+      other == id
+        or (@departed.row((other, worker)) == before.departed.row((other, worker))
+          and @working.row((other, worker)) == before.working.row((other, worker)))
     }
 }
 

@@ -1,5 +1,5 @@
 // The stored data, and the changes that can be made to it.
-part acceptance, counters, invariants
+part acceptance, counters, endings, invariants
 
 import server/saved_state
 import server/store
@@ -67,6 +67,7 @@ pub State is saved_state.Stored {
     if not tx.skips_proof {
       proved require if before.is_truthful() { after.is_truthful() }
       proved require if before.is_counted() { after.is_counted() }
+      proved require if before.is_on_time() { after.is_on_time() }
     }
   }
 }
@@ -80,7 +81,7 @@ pub fn State.has_ended(self, id: Name) -> Bool { @builds.get(id)?.has_ended == t
 // ## Setting up a build
 
 pub fn State.open(edit self, id: Name, plan: Plan) -> Ack {
-  claim @is_step_from(old self)
+  claim @is_step_from(old self), @stops_nothing_since(old self)
   claim if fails { identical(self, old self) }
   claim if succeeds { @builds.row(id)?.plan == plan }
 
@@ -96,7 +97,7 @@ pub fn State.open(edit self, id: Name, plan: Plan) -> Ack {
 }
 
 pub fn State.list(edit self, id: Name, test_name: TestName) -> Ack {
-  claim @is_step_from(old self)
+  claim @is_step_from(old self), @stops_nothing_since(old self)
   claim if fails { identical(self, old self) }
   claim (succeeds and result is :accepted) == (old self).can_list(id, test_name)
   claim if succeeds { @entries.row((id, test_name)) is not none }
@@ -116,7 +117,7 @@ pub fn State.list(edit self, id: Name, test_name: TestName) -> Ack {
 
 // The count catches a LIST that was lost or refused, which would let the build pass without a test.
 pub fn State.seal(edit self, id: Name, count: TestCount) -> Ack {
-  claim @is_step_from(old self)
+  claim @is_step_from(old self), @stops_nothing_since(old self)
   claim if fails { identical(self, old self) }
   claim (succeeds and result is :accepted) == (old self).can_seal(id, count)
   claim if succeeds {
@@ -138,7 +139,7 @@ pub fn State.seal(edit self, id: Name, count: TestCount) -> Ack {
 // A worker joins a build by its first command, and each one shows that it's alive.
 
 pub fn State.assign(edit self, id: Name, worker: Name, test_name: TestName) -> Ack {
-  claim @is_step_from(old self)
+  claim @is_step_from(old self), @stops_nothing_since(old self)
   claim if fails { identical(self, old self) }
   claim (succeeds and result is :accepted) == (old self).can_assign(id, worker, test_name)
   claim if succeeds {
@@ -162,7 +163,7 @@ pub fn State.record(
   result_id: ResultId,
   outcome: Outcome,
 ) -> Ack {
-  claim @is_step_from(old self)
+  claim @is_step_from(old self), @stops_nothing_since(old self)
   claim if fails { identical(self, old self) }
   claim (succeeds and result is :accepted) == (old self).can_record(id, test_name, result_id)
 
@@ -199,7 +200,7 @@ pub fn State.record(
 }
 
 pub fn State.ping(edit self, id: Name, worker: Name) -> Ack {
-  claim @is_step_from(old self)
+  claim @is_step_from(old self), @stops_nothing_since(old self)
   claim if fails { identical(self, old self) }
   claim (succeeds and result is :accepted) == (old self).can_work(id, worker)
   claim if succeeds { @is_at_work(id, worker) }
@@ -214,11 +215,11 @@ pub fn State.finish(edit self, id: Name, worker: Name) -> Ack {
   claim if fails { identical(self, old self) }
   claim (succeeds and result is :accepted) == (old self).can_finish(id, worker)
   claim if succeeds { @departed.row((id, worker)) == :done }
+  claim @stops_only(old self, id, worker)
 
   if @departed.get((id, worker)) == :done { return :duplicate }
   if @refusal(id, worker) is some(reason) { fail reason }
-  @depart(id, worker, :done)
-  @end_if_complete(id)
+  @leave(id, worker, :done)
   :accepted
 }
 
@@ -246,6 +247,7 @@ fn State.refusal(self, id: Name, worker: Name) -> Rejection? {
 
 fn State.hear_from(edit self, id: Name, worker: Name) {
   claim @only_moves_workers(old self, id)
+  claim @is_at_work(id, worker) and @working.differs_only_at(old @working, (id, worker))
 
   if not @working.has((id, worker)) { @departed.remove((id, worker)) }
   activity = @note_activity(id)
@@ -267,6 +269,8 @@ fn State.hear_repeat(edit self, id: Name, worker: Name) -> Ack {
 
 fn State.depart(edit self, id: Name, worker: Name, departure: Departure) {
   claim @only_moves_workers(old self, id)
+  claim not @is_at_work(id, worker) and @working.differs_only_at(old @working, (id, worker))
+  claim @departed.row((id, worker)) == departure
 
   @working.remove((id, worker))
   @departed.put((id, worker), departure)
@@ -279,12 +283,17 @@ fn State.depart(edit self, id: Name, worker: Name, departure: Departure) {
 pub fn State.close(edit self, id: Name) -> Ack {
   claim @is_step_from(old self)
   claim if fails { identical(self, old self) }
-  claim (succeeds and result is :accepted) == ((old @builds).row(id)?.has_ended == false)
-  claim if succeeds { @builds.row(id)?.has_ended == true }
+  claim (succeeds and result is :accepted) == (old self).is_open(id)
+  claim if succeeds { @is_ended(id) }
+  claim @stops_nothing_outside(old self, id)
 
   if @build(id).has_ended { return :duplicate }
-  for (_, worker) in @working.all().under(id).keys() {
+  keys = @working.all().under(id).keys()
+  for done, (_, worker) in keys {
     invariant @only_moves_workers(old self, id)
+    invariant every other: Name {
+      if @is_at_work(id, other) { keys[done..].has((id, other)) }
+    }
 
     @depart(id, worker, :lost)
   }
@@ -297,7 +306,16 @@ fn State.end(edit self, id: Name) {
   _ = @builds.update(id, build => { build.has_ended = true })
 }
 
-fn State.end_if_complete(edit self, id: Name) {
+// The last worker to leave a build ends it, if every test has a result.
+fn State.leave(edit self, id: Name, worker: Name, departure: Departure) {
+  proved require @is_open(id)
+  claim @is_step_from(old self), @stops_only(old self, id, worker)
+  claim not @is_at_work(id, worker) and @departed.row((id, worker)) == departure
+
+  @depart(id, worker, departure)
+  prove @keeps_counts_of(old self)
+  proof count_shows_idleness(self, id)
+  proof if (old self).is_counted() { counters_show_completion(self, id) }
   if @builds.get(id) is some(build) and build.is_complete(@working.count_under(id)) { @end(id) }
 }
 
@@ -325,13 +343,25 @@ pub fn State.pulses(self) -> List<Pulse> {
 pub fn State.give_up(edit self, pulse: Pulse) {
   claim @is_step_from(old self)
 
+  // **Silence.** A silent worker is lost, and a silent build with no worker at work ends. If it has
+  // been heard from since, nothing changes.
+  claim if not (old self).is_latest(pulse) {
+    identical(self, old self)
+  } else if pulse.worker is some(silent) {
+    not @is_at_work(pulse.build, silent)
+      and @departed.row((pulse.build, silent)) == :lost
+      and @stops_only(old self, pulse.build, silent)
+  } else {
+    @is_ended(pulse.build) and @stops_nothing_outside(old self, pulse.build)
+  }
+
   id = pulse.build
-  if @has_ended(id) { return }
+  build = @builds.get(id) else return
+  if build.has_ended { return }
   if pulse.worker is some(worker) {
     if @working.get((id, worker))?.activity != pulse.activity { return }
-    @depart(id, worker, :lost)
-    @end_if_complete(id)
-  } else if @builds.get(id)?.activity == pulse.activity {
+    @leave(id, worker, :lost)
+  } else if build.activity == pulse.activity and @working.count_under(id) == 0 {
     @end(id)
   }
 }

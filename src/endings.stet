@@ -1,0 +1,99 @@
+// When a build ends, and when a worker is lost. This is only for proofs.
+part of state
+
+pub spec fn State.is_open(self, id: Name) -> Bool { @builds.row(id)?.has_ended == false }
+
+pub spec fn State.is_ended(self, id: Name) -> Bool { @builds.row(id)?.has_ended == true }
+
+pub spec fn State.is_idle(self, id: Name) -> Bool {
+  every worker: Name { not @is_at_work(id, worker) }
+}
+
+// Nothing is left to wait for. This goes by the tests themselves, and not by the counters.
+pub spec fn State.is_complete(self, id: Name) -> Bool {
+  @builds.row(id)?.is_sealed == true and @is_idle(id) and every name: TestName {
+    if @entries.row((id, name)) is some(entry) { not entry.results.is_empty() }
+  }
+}
+
+// What ending on time rests on. It goes by the counters, as the code does.
+spec fn State.is_on_time(self) -> Bool {
+  opaque
+  every id: Name { @is_on_time_for(id) }
+}
+
+spec fn State.is_on_time_for(self, id: Name) -> Bool {
+  build = @builds.row(id) else return @is_idle(id)
+  if not build.is_sealed { return build.reported == 0 and @is_idle(id) }
+  if build.has_ended { @is_idle(id) } else { build.reported != build.listed or not @is_idle(id) }
+}
+
+spec fn State.keeps_time_of(self, before: State) -> Bool {
+  every id: Name {
+    if before.is_on_time_for(id) { @is_on_time_for(id) }
+  }
+}
+
+pub proof fn new_state_is_on_time() { claim State.new().is_on_time() }
+
+proof fn count_shows_idleness(state: State, id: Name) {
+  claim state.is_idle(id) == (state.working.count_in(:under(id)) == 0)
+}
+
+proof fn counters_show_completion(state: State, id: Name) {
+  require state.is_counted()
+
+  claim state.is_complete(id)
+    == (state.builds.row(id) is some(build)
+      and build.is_sealed
+      and build.reported == build.listed
+      and state.is_idle(id))
+}
+
+// **Never late.** A build is never left open once it's complete, and one that has ended has no
+// worker at work.
+pub proof fn complete_build_has_ended(state: State, id: Name) {
+  require state.is_counted(), state.is_on_time()
+
+  claim if state.is_complete(id) { state.is_ended(id) }
+  claim if state.is_ended(id) { state.is_idle(id) }
+
+  counters_show_completion(state, id)
+}
+
+// If the build was open it still is, and so far as its workers were at work they still are.
+spec fn State.carries_on(self, before: State, id: Name) -> Bool {
+  @is_ended(id) == before.is_ended(id) and every worker: Name {
+    if before.is_at_work(id, worker) { @is_at_work(id, worker) }
+  }
+}
+
+pub spec fn State.stops_nothing_since(self, before: State) -> Bool {
+  every id: Name { @carries_on(before, id) }
+}
+
+pub spec fn State.stops_nothing_outside(self, before: State, id: Name) -> Bool {
+  every other: Name { other == id or @carries_on(before, other) }
+}
+
+// No worker but this one has left. If its build has ended, that's because it's now complete.
+pub spec fn State.stops_only(self, before: State, id: Name, worker: Name) -> Bool {
+  @stops_nothing_outside(before, id)
+    and every other: Name {
+      other == worker or @is_at_work(id, other) == before.is_at_work(id, other)
+    }
+    and if @is_ended(id) and not before.is_ended(id) {
+      @is_idle(id) and if before.is_counted() { @is_complete(id) }
+    }
+}
+
+// The pulse is the latest sign of life from its worker, or from its build if that's idle.
+pub spec fn State.is_latest(self, pulse: Pulse) -> Bool {
+  @builds.row(pulse.build) is some(build)
+    and not build.has_ended
+    and if pulse.worker is some(worker) {
+      @working.row((pulse.build, worker))?.activity == pulse.activity
+    } else {
+      build.activity == pulse.activity and @is_idle(pulse.build)
+    }
+}
