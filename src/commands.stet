@@ -2,6 +2,7 @@
 import ./protocol { Command }
 import ./replies { Ack, Rejection }
 import ./state { State, step_may_follow }
+import ./words { Name }
 
 // Returns a line of reply for each command.
 pub fn run(edit state: State, batch: [Command]) -> Text {
@@ -53,6 +54,11 @@ fn apply(edit state: State, command: Command) -> Ack fails Rejection {
     else => state.stops_nothing_since(old state)
   }
 
+  // A worker's command shows that it's alive, even if it's a resend.
+  claim if succeeds and sender(command) is some((job, name)) and (old state).can_work(job, name) {
+    state.has_heard_since(old state, job, name)
+  }
+
   match command {
     :open(build, plan) => state.open(build, plan)
     :list(build, test_name) => state.list(build, test_name)
@@ -91,5 +97,14 @@ spec fn is_done(state: State, command: Command) -> Bool {
     :ping(build, worker) => state.is_at_work(build, worker)
     :finish(build, worker) => state.departed.row((build, worker)) == :done
     :close(build) => state.is_ended(build)
+  }
+}
+
+// The build and the worker, if the command is from one that means to go on working.
+spec fn sender(command: Command) -> (Name, Name)? {
+  match command {
+    :assign(build, worker, _) | :ping(build, worker) => (build, worker)
+    :record(build, id, _, _) => (build, id.worker)
+    :open(..) | :list(..) | :seal(..) | :finish(..) | :close(_) => none
   }
 }

@@ -34,6 +34,12 @@ spec fn State.keeps_time_of(self, before: State) -> Bool {
   }
 }
 
+proof fn step_keeps_time(before: State, after: State) {
+  require after.keeps_time_of(before)
+
+  claim if before.is_on_time() { after.is_on_time() }
+}
+
 pub proof fn new_state_is_on_time() { claim State.new().is_on_time() }
 
 proof fn count_shows_idleness(state: State, id: Name) {
@@ -84,16 +90,5 @@ pub spec fn State.stops_only(self, before: State, id: Name, worker: Name) -> Boo
     }
     and if @is_ended(id) and not before.is_ended(id) {
       @is_idle(id) and if before.is_counted() { @is_complete(id) }
-    }
-}
-
-// The pulse is the latest sign of life from its worker, or from its build if that's idle.
-pub spec fn State.is_latest(self, pulse: Pulse) -> Bool {
-  @builds.row(pulse.build) is some(build)
-    and not build.has_ended
-    and if pulse.worker is some(worker) {
-      @working.row((pulse.build, worker))?.activity == pulse.activity
-    } else {
-      build.activity == pulse.activity and @is_idle(pulse.build)
     }
 }

@@ -4,9 +4,11 @@ part of state
 pub spec fn State.may_follow(self, before: State) -> Bool {
   @keeps_results_of(before)
     and @keeps_ended_builds_of(before)
+    and @reuses_no_number_of(before)
     and (if before.is_truthful() { @is_truthful() })
     and (if before.is_counted() { @is_counted() })
     and (if before.is_on_time() { @is_on_time() })
+    and (if before.is_numbered() { @is_numbered() })
 }
 
 spec fn State.keeps_results_of(self, before: State) -> Bool {
@@ -52,7 +54,10 @@ spec fn State.bears_out(self, seen: Seen, suite: Name, revision: Name, name: Tes
 }
 
 // The history, and each test's copy of it, tell only of results that workers really sent.
-spec fn State.is_truthful(self) -> Bool { @has_truthful_history() and @has_truthful_entries() }
+spec fn State.is_truthful(self) -> Bool {
+  opaque
+  @has_truthful_history() and @has_truthful_entries()
+}
 
 spec fn State.has_truthful_history(self) -> Bool {
   every suite: Name, name: TestName, position: Int, revision: Name {
@@ -80,6 +85,7 @@ pub spec fn State.is_step_from(self, before: State) -> Bool {
     and @copies_only_history_of(before)
     and @keeps_counts_of(before)
     and @keeps_time_of(before)
+    and @reuses_no_number_of(before)
 }
 
 spec fn State.keeps_plans_of(self, before: State) -> Bool {
@@ -119,6 +125,7 @@ spec fn State.only_moves_workers(self, before: State, id: Name) -> Bool {
     and @builds.row(id) is some(now)
     and before.builds.row(id) is some(was)
     and now == Build { ..was, activity: now.activity }
+    and @reuses_no_number_of(before)
     and every other: Name {
       other == id or identical(@builds.row(other), before.builds.row(other))
     }
@@ -148,6 +155,18 @@ pub proof fn step_may_follow(before: State, after: State) {
   require after.is_step_from(before)
 
   claim after.may_follow(before)
+
+  step_keeps_truth(before, after)
+  step_keeps_counts(before, after)
+  step_keeps_time(before, after)
+  step_keeps_numbers(before, after)
+}
+
+proof fn step_keeps_truth(before: State, after: State) {
+  require after.keeps_results_of(before), after.keeps_plans_of(before)
+  require after.adds_only_runs_to(before), after.copies_only_history_of(before)
+
+  claim if before.is_truthful() { after.is_truthful() }
   prove every suite: Name, revision: Name, name: TestName, outcome: Outcome {
     if before.has_run(suite, revision, name, outcome) {
       after.has_run(suite, revision, name, outcome)

@@ -1,5 +1,5 @@
 // The stored data, and the changes that can be made to it.
-part acceptance, counters, endings, invariants
+part acceptance, counters, endings, invariants, silence
 
 import server/saved_state
 import server/store
@@ -68,6 +68,8 @@ pub State is saved_state.Stored {
       proved require if before.is_truthful() { after.is_truthful() }
       proved require if before.is_counted() { after.is_counted() }
       proved require if before.is_on_time() { after.is_on_time() }
+      proved require if before.is_numbered() { after.is_numbered() }
+      proved require after.reuses_no_number_of(before)
     }
   }
 }
@@ -146,6 +148,8 @@ pub fn State.assign(edit self, id: Name, worker: Name, test_name: TestName) -> A
     @entries.row((id, test_name)) is some(now) and now.workers.has(worker)
   }
 
+  claim if succeeds and (old self).can_work(id, worker) { @has_heard_since(old self, id, worker) }
+
   var entry = @entry_to_run(id, test_name)
   if entry.workers.has(worker) { return @hear_repeat(id, worker) }
   if @refusal(id, worker) is some(reason) { fail reason }
@@ -166,6 +170,9 @@ pub fn State.record(
   claim @is_step_from(old self), @stops_nothing_since(old self)
   claim if fails { identical(self, old self) }
   claim (succeeds and result is :accepted) == (old self).can_record(id, test_name, result_id)
+  claim if succeeds and (old self).can_work(id, result_id.worker) {
+    @has_heard_since(old self, id, result_id.worker)
+  }
 
   // **Counted once.** A result that's already here is confirmed, and changes no test's results.
   spec key = (id, test_name)
@@ -203,7 +210,7 @@ pub fn State.ping(edit self, id: Name, worker: Name) -> Ack {
   claim @is_step_from(old self), @stops_nothing_since(old self)
   claim if fails { identical(self, old self) }
   claim (succeeds and result is :accepted) == (old self).can_work(id, worker)
-  claim if succeeds { @is_at_work(id, worker) }
+  claim if succeeds { @has_heard_since(old self, id, worker) }
 
   if @refusal(id, worker) is some(reason) { fail reason }
   @hear_from(id, worker)
@@ -247,7 +254,8 @@ fn State.refusal(self, id: Name, worker: Name) -> Rejection? {
 
 fn State.hear_from(edit self, id: Name, worker: Name) {
   claim @only_moves_workers(old self, id)
-  claim @is_at_work(id, worker) and @working.differs_only_at(old @working, (id, worker))
+  claim @has_heard_since(old self, id, worker)
+  claim @working.differs_only_at(old @working, (id, worker))
 
   if not @working.has((id, worker)) { @departed.remove((id, worker)) }
   activity = @note_activity(id)

@@ -1,0 +1,68 @@
+// A worker that has been heard from isn't taken for silent. This is only for proofs.
+part of state
+
+// The pulse is the latest sign of life from its worker, or from its build if that's idle.
+pub spec fn State.is_latest(self, pulse: Pulse) -> Bool {
+  @builds.row(pulse.build) is some(build)
+    and not build.has_ended
+    and if pulse.worker is some(worker) {
+      @working.row((pulse.build, worker))?.activity == pulse.activity
+    } else {
+      build.activity == pulse.activity and @is_idle(pulse.build)
+    }
+}
+
+spec fn State.activity(self, id: Name) -> Int { @builds.row(id)?.activity else 0 }
+
+// No worker's number is ahead of its build's.
+spec fn State.is_numbered(self) -> Bool {
+  opaque
+  every id: Name, worker: Name {
+    if @working.row((id, worker)) is some(at_work) { at_work.activity <= @activity(id) }
+  }
+}
+
+// A build's number never falls, and a worker's only changes to one that's new in its build.
+spec fn State.reuses_no_number_of(self, before: State) -> Bool {
+  every id: Name { @activity(id) >= before.activity(id) } and every id: Name, worker: Name {
+    @working.row((id, worker)) == before.working.row((id, worker))
+      or not @is_at_work(id, worker)
+      or @has_heard_since(before, id, worker)
+  }
+}
+
+pub spec fn State.has_heard_since(self, before: State, id: Name, worker: Name) -> Bool {
+  @working.row((id, worker)) is some(at_work)
+    and before.activity(id) < at_work.activity <= @activity(id)
+}
+
+// The pulse isn't the latest, and never will be again.
+spec fn State.has_outlived(self, pulse: Pulse) -> Bool {
+  @activity(pulse.build) > pulse.activity
+    and if pulse.worker is some(worker) and @working.row((pulse.build, worker)) is some(at_work) {
+      at_work.activity > pulse.activity
+    }
+}
+
+proof fn step_keeps_numbers(before: State, after: State) {
+  require after.reuses_no_number_of(before)
+
+  claim if before.is_numbered() { after.is_numbered() }
+}
+
+pub proof fn new_state_is_numbered() { claim State.new().is_numbered() }
+
+// **Alive.** Once a worker is heard from, no earlier pulse can get it lost or its build ended.
+pub proof fn hearing_outlives_pulse(before: State, after: State, worker: Name, pulse: Pulse) {
+  require before.is_numbered(), before.is_latest(pulse)
+  require pulse.worker is none or pulse.worker == worker
+  require after.has_heard_since(before, pulse.build, worker)
+
+  claim after.has_outlived(pulse)
+}
+
+pub proof fn outlived_pulse_stays_so(before: State, after: State, pulse: Pulse) {
+  require before.has_outlived(pulse), after.reuses_no_number_of(before)
+
+  claim after.has_outlived(pulse) and not after.is_latest(pulse)
+}
