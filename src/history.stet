@@ -18,7 +18,7 @@ pub type HistoryKey = (Name, TestName, Int, Name)
 
 pub type History {
   // A suite's revisions are numbered in the order that they were first built.
-  positions: store.Table<(Name, Name), Int, store.OnDisk> = store.Table(),
+  pub readonly positions: store.Table<(Name, Name), Int, store.OnDisk> = store.Table(),
   pub readonly seen: store.Table<HistoryKey, Seen, store.OnDisk> = store.Table(),
 }
 
@@ -26,8 +26,33 @@ pub History is store.Tables
 
 pub fn History.new() -> History { History {} }
 
+// No two revisions of a suite share a position, and the next one is free.
+pub spec fn History.is_ordered(self) -> Bool {
+  every suite: Name, revision: Name {
+    if @positions.row((suite, revision)) is some(position) {
+      position < @positions.count_in(:all) and every other: Name {
+        other == revision or @positions.row((suite, other)) != position
+      }
+    }
+  }
+}
+
 // Returns a revision's position, and gives it the next one if it's new.
 pub fn History.place_revision(edit self, suite: Name, revision: Name) -> Int {
+  claim @positions.row((suite, revision)) == result
+  claim @positions.differs_only_at(old @positions, (suite, revision))
+  claim identical(@seen, old @seen)
+  claim if (old self).is_ordered() { @is_ordered() }
+
+  // A revision keeps its position, and a new one comes after all the others.
+  claim if (old @positions).row((suite, revision)) is some(known) {
+    result == known
+  } else if (old self).is_ordered() {
+    every other: Name {
+      if (old @positions).row((suite, other)) is some(earlier) { earlier < result }
+    }
+  }
+
   if @positions.get((suite, revision)) is some(position) { return position }
   position = @positions.size()
   @positions.insert((suite, revision), position)
@@ -56,6 +81,15 @@ fn History.was_broken(self, build: Build, test_name: TestName) -> Bool {
 }
 
 pub fn History.add(edit self, build: Build, test_name: TestName, outcome: Outcome) {
+  spec row = (build.plan.suite, test_name, build.position, build.plan.revision)
+  spec was = (old @seen).row(row) else Seen {}
+  claim identical(@positions, old @positions), @seen.differs_only_at(old @seen, row)
+  claim @seen.row(row) == match outcome {
+    :pass => Seen { ..was, has_passed: true }
+    :failure => Seen { ..was, has_failed: true }
+    :skip => (old @seen).row(row)
+  }
+
   key = key_of(build, test_name)
   var seen = @seen.get(key) else Seen {}
   match outcome {

@@ -6,6 +6,7 @@ pub spec fn State.may_follow(self, before: State) -> Bool {
     and @keeps_ended_builds_of(before)
     and @reuses_no_number_of(before)
     and (if before.is_truthful() { @is_truthful() })
+    and (if before.has_whole_history() { @has_whole_history() })
     and (if before.is_counted() { @is_counted() })
     and (if before.is_on_time() { @is_on_time() })
     and (if before.is_numbered() { @is_numbered() })
@@ -83,6 +84,7 @@ pub spec fn State.is_step_from(self, before: State) -> Bool {
     and @keeps_plans_of(before)
     and @adds_only_runs_to(before)
     and @copies_only_history_of(before)
+    and @keeps_history_of(before)
     and @keeps_counts_of(before)
     and @keeps_time_of(before)
     and @reuses_no_number_of(before)
@@ -157,6 +159,7 @@ pub proof fn step_may_follow(before: State, after: State) {
   claim after.may_follow(before)
 
   step_keeps_truth(before, after)
+  step_keeps_history(before, after)
   step_keeps_counts(before, after)
   step_keeps_time(before, after)
   step_keeps_numbers(before, after)

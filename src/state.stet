@@ -1,11 +1,11 @@
 // The stored data, and the changes that can be made to it.
-part acceptance, counters, endings, invariants, silence
+part acceptance, counters, endings, invariants, runs, silence
 
 import server/saved_state
 import server/store
 import ./builds { Build, Plan }
 import ./entries { Entry, ResultId }
-import ./history { History, Seen }
+import ./history { History, HistoryKey, Seen }
 import ./replies { Ack, Rejection }
 import ./words { Name, Outcome, Seconds, TestCount, TestName }
 
@@ -66,6 +66,7 @@ pub State is saved_state.Stored {
 
     if not tx.skips_proof {
       proved require if before.is_truthful() { after.is_truthful() }
+      proved require if before.has_whole_history() { after.has_whole_history() }
       proved require if before.is_counted() { after.is_counted() }
       proved require if before.is_on_time() { after.is_on_time() }
       proved require if before.is_numbered() { after.is_numbered() }
@@ -86,6 +87,15 @@ pub fn State.open(edit self, id: Name, plan: Plan) -> Ack {
   claim @is_step_from(old self), @stops_nothing_since(old self)
   claim if fails { identical(self, old self) }
   claim if succeeds { @builds.row(id)?.plan == plan }
+
+  // A revision that's new to its suite comes after all the others.
+  claim if succeeds
+      and (old self).has_whole_history()
+      and (old self).position(plan.suite, plan.revision) is none {
+    @position(plan.suite, plan.revision) is some(latest) and every other: Name {
+      if (old self).position(plan.suite, other) is some(earlier) { earlier < latest }
+    }
+  }
 
   if @builds.get(id) is some(build) {
     if build.plan != plan { fail Rejection.conflict }
