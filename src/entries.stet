@@ -71,6 +71,8 @@ pub fn Entry.finding(self) -> Finding {
 
   // A real breakage is never hidden, and a test that has passed is never blamed for one.
   claim (result is :new | :longstanding) == (@has(:failure) and not has_passed)
+  claim (result is :longstanding) == (@has(:failure) and not has_passed and @earlier.was_broken)
+  claim (result is :passed) == (@has(:pass) and not has_failed)
 
   if @results.is_empty() { return :missing }
   seen = @earlier.on_this_revision

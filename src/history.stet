@@ -1,6 +1,6 @@
 // How each test has done on each revision of its suite, across all builds.
 import server/store
-import ./builds { Build }
+import ./builds { Build, Plan }
 import ./words { Name, Outcome, TestName }
 
 pub data Seen { has_passed: Bool = false, has_failed: Bool = false }
@@ -63,8 +63,51 @@ fn key_of(build: Build, test_name: TestName) -> HistoryKey {
   (build.plan.suite, test_name, build.position, build.plan.revision)
 }
 
+// That's what this history says of the test, for that build.
+pub spec fn History.gives(self, earlier: Earlier, build: Build, name: TestName) -> Bool {
+  Plan { suite, revision, .. } = build.plan
+  earlier.on_this_revision == (@seen.row((suite, name, build.position, revision)) else Seen {})
+    and if @is_cut_at(suite, name, build.position) {
+      earlier.was_broken == @is_broken_before(suite, name, build.position)
+    }
+}
+
+// The test's last row before that position has a failure and no pass.
+pub spec fn History.is_broken_before(self, suite: Name, name: TestName, end: Int) -> Bool {
+  opaque
+  any position: Int, revision: Name {
+    position < end
+      and @seen.row((suite, name, position, revision)) == Seen { has_failed: true }
+      and every later: Int, other: Name {
+        if later < end and (position, revision) < (later, other) {
+          @seen.row((suite, name, later, other)) is none
+        }
+      }
+  }
+}
+
+// The store's `before` keeps just the rows with a lower position, as its docs say. The prover only
+// knows that for keys of one or two parts, so here it's a condition, which history.tests tries.
+pub spec fn History.is_cut_at(self, suite: Name, name: TestName, end: Int) -> Bool {
+  opaque
+  @walk_before(suite, name, end) is some(walk) and every position: Int, revision: Name {
+    key = (suite, name, position, revision)
+    walk.plan.rows.has(key) == (position < end and @seen.row(key) is not none)
+  }
+}
+
+// The result is optional only so that a spec function can call this.
+fn History.walk_before(
+  self,
+  suite: Name,
+  name: TestName,
+  end: Int,
+) -> store.Iter<HistoryKey, Seen, store.OnDisk>? {
+  @seen.all().under((suite, name)).before((suite, name, end))
+}
+
 pub fn History.earlier(self, build: Build, test_name: TestName) -> Earlier {
-  claim result.on_this_revision == (@seen.row(key_of(build, test_name)) else Seen {})
+  claim @gives(result, build, test_name)
 
   Earlier {
     on_this_revision: @seen.get(key_of(build, test_name)) else Seen {},
@@ -73,10 +116,32 @@ pub fn History.earlier(self, build: Build, test_name: TestName) -> Earlier {
 }
 
 fn History.was_broken(self, build: Build, test_name: TestName) -> Bool {
+  claim if @is_cut_at(build.plan.suite, test_name, build.position) {
+    result == @is_broken_before(build.plan.suite, test_name, build.position)
+  }
+
   suite = build.plan.suite
   var rows =
     @seen.all().under((suite, test_name)).before((suite, test_name, build.position)).reversed()
-  previous = (rows.next() else return false).value()
+  spec walked = rows.plan.rows
+  spec is_cut = @is_cut_at(suite, test_name, build.position)
+  prove if is_cut {
+    every position: Int, revision: Name {
+      walked.has((suite, test_name, position, revision))
+        == (position < build.position
+          and @seen.row((suite, test_name, position, revision)) is not none)
+    }
+  }
+
+  row = rows.next() else return false
+  (last, previous) = (row.key(), row.value())
+  prove walked.has(last) and last.0 == suite and last.1 == test_name and @seen.row(last) == previous
+  prove every position: Int, revision: Name {
+    if (last.2, last.3) < (position, revision) {
+      not walked.has((suite, test_name, position, revision))
+    }
+  }
+
   previous.has_failed and not previous.has_passed
 }
 

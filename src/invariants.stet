@@ -85,6 +85,7 @@ pub spec fn State.is_step_from(self, before: State) -> Bool {
     and @adds_only_runs_to(before)
     and @copies_only_history_of(before)
     and @keeps_history_of(before)
+    and @judges_by_history_of(before)
     and @keeps_counts_of(before)
     and @keeps_time_of(before)
     and @reuses_no_number_of(before)

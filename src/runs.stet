@@ -6,6 +6,10 @@ pub spec fn State.position(self, suite: Name, revision: Name) -> Int? {
   @history.positions.row((suite, revision))
 }
 
+spec fn State.row_for(self, suite: Name, revision: Name, name: TestName) -> Seen? {
+  @history.seen.row((suite, name, try @position(suite, revision), revision))
+}
+
 spec fn State.seen_by(self, build: Build, name: TestName) -> Seen {
   @history.seen.row((build.plan.suite, name, build.position, build.plan.revision)) else Seen {}
 }
@@ -75,12 +79,7 @@ pub proof fn new_state_has_whole_history() { claim State.new().has_whole_history
 pub proof fn history_has_every_run(state: State, suite: Name, revision: Name, name: TestName) {
   require state.is_truthful(), state.has_whole_history()
 
-  spec row = if state.position(suite, revision) is some(position) {
-    state.history.seen.row((suite, name, position, revision))
-  } else {
-    none
-  }
-
+  spec row = state.row_for(suite, revision, name)
   claim (row?.has_passed == true) == state.has_run(suite, revision, name, :pass)
   claim (row?.has_failed == true) == state.has_run(suite, revision, name, :failure)
 }

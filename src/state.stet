@@ -1,5 +1,5 @@
 // The stored data, and the changes that can be made to it.
-part acceptance, counters, endings, invariants, runs, silence
+part acceptance, counters, endings, findings, invariants, runs, silence
 
 import server/saved_state
 import server/store
