@@ -76,6 +76,8 @@ pub State is saved_state.Stored {
 }
 
 pub fn State.build(self, id: Name) -> Build fails Rejection {
+  claim if @builds.row(id) is some(build) { succeeds and result == build } else { fails }
+
   @builds.get(id) else fail Rejection.nobuild
 }
 

@@ -1,4 +1,6 @@
 // Works out what readers are told about a build.
+part verdict_text
+
 import ./builds { Build }
 import ./entries { Entry, Finding }
 import ./replies { Rejection }
@@ -22,6 +24,8 @@ pub data Tally {
 pub data Summary { status: Status, listed: Int, tally: Tally, lost_workers: List<Name> }
 
 fn Tally.add(edit self, finding: Finding) {
+  claim every other: Finding { @of(other) == (old self).of(other) + Int(other == finding) }
+
   match finding {
     :passed => @passed += 1
     :skipped => @skipped += 1
@@ -41,6 +45,10 @@ spec fn is_in_order(entry: Entry) -> Bool {
 // a build pass.
 pub fn summarize(state: State, id: Name) -> Summary fails Rejection {
   claim succeeds == (state.builds.row(id) is not none)
+  claim if succeeds { result.describes(state, id) }
+
+  // Each listed test is counted under exactly one finding.
+  claim if succeeds and state.is_counted() { result.listed == result.tally.total() }
 
   // **Passing.** A build passes exactly when it was sealed, has ended, and every test is in order.
   claim if succeeds {
@@ -54,28 +62,40 @@ pub fn summarize(state: State, id: Name) -> Summary fails Rejection {
   }
 
   build = state.build(id)
+  (tally, has_failure) = count_findings(state, id)
+  proof findings_add_up(state, id)
+  status = status_of(build, has_failure, tally.missing > 0)
+  Summary { status, listed: build.listed, tally, lost_workers: lost_workers(state, id) }
+}
+
+// Also returns whether any test fails the build.
+fn count_findings(state: State, id: Name) -> (Tally, Bool) {
+  claim every finding: Finding { result.0.of(finding) == count_found(state, id, finding) }
+  claim result.1 == has_broken_test(state, id)
+
   var tally = Tally {}, has_failure = false
+  spec var left = state.entries.contents()
   for row in state.entries.all().under(id) {
-    invariant tally.missing >= 0
-    invariant if tally.missing == 0 and not has_failure {
-      every name: TestName {
-        if state.entries.row((id, name)) is some(listed) {
-          is_in_order(listed) or _rest.rows_left().has((id, name))
-        }
-      }
-    } else {
-      any name: TestName {
-        state.entries.row((id, name)) is some(listed) and not is_in_order(listed)
-      }
+    invariant every name: TestName { left.has((id, name)) == _rest.rows_left().has((id, name)) }
+    invariant every finding: Finding {
+      tally.of(finding) == count_outside(state, id, finding, left)
+    }
+
+    invariant has_failure == any name: TestName {
+      state.entries.row((id, name)) is some(listed)
+        and is_broken(listed)
+        and not left.has((id, name))
     }
 
     entry = row.value()
+    key = row.key()
     tally.add(entry.finding())
     if entry.fails_build() { has_failure = true }
+    proof one_more_is_counted(state, id, key.1, entry, left)
+    spec left = left.without(key)
   }
 
-  status = status_of(build, has_failure, tally.missing > 0)
-  Summary { status, listed: build.listed, tally, lost_workers: lost_workers(state, id) }
+  (tally, has_failure)
 }
 
 fn status_of(build: Build, has_failure: Bool, has_missing: Bool) -> Status {
@@ -88,12 +108,15 @@ fn status_of(build: Build, has_failure: Bool, has_missing: Bool) -> Status {
 }
 
 fn lost_workers(state: State, id: Name) -> List<Name> {
-  var lost = List<Name>()
-  for ((_, worker), departure) in state.departed.all().under(id).to_list() {
-    if departure is :lost { lost.push(worker) }
-  }
+  claim result == lost_in(state, id)
 
-  lost
+  rows = state.departed.all().under(id).to_list()
+  proof same_members_sorted(
+    rows,
+    state.departed.entries().filter(row => row.0.0 == id),
+    (a, b) => a.0 < b.0,
+  )
+  rows.filter(row => row.1 is :lost).map(row => row.0.1)
 }
 
 pub fn Summary.first_line(self) -> Text {
