@@ -52,8 +52,14 @@ pub spec fn Entry.has(self, outcome: Outcome) -> Bool {
   any _, known in @results { known == outcome }
 }
 
+// Each id counts once, however often its result was sent.
+pub spec fn Entry.times(self, outcome: Outcome) -> Int {
+  @results.entry_list().count(known => known.value == outcome)
+}
+
 pub fn Entry.count(self, outcome: Outcome) -> Size {
   claim (result > 0) == @has(outcome)
+  claim result == @times(outcome)
 
   @results.count((_, known) => known == outcome)
 }

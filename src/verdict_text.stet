@@ -88,3 +88,56 @@ proof fn findings_add_up(state: State, id: Name) {
       + count_found(state, id, :longstanding)
       + count_found(state, id, :missing)
 }
+
+// ## Lines
+
+type TestRow = ((Name, TestName), Entry)
+
+// A build's tests that come after that name, in order. With none, it's all of them.
+spec fn tests_after(state: State, id: Name, after: TestName?) -> [TestRow] {
+  state.entries.entries().filter(row => row.0.0 == id and comes_after(row.0.1, after))
+}
+
+spec fn comes_after(name: TestName, after: TestName?) -> Bool {
+  after is not some(last) or last < name
+}
+
+spec fn line_for(name: TestName, entry: Entry) -> [u8] {
+  opaque
+  if entry.finding() is :passed { return [] }
+  "{entry.finding().name} {entry.times(:pass)} {entry.times(:failure)} {name}\n".bytes
+}
+
+pub spec fn lines_after(state: State, id: Name, after: TestName?) -> [u8] {
+  opaque
+  tests_after(state, id, after).flat_map(row => line_for(row.0.1, row.1))
+}
+
+proof fn next_test_has_next_line(
+  state: State,
+  id: Name,
+  after: TestName?,
+  name: TestName,
+  entry: Entry,
+) {
+  require identical(state.entries.row((id, name)), some(entry)), comes_after(name, after)
+  require every other: TestName {
+    if comes_after(other, after) and other < name { state.entries.row((id, other)) is none }
+  }
+
+  claim lines_after(state, id, after) == line_for(name, entry) + lines_after(state, id, name)
+
+  same_members_sorted(
+    tests_after(state, id, after),
+    [((id, name), entry)] + tests_after(state, id, name),
+    (a, b) => a.0 < b.0,
+  )
+}
+
+proof fn no_test_has_no_line(state: State, id: Name, after: TestName?) {
+  claim if every name: TestName {
+    not comes_after(name, after) or state.entries.row((id, name)) is none
+  } {
+    lines_after(state, id, after).is_empty()
+  }
+}

@@ -134,16 +134,45 @@ pub data Page { lines: Text, last: TestName? }
 
 // Looks at the next `size` tests, and returns a line for each one that didn't simply pass.
 pub fn page(state: State, id: Name, after: TestName?, size: Int = tests_per_page) -> Page {
+  require size > 0
+
+  // **Lines.** This page and those after it have just the lines that are left, in order.
+  claim if result.last is some(last) {
+    comes_after(last, after)
+      and result.lines.bytes + lines_after(state, id, last) == lines_after(state, id, after)
+  } else {
+    result.lines.is_empty() and lines_after(state, id, after).is_empty()
+  }
+
   var page = Page { lines: "", last: none }
   for row in state.entries.all().under(id).after(after.map(name => (id, name))).limit(size) {
-    (name, entry) = (row.key().1, row.value())
-    finding = entry.finding()
-    if finding is not :passed {
-      page.lines.add("{finding.name} {entry.count(:pass)} {entry.count(:failure)} {name}\n")
+    invariant if page.last is some(last) {
+      comes_after(last, after)
+    } else {
+      page.lines.is_empty() and _rest.rows_allowed() > 0
     }
 
+    invariant page.lines.bytes + lines_after(state, id, page.last else after)
+      == lines_after(state, id, after)
+    invariant every name: TestName {
+      _rest.rows_left().has((id, name))
+        == (comes_after(name, page.last else after) and state.entries.row((id, name)) is not none)
+    }
+
+    (name, entry) = (row.key().1, row.value())
+    proof next_test_has_next_line(state, id, page.last else after, name, entry)
+    page.lines.add(line(name, entry))
     page.last = name
   }
 
+  proof no_test_has_no_line(state, id, after)
   page
+}
+
+fn line(name: TestName, entry: Entry) -> Text {
+  claim result.bytes == line_for(name, entry)
+
+  finding = entry.finding()
+  if finding is :passed { return "" }
+  "{finding.name} {entry.count(:pass)} {entry.count(:failure)} {name}\n"
 }
