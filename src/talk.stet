@@ -9,7 +9,7 @@ import server/store
 import ./commands
 import ./protocol { Command, Query }
 import ./replies { Rejection }
-import ./state { database }
+import ./state { database, State }
 import ./verdicts
 import ./words { Name, TestName }
 
@@ -72,7 +72,7 @@ fn respond(edit connection: listener.Connection, line: [u8]) {
         wait_for_end(edit connection, query.build, Duration.from_seconds(seconds))
       }
 
-      send_verdict(edit connection, query)
+      _ = send_verdict(edit connection, database.state(), query)
     }
     :command(command) => {
       // Commands that are streamed together are saved together, and so share one sync of the disk.
@@ -111,18 +111,54 @@ fn wait_for_end(edit connection: listener.Connection, id: Name, patience: Durati
 }
 
 // A verdict can be large, so it's sent in pages. They all come from one snapshot, and so add up.
-fn send_verdict(edit connection: listener.Connection, query: Query) {
-  snapshot = database.state()
+// The result is all that was sent, which only proofs can read.
+fn send_verdict(
+  edit connection: listener.Connection,
+  snapshot: Frozen<State>,
+  query: Query,
+) -> Sent {
+  claim if succeeds { result == verdicts.reply_for(snapshot, query) }
+  claim never uses listener.Connection.send except [send_more]
+
+  var sent: Sent = proof_only([])
   summary = store.read_state(copy snapshot, state => verdicts.summarize(state, query.build))
-  connection.send(summary.first_line())
-  if not query.names_tests { return }
+  proof verdicts.summary_gives_text(summary, snapshot, query.build)
+  send_more(edit connection, edit sent, summary.first_line())
+  if not query.names_tests { return sent }
 
   var after: TestName? = none
   loop {
-    page = store.read_state(copy snapshot, state => verdicts.page(state, query.build, after))
-    connection.send(page.lines)
-    after = page.last else return connection.send(summary.last_lines())
+    invariant sent
+        + verdicts.lines_after(snapshot, query.build, after)
+        + verdicts.ending(snapshot, query.build)
+      == verdicts.reply_for(snapshot, query)
+
+    page = read_page(snapshot, query.build, after)
+    send_more(edit connection, edit sent, page.lines)
+    after = page.last else {
+      send_more(edit connection, edit sent, summary.last_lines())
+      return sent
+    }
   }
+}
+
+fn read_page(snapshot: Frozen<State>, id: Name, after: TestName?) -> verdicts.Page {
+  claim if succeeds { result.goes_on_from(snapshot, id, after) }
+
+  store.read_state(copy snapshot, state => verdicts.page(state, id, after))
+}
+
+type Sent = ProofOnly<List<u8>>
+
+fn send_more(edit connection: listener.Connection, edit sent: Sent, text: Str) {
+  claim if succeeds {
+    sent == old sent + text.bytes and listener.Connection.send.calls.size == 1
+  }
+
+  claim before listener.Connection.send(_, bytes) { bytes == text.bytes }
+
+  connection.send(text)
+  sent = proof_only(sent + text.bytes)
 }
 
 pub fn send_goodbye(socket: net.Conn, reason: listener.EndReason) {

@@ -45,7 +45,7 @@ spec fn Tally.total(self) -> Int {
   @passed + @skipped + @flaky + @new + @longstanding + @missing
 }
 
-spec fn Summary.describes(self, state: State, id: Name) -> Bool {
+pub spec fn Summary.describes(self, state: State, id: Name) -> Bool {
   state.builds.row(id) is some(build)
     and @status == status_for(state, id, build)
     and @listed == build.listed
@@ -89,6 +89,44 @@ proof fn findings_add_up(state: State, id: Name) {
       + count_found(state, id, :missing)
 }
 
+// ## The reply
+
+// All that a reader gets for a query.
+pub spec fn reply_for(state: State, query: Query) -> [u8] {
+  id = query.build
+  if not query.names_tests { return heading(state, id) }
+  heading(state, id) + lines_after(state, id, none) + ending(state, id)
+}
+
+pub spec fn heading(state: State, id: Name) -> [u8] {
+  opaque
+  build = state.builds.row(id) else return []
+  "OK {status_for(state, id, build).name} listed={build.listed}".bytes
+    + " passed={count_found(state, id, :passed)}".bytes
+    + " new={count_found(state, id, :new)}".bytes
+    + " longstanding={count_found(state, id, :longstanding)}".bytes
+    + " flaky={count_found(state, id, :flaky)}".bytes
+    + " missing={count_found(state, id, :missing)}".bytes
+    + " skipped={count_found(state, id, :skipped)}".bytes
+    + " lost={lost_in(state, id).size}\n".bytes
+}
+
+pub spec fn ending(state: State, id: Name) -> [u8] {
+  opaque
+  lines_for_lost(lost_in(state, id)) + "END\n".bytes
+}
+
+spec fn lines_for_lost(workers: [Name]) -> [u8] {
+  workers.flat_map(worker => "lost {worker}\n".bytes)
+}
+
+pub proof fn summary_gives_text(summary: Summary, state: State, id: Name) {
+  require summary.describes(state, id)
+
+  claim summary.first_line().bytes == heading(state, id)
+  claim summary.last_lines().bytes == ending(state, id)
+}
+
 // ## Lines
 
 type TestRow = ((Name, TestName), Entry)
@@ -111,6 +149,16 @@ spec fn line_for(name: TestName, entry: Entry) -> [u8] {
 pub spec fn lines_after(state: State, id: Name, after: TestName?) -> [u8] {
   opaque
   tests_after(state, id, after).flat_map(row => line_for(row.0.1, row.1))
+}
+
+// This page and those after it have just the lines that are left, in order.
+pub spec fn Page.goes_on_from(self, state: State, id: Name, after: TestName?) -> Bool {
+  if @last is some(last) {
+    comes_after(last, after)
+      and @lines.bytes + lines_after(state, id, last) == lines_after(state, id, after)
+  } else {
+    @lines.is_empty() and lines_after(state, id, after).is_empty()
+  }
 }
 
 proof fn next_test_has_next_line(

@@ -3,6 +3,7 @@ part verdict_text
 
 import ./builds { Build }
 import ./entries { Entry, Finding }
+import ./protocol { Query }
 import ./replies { Rejection }
 import ./state { State }
 import ./words { Name, TestName }
@@ -126,7 +127,16 @@ pub fn Summary.first_line(self) -> Text {
 }
 
 pub fn Summary.last_lines(self) -> Text {
-  @lost_workers.map(worker => "lost {worker}\n").join("") + "END\n"
+  claim result.bytes == lines_for_lost(@lost_workers) + "END\n".bytes
+
+  var lines = ""
+  for done, worker in @lost_workers {
+    invariant lines.bytes == lines_for_lost(@lost_workers[..done])
+
+    lines.add("lost {worker}\n")
+  }
+
+  lines + "END\n"
 }
 
 // `last` is where the next page goes on from, or none if there are no more tests.
@@ -135,14 +145,7 @@ pub data Page { lines: Text, last: TestName? }
 // Looks at the next `size` tests, and returns a line for each one that didn't simply pass.
 pub fn page(state: State, id: Name, after: TestName?, size: Int = tests_per_page) -> Page {
   require size > 0
-
-  // **Lines.** This page and those after it have just the lines that are left, in order.
-  claim if result.last is some(last) {
-    comes_after(last, after)
-      and result.lines.bytes + lines_after(state, id, last) == lines_after(state, id, after)
-  } else {
-    result.lines.is_empty() and lines_after(state, id, after).is_empty()
-  }
+  claim result.goes_on_from(state, id, after)
 
   var page = Page { lines: "", last: none }
   for row in state.entries.all().under(id).after(after.map(name => (id, name))).limit(size) {
