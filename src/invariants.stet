@@ -21,7 +21,7 @@ spec fn State.keeps_results_of(self, before: State) -> Bool {
   }
 }
 
-spec fn State.keeps_ended_builds_of(self, before: State) -> Bool {
+pub spec fn State.keeps_ended_builds_of(self, before: State) -> Bool {
   every id: Name {
     if before.builds.row(id)?.has_ended == true {
       identical(@builds.row(id), before.builds.row(id))

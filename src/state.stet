@@ -65,12 +65,7 @@ pub State is saved_state.Stored {
     proved require kept_ended
 
     if not tx.skips_proof {
-      proved require if before.is_truthful() { after.is_truthful() }
-      proved require if before.has_whole_history() { after.has_whole_history() }
-      proved require if before.is_counted() { after.is_counted() }
-      proved require if before.is_on_time() { after.is_on_time() }
-      proved require if before.is_numbered() { after.is_numbered() }
-      proved require after.reuses_no_number_of(before)
+      proved require after.may_follow(before)
     }
   }
 }

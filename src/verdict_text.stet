@@ -189,3 +189,50 @@ proof fn no_test_has_no_line(state: State, id: Name, after: TestName?) {
     lines_after(state, id, after).is_empty()
   }
 }
+
+// ## Ended builds
+
+// **Final.** Once a build has ended, no change alters a byte of what its readers get.
+pub proof fn ended_verdict_never_changes(before: State, after: State, query: Query) {
+  require after.may_follow(before), before.is_ended(query.build)
+
+  claim after.is_ended(query.build) and reply_for(after, query) == reply_for(before, query)
+
+  spec id = query.build
+  prove after.keeps_ended_builds_of(before)
+  same_tests_give_same_findings(before, after, id)
+  same_departures_give_same_lost(before, after, id)
+  prove heading(after, id) == heading(before, id)
+  prove ending(after, id) == ending(before, id)
+}
+
+proof fn same_tests_give_same_findings(a: State, b: State, id: Name) {
+  require every name: TestName {
+    identical(a.entries.row((id, name)), b.entries.row((id, name)))
+  }
+
+  claim lines_after(a, id, none) == lines_after(b, id, none)
+  claim has_broken_test(a, id) == has_broken_test(b, id)
+  claim every finding: Finding { count_found(a, id, finding) == count_found(b, id, finding) }
+
+  same_members_sorted(tests_after(a, id, none), tests_after(b, id, none), (x, y) => x.0 < y.0)
+  prove every finding: Finding {
+    count_found(a, id, finding) == tests_after(a, id, none).count(row => row.1.finding() == finding)
+  }
+
+  prove every finding: Finding {
+    count_found(b, id, finding) == tests_after(b, id, none).count(row => row.1.finding() == finding)
+  }
+}
+
+proof fn same_departures_give_same_lost(a: State, b: State, id: Name) {
+  require every worker: Name { a.departed.row((id, worker)) == b.departed.row((id, worker)) }
+
+  claim lost_in(a, id) == lost_in(b, id)
+
+  same_members_sorted(
+    a.departed.entries().filter(row => row.0.0 == id),
+    b.departed.entries().filter(row => row.0.0 == id),
+    (x, y) => x.0 < y.0,
+  )
+}
