@@ -8,8 +8,16 @@ import ./words { Name }
 pub fn run(edit state: State, batch: [Command]) -> Text {
   claim state.may_follow(old state)
 
+  // Each command is carried out once, in order, and the result is their replies.
+  claim before reply_to(_, command) { batch.get(reply_to.calls.size) == command }
+  claim reply_to.calls.size == batch.size
+  claim result.bytes == reply_to.calls.flat_map(call => (call.result else "").bytes)
+
   var replies = ""
-  for command in batch {
+  for done, command in batch {
+    invariant reply_to.calls.size == done
+    invariant replies.bytes == reply_to.calls.flat_map(call => (call.result else "").bytes)
+
     spec before = state
     replies.add(reply_to(edit state, command))
     proof step_may_follow(before, state)

@@ -5,6 +5,7 @@ import server/auth_throttle
 import server/config
 import server/listener
 import server/rules
+import server/saved_state
 import server/store
 import ./commands
 import ./protocol { Command, Query }
@@ -81,10 +82,19 @@ fn respond(edit connection: listener.Connection, line: [u8]) {
         batch.push(take_ready_command(edit connection) else break)
       }
 
-      replies = database.change(rules.no_caller(), (state, _) => commands.run(edit state, batch))
-      connection.send(replies)
+      run_commands(edit connection, batch)
     }
   }
+}
+
+fn run_commands(edit connection: listener.Connection, batch: [Command]) {
+  // Nothing is confirmed until the store has said that it's on disk.
+  claim before listener.Connection.send(_, bytes) {
+    last saved_state.Database<State>.change<Text>(_, _) returned saved and bytes == saved.bytes
+  }
+
+  replies = database.change(rules.no_caller(), (state, _) => commands.run(edit state, batch))
+  connection.send(replies)
 }
 
 // Takes the next line if it has fully arrived and is a command. Anything else is left to be read.
