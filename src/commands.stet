@@ -41,6 +41,8 @@ fn reply_to(edit state: State, command: Command) -> Text {
     identical(state, old state)
   }
 
+  claim if is_resent_result(old state, command) { result == "OK duplicate\n" }
+
   ack = apply(edit state, command) catch reason { return "ERR {reason.name}\n" }
   match ack {
     :accepted => "OK\n"
@@ -54,6 +56,8 @@ fn apply(edit state: State, command: Command) -> Ack fails Rejection {
   claim if command is not :open(..) {
     (succeeds and result is :accepted) == is_new_and_valid(old state, command)
   }
+
+  claim if is_resent_result(old state, command) { succeeds and result is :duplicate }
 
   // **Never early.** Only CLOSE ends a build that isn't complete, or stops another's worker.
   claim match command {
@@ -106,6 +110,12 @@ spec fn is_done(state: State, command: Command) -> Bool {
     :finish(build, worker) => state.departed.row((build, worker)) == :done
     :close(build) => state.is_ended(build)
   }
+}
+
+spec fn is_resent_result(state: State, command: Command) -> Bool {
+  command is :record(build, ..)
+    and state.builds.row(build)?.is_sealed == true
+    and is_done(state, command)
 }
 
 // The build and the worker, if the command is from one that means to go on working.

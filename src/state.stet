@@ -340,18 +340,25 @@ fn State.leave(edit self, id: Name, worker: Name, departure: Departure) {
 // sign gives a different pulse.
 pub data Pulse { build: Name, worker: Name?, activity: Size, timeout: Seconds }
 
+// A proof can't read the index, so it's only tested that this finds every open build.
 pub fn State.pulses(self) -> List<Pulse> {
-  var pulses = List<Pulse>()
-  for (id, build) in @builds.all_with_key(it => it.stage, "open").to_list() {
-    pulse = Pulse { build: id, worker: none, activity: build.activity, timeout: build.plan.timeout }
-    workers = @working.all().under(id).to_list()
-    if workers.is_empty() { pulses.push(pulse) }
-    for ((_, worker), at_work) in workers {
-      pulses.push(Pulse { ..pulse, worker, activity: at_work.activity })
+  open_builds = @builds.all_with_key(it => it.stage, "open").to_list()
+  open_builds.flat_map(((id, build)) => @pulses_of(id, build))
+}
+
+fn State.pulses_of(self, id: Name, build: Build) -> List<Pulse> {
+  claim if @builds.row(id) == build and not build.has_ended {
+    every pulse: Pulse {
+      result.has(pulse)
+        == (pulse.build == id and pulse.timeout == build.plan.timeout and @is_latest(pulse))
     }
   }
 
-  pulses
+  proof count_shows_idleness(self, id)
+  idle = Pulse { build: id, worker: none, activity: build.activity, timeout: build.plan.timeout }
+  workers = @working.all().under(id).to_list()
+  if workers.is_empty() { return [idle] }
+  workers.map((((_, worker), at_work)) => Pulse { ..idle, worker, activity: at_work.activity })
 }
 
 // Gives up on a silent worker or build, unless it has been heard from since this pulse.

@@ -24,18 +24,27 @@ pub fn run() {
 
 fn tick(edit silent_seconds: Map<Pulse, Int>) {
   pulses = store.read_state(database.state(), state => state.pulses())
-  silent_seconds =
-    Map.of(pulses, pulse => (pulse, silent_seconds.get(pulse).map(n => n + 1) else 0))
-
-  overdue = silent_seconds.filter_map((pulse, seconds) => if seconds >= pulse.timeout {
-    pulse
-  } else {
-    none
-  })
-
+  overdue = count_second(edit silent_seconds, pulses)
   for batch in overdue.chunks(pulses_per_change) {
     database.change(rules.no_caller(), (state, _) => give_up_all(edit state, batch))
   }
+}
+
+// Returns the pulses that have now stayed the same for their timeout.
+fn count_second(edit silent_seconds: Map<Pulse, Int>, pulses: [Pulse]) -> List<Pulse> {
+  claim every pulse: Pulse {
+    seconds = if (old silent_seconds).get(pulse) is some(was) { was + 1 } else { 0 }
+    if pulses.has(pulse) {
+      silent_seconds.get(pulse) == seconds and result.has(pulse) == (seconds >= pulse.timeout)
+    } else {
+      not silent_seconds.has(pulse) and not result.has(pulse)
+    }
+  }
+
+  silent_seconds =
+    Map.of(pulses, pulse => (pulse, silent_seconds.get(pulse).map(n => n + 1) else 0))
+
+  silent_seconds.filter_map((pulse, seconds) => if seconds >= pulse.timeout { pulse } else { none })
 }
 
 fn give_up_all(edit state: State, pulses: [Pulse]) {
