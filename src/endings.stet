@@ -92,3 +92,11 @@ pub spec fn State.stops_only(self, before: State, id: Name, worker: Name) -> Boo
       @is_idle(id) and if before.is_counted() { @is_complete(id) }
     }
 }
+
+// The build's workers that were at work are lost, and no others.
+pub spec fn State.loses_workers_of(self, before: State, id: Name) -> Bool {
+  every worker: Name {
+    @departed.row((id, worker))
+      == if before.is_at_work(id, worker) { :lost } else { before.departed.row((id, worker)) }
+  }
+}

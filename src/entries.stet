@@ -41,6 +41,7 @@ pub fn Entry.has_result(self, id: ResultId, outcome: Outcome) -> Bool fails Reje
 
 pub fn Entry.record(edit self, id: ResultId, outcome: Outcome, earlier: Earlier) fails Rejection {
   require not @results.has(id)
+  claim if succeeds { @has_one_more_than(old self, outcome) }
 
   if not @workers.has(id.worker) { fail Rejection.unassigned }
   if @results.size >= max_results_per_test { fail Rejection.quota }
@@ -55,6 +56,12 @@ pub spec fn Entry.has(self, outcome: Outcome) -> Bool {
 // Each id counts once, however often its result was sent.
 pub spec fn Entry.times(self, outcome: Outcome) -> Int {
   @results.entry_list().count(known => known.value == outcome)
+}
+
+pub spec fn Entry.has_one_more_than(self, was: Entry, outcome: Outcome) -> Bool {
+  opaque
+  @results.size == was.results.size + 1
+    and every other: Outcome { @times(other) == was.times(other) + Int(other == outcome) }
 }
 
 pub fn Entry.count(self, outcome: Outcome) -> Size {

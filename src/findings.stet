@@ -14,6 +14,19 @@ spec fn State.judges_by_history_of(self, before: State) -> Bool {
   }
 }
 
+// The test has one more result, and its line shows just that one more.
+pub spec fn State.adds_one_result_to(
+  self,
+  before: State,
+  id: Name,
+  name: TestName,
+  outcome: Outcome,
+) -> Bool {
+  before.entries.row((id, name)) is some(was)
+    and @entries.row((id, name)) is some(now)
+    and now.has_one_more_than(was, outcome)
+}
+
 // The test failed, and never passed, on the last earlier revision that ran it. This goes by the
 // builds' own results, and not by the history.
 spec fn State.was_broken_before(self, build: Build, name: TestName) -> Bool {

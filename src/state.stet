@@ -200,6 +200,10 @@ pub fn State.record(
       or @entries.row(key)?.results.get(other) == (old @entries).row(key)?.results.get(other)
   }
 
+  claim if succeeds and result is :accepted {
+    @adds_one_result_to(old self, id, test_name, outcome)
+  }
+
   var build = @build(id), entry = @entry_to_run(id, test_name)
   if entry.has_result(result_id, outcome) { return @hear_repeat(id, result_id.worker) }
   if @refusal(id, result_id.worker) is some(reason) { fail reason }
@@ -210,6 +214,13 @@ pub fn State.record(
   @entries.put((id, test_name), entry)
   @builds.put(id, build)
   @hear_from(id, result_id.worker)
+
+  // The whole claim is slow to prove at once, so these are its larger parts.
+  prove @keeps_counts_of(old self)
+  prove @keeps_history_of(old self)
+  prove @judges_by_history_of(old self)
+  prove @adds_only_runs_to(old self)
+  prove @keeps_time_of(old self)
   :accepted
 }
 
@@ -286,6 +297,7 @@ fn State.depart(edit self, id: Name, worker: Name, departure: Departure) {
   claim @only_moves_workers(old self, id)
   claim not @is_at_work(id, worker) and @working.differs_only_at(old @working, (id, worker))
   claim @departed.row((id, worker)) == departure
+  claim @departed.differs_only_at(old @departed, (id, worker))
 
   @working.remove((id, worker))
   @departed.put((id, worker), departure)
@@ -301,8 +313,18 @@ pub fn State.close(edit self, id: Name) -> Ack {
   claim (succeeds and result is :accepted) == (old self).is_open(id)
   claim if succeeds { @is_ended(id) }
   claim @stops_nothing_outside(old self, id)
+  claim if (old self).is_open(id) { @loses_workers_of(old self, id) }
 
   if @build(id).has_ended { return :duplicate }
+  @lose_workers(id)
+  @end(id)
+  :accepted
+}
+
+fn State.lose_workers(edit self, id: Name) {
+  proved require @is_open(id)
+  claim @only_moves_workers(old self, id), @is_idle(id), @loses_workers_of(old self, id)
+
   keys = @working.all().under(id).keys()
   for done, (_, worker) in keys {
     invariant @only_moves_workers(old self, id)
@@ -310,11 +332,13 @@ pub fn State.close(edit self, id: Name) -> Ack {
       if @is_at_work(id, other) { keys[done..].has((id, other)) }
     }
 
+    invariant every other: Name {
+      @departed.row((id, other))
+        == if keys[..done].has((id, other)) { :lost } else { (old @departed).row((id, other)) }
+    }
+
     @depart(id, worker, :lost)
   }
-
-  @end(id)
-  :accepted
 }
 
 fn State.end(edit self, id: Name) {
@@ -332,6 +356,11 @@ fn State.leave(edit self, id: Name, worker: Name, departure: Departure) {
   proof count_shows_idleness(self, id)
   proof if (old self).is_counted() { counters_show_completion(self, id) }
   if @builds.get(id) is some(build) and build.is_complete(@working.count_under(id)) { @end(id) }
+
+  // The whole claim is slow to prove at once, so these are its larger parts.
+  prove @keeps_counts_of(old self)
+  prove @keeps_history_of(old self)
+  prove @keeps_time_of(old self)
 }
 
 // ## Silence
