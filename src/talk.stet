@@ -25,12 +25,18 @@ pub const options: listener.Options = listener.Options {
 }
 
 pub fn handle_connection(edit connection: listener.Connection, tokens: config.Tokens?) {
+  // If there are tokens, nothing is read or changed until the client has sent a good one.
+  claim before answer_requests(_) { tokens is none or last sign_in returned true }
+  claim never uses saved_state.Store except [answer_requests]
+
   if tokens is some(accepted) and not sign_in(edit connection, accepted) { return }
   answer_requests(edit connection)
 }
 
 // The first line has to be "AUTH token". Returns whether the token was good.
 fn sign_in(edit connection: listener.Connection, tokens: config.Tokens) -> Bool {
+  claim if succeeds and result { last auth_throttle.verify_token_text returned :valid(_) }
+
   line = connection.read_line(max_line_size)
   token = line.utf8()?.strip_prefix("AUTH ") else {
     connection.send("ERR denied\n")
