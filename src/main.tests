@@ -16,6 +16,11 @@ fn send(connection: Str, lines: [Str]) -> List<Text> {
   write_bytes(connection, text, 1s).bytes().utf8_lossy().lines().map(line => "{line}")
 }
 
+fn send_all(connection: Str, lines: [Text]) {
+  replies = send(connection, lines.map(line => line[..]))
+  expect replies == List<Text>.filled(lines.size, "OK")
+}
+
 // Opens and seals the build "b", whose workers may be silent for a minute.
 fn start_build(test_names: [Str]) {
   expect send("ci", ["OPEN b app r1 60"]) == ["OK"]
@@ -75,6 +80,21 @@ test "a line that's too long closes the connection" {
     reply = write_bytes("ci", "OPEN {"b".repeat(3_000)} app r1 60\n", 1s)
     expect reply.bytes() == "ERR long\n"
     expect reply.is_closed()
+  })
+}
+
+test "a command with every argument at its limit is accepted" {
+  (name, test_name) = ("~".repeat(128), "é".repeat(512))
+  lines: List<Text> = [
+    "OPEN {name} {name} {name} 3600",
+    "LIST {name} {test_name}",
+    "SEAL {name} 1",
+    "ASSIGN {name} {name} {test_name}",
+    "RESULT {name} {name} {Int.max_value()} fail {test_name}",
+  ]
+  with_server(() => {
+    send_all("ci", lines)
+    expect send("reader", ["VERDICT {name}"])[1] == "new 0 1 {test_name}"
   })
 }
 
@@ -161,6 +181,59 @@ test "a build that nobody works on ends by itself" {
     expect verdict()[0] == "listing"
     wait(15s)
     expect verdict() == ["incomplete", "missing 0 0 t", "END"]
+  })
+}
+
+// The proofs can't read the index of open builds, which is how the watchdog finds them.
+test "each open build ends after its own timeout, whatever its stage, even across a restart" {
+  restarts = each(false, true)
+  with_server(() => {
+    lines: List<Text> = [
+      "OPEN empty app r1 10",
+      "OPEN sealed app r1 30",
+      "LIST sealed t",
+      "SEAL sealed 1",
+      "OPEN abandoned app r1 25",
+      "LIST abandoned t",
+      "SEAL abandoned 1",
+      "ASSIGN abandoned w t",
+      "OPEN patient app r1 3600",
+    ]
+    send_all("ci", lines)
+    if restarts {
+      power_loss()
+      start([])
+    }
+
+    expect statuses() == ["listing", "running", "running", "listing"]
+    wait(15s)
+    expect statuses() == ["incomplete", "running", "running", "listing"]
+    wait(20s)
+    expect statuses() == ["incomplete", "incomplete", "running", "listing"]
+    wait(20s)
+    expect statuses() == ["incomplete", "incomplete", "incomplete", "listing"]
+  })
+}
+
+fn statuses() -> List<Text> {
+  replies = send("reader", ["STATUS empty", "STATUS sealed", "STATUS abandoned", "STATUS patient"])
+  replies.map(reply => "{reply.words().list()[1]}")
+}
+
+test "more dead workers than fit in one change are all lost at once, and a live one isn't" {
+  set_time_limit(120s)
+  with_server(() => {
+    start_build(["t"])
+    pings = List.filled_by(1_001, n => "PING b w{n}")
+    send_all("w", pings)
+    expect send("w", ["ASSIGN b live t"]) == ["OK"]
+    wait(30s)
+    expect send("w", ["RESULT b live 1 pass t"]) == ["OK"]
+    wait(32s)
+    expect send("reader", ["STATUS b"])
+      == ["OK running listed=1 passed=1 new=0 longstanding=0 flaky=0 missing=0 skipped=0 lost=1001"]
+    expect send("w", ["DONE b live"]) == ["OK"]
+    expect verdict()[0] == "passed"
   })
 }
 
@@ -279,6 +352,45 @@ test "whatever fails, a confirmed result is kept, and sending it all again count
     start([])
     expect verdict() == ["passed", "flaky 1 1 t", "END"]
   })
+}
+
+// ## History
+
+// This tries `History.is_cut_at` on saved rows, where positions 255 and 256 differ in two bytes.
+test "an old revision that's run again is compared with the one before it, after a restart" {
+  set_time_limit(120s)
+  with_server(() => {
+    var lines = List<Text>()
+    for n in 0..255 { lines.append(build_lines("b{n}", n, "pass")) }
+    for (n, outcome) in [(255, "fail"), (256, "skip"), (257, "skip"), (258, "fail")] {
+      lines.append(build_lines("b{n}", n, outcome))
+    }
+
+    send_all("ci", lines)
+    power_loss()
+    start([])
+    for (n, line) in [
+      (255, "new 0 1 t"),
+      (257, "longstanding 0 1 t"),
+      (254, "flaky 0 1 t"),
+      (259, "longstanding 0 1 t"),
+    ] {
+      send_all("again", build_lines("again{n}", n, "fail"))
+      expect (n, send("reader", ["VERDICT again{n}"])[1]) == (n, "{line}")
+    }
+  })
+}
+
+// A whole build of the one test "t".
+fn build_lines(id: Str, revision: Int, outcome: Str) -> List<Text> {
+  [
+    "OPEN {id} app r{revision} 60",
+    "LIST {id} t",
+    "SEAL {id} 1",
+    "ASSIGN {id} w t",
+    "RESULT {id} w 1 {outcome} t",
+    "DONE {id} w",
+  ]
 }
 
 // ## Tokens

@@ -30,10 +30,38 @@ test "a malformed argument is refused" {
 }
 
 expect parse(concat(["LIST b ", [0xff]])) fails :bad
+expect parse([0xff]) fails :unknown
 expect parse("") fails :unknown
 expect parse("open b app r1 60") fails :unknown
 
 test "any arguments are either parsed or refused" (arguments: List<u8>) {
   verb = each("OPEN ", "LIST b ", "SEAL b ", "ASSIGN b ", "RESULT b w ")
   _ = parse(concat([verb, arguments])) catch reason { expect reason == :bad }
+}
+
+// The proofs start from a Command, so this is what ties each one to its line.
+test "every valid command is read as it was written" (command: Command) {
+  expect parse(written(command)) == :command(command)
+}
+
+fn written(command: Command) -> Text {
+  match command {
+    :open(build, plan) => "OPEN {build} {plan.suite} {plan.revision} {plan.timeout}"
+    :list(build, name) => "LIST {build} {name}"
+    :seal(build, count) => "SEAL {build} {count}"
+    :assign(build, worker, name) => "ASSIGN {build} {worker} {name}"
+    :record(build, id, outcome, name) => {
+      word = if outcome is :failure { "fail" } else { outcome.name }
+      "RESULT {build} {id.worker} {id.attempt} {word} {name}"
+    }
+    :ping(build, worker) => "PING {build} {worker}"
+    :finish(build, worker) => "DONE {build} {worker}"
+    :close(build) => "CLOSE {build}"
+  }
+}
+
+test "every valid query is read as it was written" (query: Query) {
+  verb = if query.names_tests { "VERDICT" } else { "STATUS" }
+  patience = query.patience.map(seconds => " {seconds}") else ""
+  expect parse("{verb} {query.build}{patience}") == :query(query)
 }
