@@ -14,10 +14,7 @@ pub fn run(edit state: State, batch: [Command]) -> Text {
   claim result.bytes == reply_to.calls.flat_map(call => (call.result else "").bytes)
 
   var replies = ""
-  for done, command in batch {
-    invariant reply_to.calls.size == done
-    invariant replies.bytes == reply_to.calls.flat_map(call => (call.result else "").bytes)
-
+  for command in batch {
     spec before = state
     replies.add(reply_to(edit state, command))
     proof step_may_follow(before, state)

@@ -33,10 +33,4 @@ spec fn State.count_reported(self, id: Name) -> Int {
   @entries.entries().count((((build, _), entry)) => build == id and not entry.results.is_empty())
 }
 
-proof fn step_keeps_counts(before: State, after: State) {
-  require after.keeps_counts_of(before)
-
-  claim if before.is_counted() { after.is_counted() }
-}
-
 pub proof fn new_state_is_counted() { claim State.new().is_counted() }

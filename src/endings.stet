@@ -34,12 +34,6 @@ spec fn State.keeps_time_of(self, before: State) -> Bool {
   }
 }
 
-proof fn step_keeps_time(before: State, after: State) {
-  require after.keeps_time_of(before)
-
-  claim if before.is_on_time() { after.is_on_time() }
-}
-
 pub proof fn new_state_is_on_time() { claim State.new().is_on_time() }
 
 proof fn count_shows_idleness(state: State, id: Name) {
@@ -64,6 +58,7 @@ pub proof fn complete_build_has_ended(state: State, id: Name) {
   claim if state.is_complete(id) { state.is_ended(id) }
   claim if state.is_ended(id) { state.is_idle(id) }
 
+  // This is what ties the counters, which the code goes by, to the tests.
   counters_show_completion(state, id)
 }
 

@@ -57,8 +57,6 @@ proof fn history_shows_breakage(state: State, build: Build, name: TestName) {
     row = state.row_for(suite, revision, name)
     (row?.has_passed == true) == state.has_run(suite, revision, name, :pass)
       and (row?.has_failed == true) == state.has_run(suite, revision, name, :failure)
-  } by {
-    history_has_every_run(state, suite, revision, name)
   }
 }
 

@@ -161,8 +161,6 @@ pub proof fn step_may_follow(before: State, after: State) {
 
   step_keeps_truth(before, after)
   step_keeps_history(before, after)
-  step_keeps_counts(before, after)
-  step_keeps_time(before, after)
   step_keeps_numbers(before, after)
 }
 

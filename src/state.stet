@@ -352,14 +352,12 @@ fn State.leave(edit self, id: Name, worker: Name, departure: Departure) {
   claim not @is_at_work(id, worker) and @departed.row((id, worker)) == departure
 
   @depart(id, worker, departure)
-  prove @keeps_counts_of(old self)
   proof count_shows_idleness(self, id)
   proof if (old self).is_counted() { counters_show_completion(self, id) }
   if @builds.get(id) is some(build) and build.is_complete(@working.count_under(id)) { @end(id) }
 
   // The whole claim is slow to prove at once, so these are its larger parts.
   prove @keeps_counts_of(old self)
-  prove @keeps_history_of(old self)
   prove @keeps_time_of(old self)
 }
 

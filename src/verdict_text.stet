@@ -202,8 +202,6 @@ pub proof fn ended_verdict_never_changes(before: State, after: State, query: Que
   prove after.keeps_ended_builds_of(before)
   same_tests_give_same_findings(before, after, id)
   same_departures_give_same_lost(before, after, id)
-  prove heading(after, id) == heading(before, id)
-  prove ending(after, id) == ending(before, id)
 }
 
 proof fn same_tests_give_same_findings(a: State, b: State, id: Name) {

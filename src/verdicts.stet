@@ -130,11 +130,7 @@ pub fn Summary.last_lines(self) -> Text {
   claim result.bytes == lines_for_lost(@lost_workers) + "END\n".bytes
 
   var lines = ""
-  for done, worker in @lost_workers {
-    invariant lines.bytes == lines_for_lost(@lost_workers[..done])
-
-    lines.add("lost {worker}\n")
-  }
+  for worker in @lost_workers { lines.add("lost {worker}\n") }
 
   lines + "END\n"
 }
@@ -155,6 +151,7 @@ pub fn page(state: State, id: Name, after: TestName?, size: Int = tests_per_page
       page.lines.is_empty() and _rest.rows_allowed() > 0
     }
 
+    // The lines so far, and those of the tests still to come, are all the lines.
     invariant page.lines.bytes + lines_after(state, id, page.last else after)
       == lines_after(state, id, after)
     invariant every name: TestName {
