@@ -184,6 +184,18 @@ test "a build that nobody works on ends by itself" {
   })
 }
 
+test "sealing a list gives its workers a whole timeout to turn up" {
+  with_server(() => {
+    send_all("ci", ["OPEN b app r1 60", "LIST b t"])
+    wait(50s)
+    send_all("ci", ["SEAL b 1"])
+    wait(50s)
+    expect verdict()[0] == "running"
+    wait(15s)
+    expect verdict() == ["incomplete", "missing 0 0 t", "END"]
+  })
+}
+
 // The proofs can't read the index of open builds, which is how the watchdog finds them.
 test "each open build ends after its own timeout, whatever its stage, even across a restart" {
   restarts = each(false, true)
