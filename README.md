@@ -80,14 +80,54 @@ A build has up to 1,000,000 tests and 10,000 workers, and a test up to 100 worke
 Builds are kept on disk for good. On a four-core machine, 100 workers reported 100,000 tests in about 6 seconds, and the verdict took 0.3.
 
 ## What's proved
-These assume that the library's store does what it claims.
-- A build's status is `passed` exactly when it was sealed and has ended, every listed test has a result, and each one that failed in it also passed in it.
-- A test is found flaky only if builds of the same suite and revision hold both a pass and a failure for it.
-- A resent result is confirmed, and changes neither the results nor the history. A new one adds no result but itself.
-- A rejected command changes nothing.
-- No change removes a listed test, or alters or removes a result. None alters a build that has ended, its tests or its lost workers. These are also checked before each save.
+The proofs assume that the library's store does what it claims. They cover calls that return, so they don't rule out a panic. Those about counters, history and endings hold for a store that began empty: every change is proved to keep them true, but data on disk isn't checked against them.
 
-The rest is only tested, much of it against a plain model in src/model.tests. That includes parsing, the verdict's text and counts, telling new from longstanding, noticing every test that's flaky across builds, when a build ends, tokens, and that confirmed results survive a crash. test/load.py runs large builds through the built server.
+**Commands**
+- A command other than `OPEN` gets `OK` exactly if it's new, valid and within the quotas, as src/acceptance.stet spells out. That a valid `OPEN` is accepted, and its quota, are only tested.
+- What gets `OK` or `OK duplicate` is in the tables afterward, and a rejected command changes nothing.
+- A batch of commands is carried out once each and in order, and no reply is sent until the store has said that it's saved.
+- A resent result gets `OK duplicate`, and changes neither the results nor the history. A new one adds no result but itself, and counts once.
+- No change removes a listed test, or alters or removes a result. None alters a build that has ended, its tests or its lost workers. These are also checked at run time, before each save.
+- If the server has tokens, a connection can't read or change anything until the library has accepted its token.
+
+These start from parsed commands. Parsing, gathering lines into a batch, the word after `ERR`, reading `TOKENS`, and that what was saved survives a crash are only tested.
+
+**When a build ends**
+- A build's counters are the numbers of its tests that are listed and that have a result.
+- A sealed build has ended as soon as every listed test has a result and no worker is at work. No build that has ended has a worker at work.
+- No command but `CLOSE` ends a build sooner than that, or stops a worker other than its sender. `CLOSE` counts as lost just the workers that were at work.
+- Of the workers and builds that the watchdog is shown, it picks exactly those that have been silent for `timeout` of its ticks.
+- When it gives up on a worker, that one is lost and no other, and the build ends only if it's then complete. When it gives up on a build with no worker at work, the build ends.
+- Giving up on a worker changes nothing if it has had an `ASSIGN`, `RESULT` or `PING` confirmed since the watchdog looked, even a resend.
+
+It's only tested that the watchdog ticks once a second, finds every open build, and gives up on the ones that it picked. So it's tested, and not proved, that a dead worker's build ends in the time given above. So is that a `LIST` or a `SEAL` starts an idle build's timeout again.
+
+**Flaky, new and longstanding**
+- The history says that a test has passed or failed on a revision exactly if a build of that suite and revision has such a result. A new revision comes after the suite's others, and keeps its place.
+- A test is judged whenever it gets a result, against all the results that the server has by then. If it has passed or failed in this build, it's `flaky` exactly if its revision has both a pass and a failure for it. It's `new` or `longstanding` exactly if it has failed in this build and never passed on the revision.
+- Of those two, it's `longstanding` exactly if it failed, and never passed, on the last earlier revision that ran it. This rests on one more assumption: that the store's `before` cuts the history at the right row. The prover doesn't know that for so long a key, so src/history.tests tests it.
+
+**What a reader gets**
+- An ended build's status is `passed` exactly when it was sealed, every listed test has a result, and each one that failed in it also passed in it. The other statuses are as given above.
+- The bytes of a verdict that's sent in full are those of one snapshot: the status, the count of each finding, a line for each test that didn't simply pass, with its passes and failures, and a line for each lost worker. The lines come once each, in order of name, and the counts add up to `listed`.
+- Once a build has ended, no change alters a byte of its verdict.
+
+Waiting for a build to end is only tested.
+
+The replies and verdicts are also tested against a plain model, in src/model.tests. src/main.tests runs the whole server, with faults and with clients that race, and test/load.py runs large builds through the built one.
 
 ## The code
-main.stet starts the server, talk.stet handles a connection, and protocol.stet parses its lines. commands.stet applies them to the tables in state.stet, whose rows are in builds.stet, entries.stet and history.stet. verdicts.stet answers readers, watchdog.stet notices silence, and invariants.stet is for the proofs.
+main.stet starts the server, talk.stet handles a connection, and protocol.stet parses its lines. commands.stet applies them to the tables in state.stet, whose rows are in builds.stet, entries.stet and history.stet. verdicts.stet answers readers, and watchdog.stet notices silence.
+
+These files are only for the proofs:
+
+| File | What it says |
+|-|-|
+| invariants.stet | What every change keeps true. It joins up the next five. |
+| counters.stet | A build's counters agree with its tests. |
+| endings.stet | When a build ends, and who is lost. |
+| silence.stet | A worker that has been heard from isn't taken for silent. |
+| runs.stet | The history forgets no run. |
+| findings.stet | A test's finding follows from all the results. |
+| acceptance.stet | Which commands have to be accepted. |
+| verdict_text.stet | What a verdict has to say. |
