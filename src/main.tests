@@ -275,6 +275,24 @@ test "the server's own trouble isn't counted as a worker's silence" {
   })
 }
 
+test "a worker whose pings couldn't be saved can still report its retry" {
+  with_server(() => {
+    start_build(["t"])
+    send_all("w", ["ASSIGN b w t", "RESULT b w 1 fail t"])
+    set_disk_fault(:full)
+    for n in 0..5 {
+      wait(10s)
+      expect send("w-{n}", ["PING b w"]) == ["ERR down"]
+    }
+
+    wait(7s)
+    set_disk_fault(:ok)
+    wait(5s)
+    send_all("again", ["RESULT b w 2 pass t", "DONE b w"])
+    expect verdict() == ["passed", "flaky 1 1 t", "END"]
+  })
+}
+
 // ## Waiting
 
 test "a waiting reader gets the verdict as soon as the build ends" {
