@@ -293,6 +293,38 @@ test "a worker whose pings couldn't be saved can still report its retry" {
   })
 }
 
+// The client speaks every 8 seconds, and may be silent for 10. The store fails for `length`, which
+// tries an outage that ends at each point of the first timeout and of the second.
+test "a client that keeps trying is never given up on, whenever the store recovers" {
+  set_time_limit(120s)
+  (is_worker, fails_syncs, length) = (each(true, false), each(false, true), each(9..=24))
+  with_server(() => {
+    send_all("ci", ["OPEN b app r1 10", "LIST b t"])
+    if is_worker {
+      send_all("w", ["SEAL b 1", "ASSIGN b w t", "RESULT b w 1 fail t"])
+    }
+
+    set_disk_fault(if fails_syncs { :error } else { :full })
+
+    // The store takes a moment to notice that the disk is back, so this goes on until an "OK".
+    for second in 1..=40 {
+      wait(1s)
+      if second == length { set_disk_fault(:ok) }
+      if second % 8 != 0 { continue }
+
+      reply = send("try-{second}", [if is_worker { "PING b w" } else { "LIST b u" }])
+      if second >= length and reply == ["OK"] { break }
+      expect reply == ["ERR down"] and second <= length + 5
+    }
+
+    expect verdict()[0] == if is_worker { "running" } else { "listing" }
+
+    // Its own silence still counts.
+    wait(12s)
+    expect verdict()[0] == if is_worker { "failed" } else { "incomplete" }
+  })
+}
+
 // ## Waiting
 
 test "a waiting reader gets the verdict as soon as the build ends" {

@@ -1,0 +1,85 @@
+#!/usr/bin/env python3
+"""Crowds the built server with readers, and checks that a live worker isn't taken for dead."""
+import os
+import resource
+import socket
+import subprocess
+import time
+from contextlib import ExitStack, contextmanager
+
+PORT = int(os.environ["PORT"])
+TIMEOUT = 5
+
+
+@contextmanager
+def server(data, max_files):
+    process = subprocess.Popen(
+        [os.environ["PROGRAM"], "--listen", f"127.0.0.1:{PORT}", "--data", data],
+        stdout=subprocess.PIPE,
+        preexec_fn=lambda: resource.setrlimit(resource.RLIMIT_NOFILE, (max_files, max_files)),
+    )
+    try:
+        assert process.stdout.readline().startswith(b"listening on"), "the server didn't start"
+        yield
+    finally:
+        process.kill()
+        process.wait()
+
+
+def connect(lines):
+    connection = socket.create_connection(("127.0.0.1", PORT), timeout=300)
+    connection.sendall("".join(line + "\n" for line in lines).encode())
+    return connection
+
+
+def read_replies(connection, count):
+    with connection.makefile() as stream:
+        return [stream.readline().rstrip("\n") for _ in range(count)]
+
+
+def exchange(lines):
+    with connect(lines) as connection:
+        return read_replies(connection, len(lines))
+
+
+def send_all(lines):
+    replies = exchange(lines)
+    assert replies == ["OK"] * len(lines), replies
+
+
+def start_worker():
+    """Its one test has failed, so the build fails if the worker is lost before its retry."""
+    send_all([f"OPEN b app r1 {TIMEOUT}", "LIST b t", "SEAL b 1", "ASSIGN b w t",
+              "RESULT b w 1 fail t"])
+
+
+def finish_worker():
+    send_all(["RESULT b w 2 pass t", "DONE b w"])
+    status = exchange(["STATUS b"])
+    assert status[0].startswith("OK passed "), status
+
+
+def try_full_server():
+    """Waiting readers take every connection, so the worker is turned away for two timeouts."""
+    with server("full", max_files=256), ExitStack() as readers:
+        send_all(["OPEN slow app r1 3600"])
+        closer = readers.enter_context(connect(["STATUS slow"]))
+        read_replies(closer, 1)
+        start_worker()
+        for _ in range(150):
+            readers.enter_context(connect(["STATUS slow 600"]))
+            time.sleep(0.005)
+
+        for _ in range(2 * TIMEOUT):
+            time.sleep(1)
+            reply = exchange(["PING b w"])
+            assert reply == ["ERR busy"], reply
+
+        closer.sendall(b"CLOSE slow\n")
+        assert read_replies(closer, 1) == ["OK"]
+        readers.close()
+        time.sleep(1)
+        finish_worker()
+
+
+try_full_server()
