@@ -23,7 +23,7 @@
 - A second outcome for the same attempt is refused, and the first stands.
 - A result is refused unless the test is listed and that worker announced it. A refused result has no effect on the verdict.
 - Only silence makes a worker lost, and a dropped connection doesn't. Any command of its own that gets `OK` or `OK duplicate` shows that it's alive.
-- Silence is counted only while the server runs, and starts again after a restart.
+- Silence is counted only while the server runs. Everyone's starts again after a restart, and whenever the server fails to save a command or has no room for a connection.
 - `CLOSE` counts the workers that are still at work as lost. A lost worker doesn't fail a build by itself.
 - A build that's never sealed ends as `incomplete` after a timeout with no new `LIST`.
 - A list can't be empty, and a build's name can't be used again.

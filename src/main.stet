@@ -13,7 +13,7 @@ import server/saved_state
 import server/saved_state_disk
 import ./state { database }
 import ./talk
-import ./watchdog
+import ./watchdog { Trouble, TroubleFlag }
 
 data Options is cli.Cli {
   listen: net.Address,  // where workers and readers connect
@@ -43,7 +43,7 @@ fn main() {
   }
 
   data: Path = options.data?.path() else "data"
-  with saved_state.Store = saved_state_disk.open_in(database, data) {
+  with saved_state.Store = saved_state_disk.open_in(database, data), Trouble = TroubleFlag.new() {
     database.upkeep().run(() => serve(options.listen, tokens))
   }
 }

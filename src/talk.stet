@@ -12,6 +12,7 @@ import ./protocol { Command, Query }
 import ./replies { Rejection }
 import ./state { database, State }
 import ./verdicts
+import ./watchdog { Trouble }
 import ./words { Name, TestName }
 
 const max_line_size = 2_048
@@ -99,7 +100,14 @@ fn run_commands(edit connection: listener.Connection, batch: [Command]) {
     last saved_state.Database<State>.change<Text>(_, _) returned saved and bytes == saved.bytes
   }
 
-  replies = database.change(rules.no_caller(), (state, _) => commands.run(edit state, batch))
+  replies = database.change(
+    rules.no_caller(),
+    (state, _) => commands.run(edit state, batch),
+  ) catch e {
+    Trouble.raise()
+    fail e
+  }
+
   connection.send(replies)
 }
 
@@ -179,7 +187,10 @@ fn send_more(edit connection: listener.Connection, edit sent: Sent, text: Str) {
 
 pub fn send_goodbye(socket: net.Conn, reason: listener.EndReason) {
   match reason {
-    :full => _ = Net.write(socket, "ERR busy\n")
+    :full => {
+      Trouble.raise()
+      _ = Net.write(socket, "ERR busy\n")
+    }
     :too_long => _ = Net.write(socket, "ERR long\n")
     :draining | :idle | :stopped(_) | :closed | :aborted => {}
   }

@@ -1,7 +1,8 @@
 // Notices the workers and builds that have gone silent.
 //
 // It counts its own ticks and reads no clock. So nobody is taken for dead because the server was
-// down or paused, or because the date was changed.
+// down or paused, or because the date was changed. Nor is anyone while the server turns clients
+// away, since a worker that can't get through may well be alive.
 import tasks
 import server/rules
 import server/store
@@ -9,21 +10,34 @@ import ./state { database, Pulse, State, step_may_follow }
 
 const pulses_per_change = 1_000
 
+// Connections tell the watchdog when the server couldn't take what a client had to say.
+pub shared port Trouble = TroubleFlag { raise, lower }
+
+pub type TroubleFlag { is_raised: Bool = false }
+
+pub fn TroubleFlag.new() -> TroubleFlag { TroubleFlag {} }
+
+pub fn TroubleFlag.raise(edit self) { @is_raised = true }
+
+// Returns whether it was raised.
+pub fn TroubleFlag.lower(edit self) -> Bool { replace(edit @is_raised, false) }
+
 pub fn run() {
   var silent_seconds = Map<Pulse, Int>()
   while tasks.sleep(1s) is :woke {
     tick(edit silent_seconds) catch e {
       if tasks.is_canceled() { return }
       Log.line("can't check for silent workers: {e}")
-
-      // If the store is failing, workers can't be heard either, so they all get a fresh start.
-      silent_seconds.clear()
+      Trouble.raise()  // If the store is failing, workers can't be heard either.
     }
   }
 }
 
 fn tick(edit silent_seconds: Map<Pulse, Int>) {
   pulses = store.read_state(database.state(), state => state.pulses())
+
+  // There's no telling who else was trying to get through, so they all get a fresh start.
+  if Trouble.lower() { silent_seconds.clear() }
   overdue = count_second(edit silent_seconds, pulses)
   for batch in overdue.chunks(pulses_per_change) {
     database.change(rules.no_caller(), (state, _) => give_up_all(edit state, batch))
