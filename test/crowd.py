@@ -82,4 +82,27 @@ def try_full_server():
         finish_worker()
 
 
+def try_busy_server():
+    """Readers ask for three timeouts' work at once, and the worker connects for each ping."""
+    with server("busy", max_files=4096), ExitStack() as stack:
+        tests = 200_000
+        send_all(["OPEN big app r1 3600"])
+        for first in range(0, tests, 1_000):
+            send_all([f"LIST big t{n}" for n in range(first, first + 1_000)])
+        began = time.monotonic()
+        exchange(["STATUS big"])
+        reader_count = min(int(3 * TIMEOUT / (time.monotonic() - began)) + 1, 1_000)
+
+        start_worker()
+        readers = [stack.enter_context(connect(["STATUS big"])) for _ in range(reader_count)]
+        for _ in range(2 * TIMEOUT):
+            send_all(["PING b w"])
+            time.sleep(1)
+
+        finish_worker()
+        for reader in readers:
+            assert read_replies(reader, 1)[0].startswith(f"OK listing listed={tests} ")
+
+
 try_full_server()
+try_busy_server()
