@@ -23,6 +23,9 @@ pub const options: listener.Options = listener.Options {
   idle_timeout: Duration.from_seconds(words.max_timeout_seconds),
   request_read_timeout: 60s,
   shutdown_timeout: 4s,
+
+  // The watchdog can't see a worker that waits in line, and would take it for silent.
+  queues_new_callers: false,
 }
 
 pub fn handle_connection(edit connection: listener.Connection, tokens: config.Tokens?) {
