@@ -75,6 +75,24 @@ test "a line that isn't a command closes the connection, and the lines after it 
   })
 }
 
+test "a command that looks like an HTTP request is answered, even as a connection's first line" {
+  (build, name) = (each("b", "/main"), each("HTTP/2", "HTTP/1.1", "GET / HTTP/1.1"))
+  with_server(() => {
+    send_all("ci", ["OPEN {build} app r1 60"])
+    send_all("reconnected", ["LIST {build} {name}", "SEAL {build} 1"])
+  })
+}
+
+// A web page can have its visitor's browser send this to any port, with a body of its choice.
+test "the commands in an HTTP request's body aren't run" {
+  (method, path) = (each("GET", "POST", "OPTIONS"), each("/", "/".repeat(3_000)))
+  with_server(() => {
+    request = "{method} {path} HTTP/1.1\r\nHost: ci\r\n\r\nOPEN b app r1 60\n"
+    expect write_bytes("browser", request, 1s).is_closed()
+    expect send("reader", ["STATUS b"]) == ["ERR nobuild"]
+  })
+}
+
 test "a line that's too long closes the connection" {
   with_server(() => {
     reply = write_bytes("ci", "OPEN {"b".repeat(3_000)} app r1 60\n", 1s)
