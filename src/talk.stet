@@ -26,6 +26,10 @@ pub const options: listener.Options = listener.Options {
 
   // The watchdog can't see a worker that waits in line, and would take it for silent.
   queues_new_callers: false,
+
+  // The listener would take "LIST b HTTP/2" for a browser's request, and hang up. A real one starts
+  // with a word that isn't a command, so `answer_requests` closes it.
+  http: true,
 }
 
 pub fn handle_connection(edit connection: listener.Connection, tokens: config.Tokens?) {
