@@ -87,6 +87,7 @@ The proofs assume that the library's store does what it claims. They cover calls
 - What gets `OK` or `OK duplicate` is in the tables afterward, and a rejected command changes nothing.
 - A batch of commands is carried out once each and in order, and no reply is sent until the store has said that it's saved.
 - A resent result gets `OK duplicate`, and changes neither the results nor the history. A new one adds no result but itself, and counts once.
+- Only `RESULT` gives a test a result, and only `SEAL` seals a list. No other command does, and nor does giving up on a worker or a build.
 - No change removes a listed test, or alters or removes a result. None alters a build that has ended, its tests or its lost workers. These are also checked at run time, before each save.
 - If the server has tokens, a connection can't read or change anything until the library has accepted its token.
 
@@ -129,5 +130,6 @@ These files are only for the proofs:
 | silence.stet | A worker that has been heard from isn't taken for silent. |
 | runs.stet | The history forgets no run. |
 | findings.stet | A test's finding follows from all the results. |
+| sources.stet | Only `RESULT` adds a result, and only `SEAL` seals a list. |
 | acceptance.stet | Which commands have to be accepted. |
 | verdict_text.stet | What a verdict has to say. |

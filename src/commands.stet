@@ -63,6 +63,10 @@ fn apply(edit state: State, command: Command) -> Ack fails Rejection {
     else => state.stops_nothing_since(old state)
   }
 
+  // **Nothing made up.** Only RESULT gives a test a result, and only SEAL seals a list.
+  claim command is :record(..) or state.has_same_results_as(old state)
+  claim command is :seal(..) or state.has_same_seals_as(old state)
+
   // A worker's command shows that it's alive, even if it's a resend.
   claim if succeeds and sender(command) is some((job, name)) and (old state).can_work(job, name) {
     state.has_heard_since(old state, job, name)

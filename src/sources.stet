@@ -1,0 +1,17 @@
+// Only RESULT gives a test a result, and only SEAL seals a list. This is only for proofs.
+//
+// A verdict is proved against the rows, so a build would pass if anything else filled them in.
+part of state
+
+pub spec fn State.has_same_results_as(self, before: State) -> Bool {
+  every id: Name, name: TestName, result_id: ResultId {
+    @entries.row((id, name))?.results.get(result_id)
+      == before.entries.row((id, name))?.results.get(result_id)
+  }
+}
+
+pub spec fn State.has_same_seals_as(self, before: State) -> Bool {
+  every id: Name { @is_sealed(id) == before.is_sealed(id) }
+}
+
+spec fn State.is_sealed(self, id: Name) -> Bool { @builds.row(id)?.is_sealed == true }
