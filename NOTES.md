@@ -6,6 +6,12 @@
 - **Does a longstanding failure fail a build?** Yes. The verdict names it apart, so a reader can choose to be more lenient.
 - **Is a skip a result?** Yes. The verdict names the test, and it doesn't fail the build, even if every test was skipped.
 - **How long are builds kept?** For good, since the spec doesn't say when one may be forgotten.
+- **Should builds that overlap be judged again when they end?** They aren't. If a test fails on r1, then fails on r2, and then passes its retry on r1, r2's verdict says `longstanding`, where a moment later it would have said `new`. Nor does a failure become `flaky` when another build of its revision passes the test afterward.
+- **Should a revision's ancestry count?** It doesn't. If r2 breaks a test, the branch is reset to r1, and r3 breaks it again, r3's failure is `longstanding`. `OPEN` would have to name a parent.
+- **Should timeouts run while the server turns clients away?** They don't, since a late verdict is better than a wrong one. So a server that's full or can't save at least once in each timeout notices no dead worker until that stops, and even a client with no token can fill it.
+- **Should a reader that hangs up lose its wait?** It doesn't, since that looks the same as a client that has closed its sending side and is still reading. So abandoned waits can fill the server for up to an hour.
+- **Should a resent `LIST` keep a build open?** It doesn't, so a CI that spends a whole timeout resending its list finds the build ended.
+- **Should an empty `TOKENS` stop the server from starting?** It starts, and is open to everyone, as with `TOKENS=$UNSET`.
 
 ## Rules that must always hold
 1. A build never passes while a listed test has no result, or has failed in it without passing.

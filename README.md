@@ -55,7 +55,7 @@ A command's reply is `OK` once it's on disk, `OK duplicate` if the server alread
 
 These replies close the connection: `ERR unknown` (not a command), `ERR long` (over 2,048 bytes), `ERR denied` (no good token), `ERR busy` (overloaded) and `ERR down` (the store failed). After the last two, wait a moment and resend.
 
-Anyone who can connect can do anything, unless you set `TOKENS` to pairs such as `ci:SECRET,farm:SECRET2`. A connection then has to begin with `AUTH SECRET`. All tokens have the same rights, and there's no TLS, so keep the server on a private network.
+Anyone who can connect can do anything, unless you set `TOKENS` to pairs such as `ci:SECRET,farm:SECRET2`. An empty `TOKENS` counts as not set. With tokens, a connection has to begin with `AUTH SECRET`. All tokens have the same rights, and there's no TLS, so keep the server on a private network.
 
 ## When a build ends
 - It ends as soon as every listed test has a result and no worker is still at work.
@@ -74,8 +74,12 @@ A verdict has a line for each test that didn't simply pass, with its passes and 
 | `missing` | has no result |
 | `skipped` | was only skipped |
 
+A test is judged when its latest result arrives. What another build reports after that doesn't change its line, even if this build is still running.
+
 ## Quotas
-A build has up to 1,000,000 tests and 10,000 workers, and a test up to 100 workers and 500 results. At once, 10,000 builds can be open and 100,000 workers at work. A test's name has up to 1,024 bytes, and any other name up to 128 of printable ASCII. A timeout or a wait is 1 to 3,600 seconds.
+A build has up to 1,000,000 tests and 10,000 workers, and a test up to 100 workers and 500 results. At once, 10,000 builds can be open and 100,000 workers at work. A test's name has up to 1,024 bytes, and any other name up to 128 of printable ASCII. A test's name can't have a space at either end, a control character such as a tab, or a mark that changes the direction of text. A timeout or a wait is 1 to 3,600 seconds.
+
+The server takes a little under half as many connections as `ulimit -Hn` allows open files. A waiting reader holds one until its wait is over, even if it has hung up.
 
 Builds are kept on disk for good. On a four-core machine, 100 workers reported 100,000 tests in about 6 seconds, and the verdict took 0.3.
 
@@ -97,11 +101,11 @@ These start from parsed commands. Parsing, gathering lines into a batch, the wor
 - A build's counters are the numbers of its tests that are listed and that have a result.
 - A sealed build has ended as soon as every listed test has a result and no worker is at work. No build that has ended has a worker at work.
 - No command but `CLOSE` ends a build sooner than that, or stops a worker other than its sender. `CLOSE` counts as lost just the workers that were at work.
-- Of the workers and builds that the watchdog is shown, it picks exactly those that have been silent for `timeout` of its ticks.
+- Of the workers and builds that the watchdog is shown, it picks exactly those whose count of silent ticks has reached `timeout`.
 - When it gives up on a worker, that one is lost and no other, and the build ends only if it's then complete. When it gives up on a build with no worker at work, the build ends.
 - Giving up on a worker changes nothing if it has had an `ASSIGN`, `RESULT` or `PING` confirmed since the watchdog looked, even a resend.
 
-It's only tested that the watchdog ticks once a second, finds every open build, and gives up on the ones that it picked. So it's tested, and not proved, that a dead worker's build ends in the time given above. So is that a `LIST` or a `SEAL` starts an idle build's timeout again.
+It's only tested that the watchdog ticks once a second, finds every open build, and gives up on the ones that it picked. So it's tested, and not proved, that a dead worker's build ends in the time given above. So is that a new `LIST` or `SEAL` starts an idle build's timeout again, and that every count starts again when the server can't save a command or has no room for a connection.
 
 **Flaky, new and longstanding**
 - The history says that a test has passed or failed on a revision exactly if a build of that suite and revision has such a result. A new revision comes after the suite's others, and keeps its place.
@@ -115,7 +119,7 @@ It's only tested that the watchdog ticks once a second, finds every open build, 
 
 Waiting for a build to end is only tested.
 
-The replies and verdicts are also tested against a plain model, in src/model.tests. src/main.tests runs the whole server, with faults and with clients that race, and test/load.py runs large builds through the built one.
+The replies and verdicts are also tested against a plain model, in src/model.tests. src/main.tests runs the whole server, with faults and with clients that race. test/load.py runs large builds through the built one, and test/crowd.py crowds it with readers while a worker tries to get through.
 
 ## The code
 main.stet starts the server, talk.stet handles a connection, and protocol.stet parses its lines. commands.stet applies them to the tables in state.stet, whose rows are in builds.stet, entries.stet and history.stet. verdicts.stet answers readers, and watchdog.stet notices silence.
