@@ -1,14 +1,6 @@
 # Notes
 
 ## Open questions about the spec
-- **What is "longstanding"?** Taken to mean that the test was also broken on the last earlier revision that ran it. Running a revision again doesn't make its own breakage longstanding.
-- **Does a flaky test fail a build?** Not if it passed in that build. If every attempt there failed, the build fails, even though an earlier pass on that revision gets the test called flaky.
-- **Does a longstanding failure fail a build?** Yes. The verdict names it apart, so a reader can choose to be more lenient.
-- **Is a skip a result?** Yes. The verdict names the test, and it doesn't fail the build, even if every test was skipped.
-- **How long are builds kept?** For good, since the spec doesn't say when one may be forgotten.
-- **Should builds that overlap be judged again when they end?** They aren't. If a test fails on r1, then fails on r2, and then passes its retry on r1, r2's verdict says `longstanding`, where a moment later it would have said `new`. Nor does a failure become `flaky` when another build of its revision passes the test afterward.
-- **Should a revision's ancestry count?** It doesn't. If r2 breaks a test, the branch is reset to r1, and r3 breaks it again, r3's failure is `longstanding`. `OPEN` would have to name a parent.
-- **Should timeouts run while the server turns clients away?** They don't, since a late verdict is better than a wrong one. So a server that's full or can't save at least once in each timeout notices no dead worker until that stops, and even a client with no token can fill it.
 - **Should a reader that hangs up lose its wait?** It doesn't, since that looks the same as a client that has closed its sending side and is still reading. So abandoned waits can fill the server for up to an hour.
 - **Should a resent `LIST` keep a build open?** It doesn't, so a CI that spends a whole timeout resending its list finds the build ended.
 - **Should an empty `TOKENS` stop the server from starting?** It starts, and is open to everyone, as with `TOKENS=$UNSET`.
@@ -22,8 +14,12 @@
 6. A dead worker can't keep a build from ending, and a build doesn't end by itself while a live worker is at work.
 
 ## Other rules
-- A suite's revisions are ordered by when each was first opened. The server knows nothing of their ancestry.
-- "Earlier runs" are the results that the server had when the test's latest result in this build arrived. So of two builds that run at once, only the later to report a test is compared with the other.
+- A failure is longstanding if the test was also broken on the last earlier revision that ran it, and it fails the build. Running a revision again doesn't make its own breakage longstanding.
+- A flaky test that passed in the build doesn't fail it. If every attempt there failed, the build fails, even though an earlier pass on that revision gets the test called flaky.
+- A skip is a result. It doesn't fail the build, even if every test was skipped.
+- Builds are kept for good.
+- A suite's revisions are ordered by when each was first opened. The server knows nothing of their ancestry, so after a branch is reset, a fresh breakage can be called longstanding.
+- "Earlier runs" are the results that the server had when the test's latest result in this build arrived. So of two builds that run at once, only the later to report a test is compared with the other. Builds that overlap aren't judged again.
 - A test that was flaky on the previous revision, and only fails on this one, is a new failure.
 - A test that was skipped or never ran on a revision is compared with the revision before that.
 - A second outcome for the same attempt is refused, and the first stands.

@@ -61,6 +61,7 @@ Anyone who can connect can do anything, unless you set `TOKENS` to pairs such as
 - It ends as soon as every listed test has a result and no worker is still at work.
 - A worker that's silent for `timeout` seconds is *lost*. Another can announce its tests, and it can come back itself until the build ends.
 - If tests are missing and nobody is at work, the build waits another `timeout` for a worker, and then ends.
+- Every timeout starts again when the server can't save, or has no room for a connection. This can delay a verdict: no dead worker is noticed while that happens at least once in each timeout.
 
 Its status is `listing` or `running` until then. After that it's `failed` if a test failed in it without ever passing in it, or else `incomplete` if a test has no result or the list was never sealed, or else `passed`.
 
