@@ -1,0 +1,96 @@
+#!/usr/bin/env python3
+"""Has more readers wait than the built server has room for, and checks that builds go on."""
+import socket
+import time
+from contextlib import ExitStack, contextmanager
+
+from harness import connect, exchange, read_replies, send_all, server
+
+MAX_FILES = 1_024  # This makes room for 448 connections.
+
+
+def status(word, listed=1, passed=0, lost=0):
+    return (f"OK {word} listed={listed} passed={passed} new=0 longstanding=0 flaky=0 "
+            f"missing={listed - passed} skipped=0 lost={lost}")
+
+
+@contextmanager
+def long_build(data):
+    with server(data, MAX_FILES):
+        send_all(["OPEN long s r 3600", "LIST long t", "SEAL long 1", "ASSIGN long w t"])
+        yield
+
+
+def abandon_waits():
+    for _ in range(600):
+        connect(["STATUS long 3600"]).close()
+        time.sleep(0.002)
+
+
+def read_to_end(connection):
+    with connection.makefile() as stream:
+        return stream.read().splitlines()
+
+
+def at_once(work):
+    began = time.monotonic()
+    result = work()
+    assert time.monotonic() - began < 1.5, "the reply was late"
+    return result
+
+
+def expect(actual, expected):
+    assert actual == expected, (actual, expected)
+
+
+def expect_refusal():
+    with connect(["STATUS long 60"]) as reader:
+        expect(at_once(lambda: read_to_end(reader)), ["ERR busy"])
+
+
+def try_other_clients():
+    with long_build("others"):
+        abandon_waits()
+        send_all(["PING long w"])
+        expect(exchange(["STATUS long"]), [status("running")])
+        expect(exchange(["STATUS nope 60"]), ["ERR nobuild"])
+        expect_refusal()
+
+
+def try_dead_worker():
+    with long_build("dead"):
+        abandon_waits()
+        send_all(["OPEN b s r 3", "LIST b t", "SEAL b 1", "ASSIGN b w t"])
+        deadline = time.monotonic() + 10
+        while time.monotonic() < deadline:
+            expect_refusal()
+            time.sleep(0.5)
+        expect(at_once(lambda: exchange(["STATUS b 60"])), [status("incomplete", lost=1)])
+
+
+def try_freed_places():
+    with long_build("freed"):
+        abandon_waits()
+        send_all(["CLOSE long"])
+        time.sleep(2)
+        send_all(["OPEN c s r 60"])
+        began = time.monotonic()
+        expect(exchange(["STATUS c 1"]), [status("listing", listed=0)])
+        assert time.monotonic() - began >= 1, "the reader didn't wait"
+
+
+def try_half_closed_readers():
+    with long_build("half"), ExitStack() as stack:
+        readers = [stack.enter_context(connect(["VERDICT long 60"])) for _ in range(200)]
+        for reader in readers[::2]:
+            reader.shutdown(socket.SHUT_WR)
+        time.sleep(1.5)
+        send_all(["RESULT long w 1 pass t", "DONE long w"])
+        for reader in readers:
+            expect(read_replies(reader, 2), [status("passed", passed=1), "END"])
+
+
+try_other_clients()
+try_dead_worker()
+try_freed_places()
+try_half_closed_readers()
