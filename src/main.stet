@@ -20,11 +20,11 @@ data Options is cli.Cli {
   data: cli.File?,      // the folder that holds the builds (data by default)
 }
 
-fn serve(address: net.Address, tokens: config.Tokens?) {
+fn serve(address: net.Address, listening: listener.Options, tokens: config.Tokens?) {
   has_listened = listener.serve(
     address.host,
     address.port,
-    talk.options,
+    listening,
     port => Console.line("listening on {address.line_with_port(port)}"),
     connection => talk.handle_connection(edit connection, tokens),
     talk.send_goodbye,
@@ -33,7 +33,9 @@ fn serve(address: net.Address, tokens: config.Tokens?) {
   if not has_listened { tasks.quit(1) }
 }
 
-fn main() {
+fn main() { run(talk.options) }
+
+fn run(listening: listener.Options) {
   system.private_file_modes()
   options = cli.read<Options>("collector")
   tokens: config.Tokens? = if settings.has("TOKENS") {
@@ -44,6 +46,6 @@ fn main() {
 
   data: Path = options.data?.path() else "data"
   with saved_state.Store = saved_state_disk.open_in(database, data), Trouble = TroubleFlag.new() {
-    database.upkeep().run(() => serve(options.listen, tokens))
+    database.upkeep().run(() => serve(options.listen, listening, tokens))
   }
 }

@@ -1,4 +1,5 @@
 // These tests run the real main on a simulated network, disk and clock.
+import sim
 import tasks
 import server/scenarios {
   checkpoint, power_loss, send_sigterm, set_disk_fault, start, wait, write_bytes,
@@ -366,6 +367,112 @@ test "a waiting reader is told that the build is running, when its time is up or
     if stops { send_sigterm() } else { wait(1s) }
     expect send("reader", [])[0].starts_with("OK running ")
   })
+}
+
+fn with_room_for(connections: Int, scenario: fn()) {
+  listening = listener.Options { ..talk.options, max_connections: connections }
+  scenarios.run(
+    () => {
+      run(listening) catch _ { return 1 }
+      0
+    },
+    settings: ["--listen", "127.0.0.1:8090"],
+    scenario,
+  )
+}
+
+// Sends a line on a connection of its own, and returns the reply.
+fn call(line: Str) -> Text {
+  reply = write_bytes("caller", "{line}\n", 100ms).bytes().utf8_lossy()
+  scenarios.close("caller")
+  reply.trim_end()
+}
+
+data Waiter { name: Text, build: Text, seconds: Int, has_hung_up: Bool }
+
+// A plain model of who is waiting, which checks what each reader is told.
+type Readers { places: Int, open_builds: Set<Text>, waiters: List<Waiter> = [] }
+
+// Zero seconds stands for a reader that gives none.
+fn Readers.ask(edit self, reader: Waiter) {
+  Waiter { name, build, seconds, has_hung_up } = reader
+  verb = if Sim.below(2) == 0 { "STATUS" } else { "VERDICT" }
+  patience = if seconds > 0 { " {seconds}" } else { "" }
+  reply = write_bytes(name, "{verb} {build}{patience}\n", 100ms)
+  has_to_wait = seconds > 0 and @open_builds.has(build)
+  is_refused = has_to_wait and @waiters.size == @places
+  expect reply.is_closed() == is_refused
+  if is_refused {
+    expect reply.bytes() == "ERR busy\n"
+  } else if has_to_wait {
+    expect reply.bytes() == ""
+    @waiters.push(reader)
+    if not has_hung_up { return }
+  } else if build == "nope" {
+    expect reply.bytes() == "ERR nobuild\n"
+  } else {
+    expect reply.bytes()
+      .starts_with(if @open_builds.has(build) { "OK listing " } else { "OK incomplete " })
+  }
+
+  scenarios.close(name)
+}
+
+fn Readers.expect_answers(edit self, status: Str, is_over: fn(Waiter) -> Bool) {
+  for waiter in @waiters {
+    if waiter.has_hung_up or not is_over(waiter) { continue }
+    expect write_bytes(waiter.name, "", 100ms).bytes().starts_with("OK {status} ")
+    scenarios.close(waiter.name)
+  }
+
+  @waiters.retain(waiter => not is_over(waiter))
+}
+
+test "whatever readers do, they wait in just half of the connections, and builds go on" {
+  set_time_limit(120s)
+  room = each(4, 7)
+  with_room_for(room, () => simulate(only: [], () => {
+    for line in [
+      "OPEN b app r1 3600", "LIST b t", "SEAL b 1", "OPEN x app r1 3600", "OPEN y app r1 3600",
+    ] {
+      expect call(line) == "OK"
+    }
+
+    var readers = Readers { places: room / 2, open_builds: Set.of(["x", "y"]) }
+    for n in 0..25 {
+      match Sim.below(12) {
+        0 => {
+          expect call("CLOSE y").starts_with("OK")
+          readers.open_builds.swap_remove("y")
+          readers.expect_answers("incomplete", waiter => waiter.build == "y")
+        }
+        1 => {
+          wait(20s)  // The other steps take less than this in all.
+          readers.expect_answers("listing", waiter => waiter.seconds == 20)
+        }
+        else => readers.ask(Waiter {
+          name: "reader-{n}",
+          build: ["x", "x", "y", "y", "nope"][Sim.below(5)],
+          seconds: [0, 20, 20, 3_600][Sim.below(4)],
+          has_hung_up: Sim.below(2) == 0,
+        })
+      }
+
+      expect call("PING b w") == "OK"
+    }
+
+    // A worker dies, and the readers keep coming.
+    for line in ["OPEN dead app r1 3", "LIST dead t", "SEAL dead 1", "PING dead w"] {
+      expect call(line) == "OK"
+    }
+
+    for n in 0..9 {
+      readers.ask(Waiter { name: "late-{n}", build: "x", seconds: 3_600, has_hung_up: true })
+      wait(1s)
+    }
+
+    expect call("STATUS dead 60").starts_with("OK incomplete ")
+  }))
 }
 
 // ## Streams, races and crashes
