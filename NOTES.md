@@ -1,7 +1,6 @@
 # Notes
 
 ## Open questions about the spec
-- **Should a reader that hangs up lose its wait?** It doesn't, since that looks the same as a client that has closed its sending side and is still reading. So abandoned waits can fill the server for up to an hour.
 - **Should a resent `LIST` keep a build open?** It doesn't, so a CI that spends a whole timeout resending its list finds the build ended.
 - **Should an empty `TOKENS` stop the server from starting?** It starts, and is open to everyone, as with `TOKENS=$UNSET`.
 
@@ -12,6 +11,7 @@
 4. A result that got `OK` is never lost or changed, even by a crash.
 5. Once a build has ended, its verdict never changes.
 6. A dead worker can't keep a build from ending, and a build doesn't end by itself while a live worker is at work.
+7. Waiting readers alone never keep a worker out, or a dead worker's build from ending.
 
 ## Other rules
 - A failure is longstanding if the test was also broken on the last earlier revision that ran it, and it fails the build. Running a revision again doesn't make its own breakage longstanding.
@@ -30,4 +30,5 @@
 - A build that's never sealed ends as `incomplete` after a timeout with no new `LIST`.
 - A list can't be empty, and a build's name can't be used again.
 - A last line with no line ending is dropped, since a dying worker may have cut it short.
+- Refusing a reader because too many are waiting starts nobody's timeout again.
 - A connection that's silent for an hour is closed.

@@ -53,7 +53,7 @@ A request is a line of UTF-8, with one space between its fields. A test's name c
 
 A command's reply is `OK` once it's on disk, `OK duplicate` if the server already had it, or `ERR word`. src/replies.stet explains the words of a rejected command, which changes nothing. **If a connection drops, connect again and resend whatever you're unsure of.** A result is identified by its build, test, worker and attempt, so a worker that starts over needs a new name or new attempt numbers.
 
-These replies close the connection: `ERR unknown` (not a command), `ERR long` (over 2,048 bytes), `ERR denied` (no good token), `ERR busy` (overloaded) and `ERR down` (the store failed). After the last two, wait a moment and resend.
+These replies close the connection: `ERR unknown` (not a command), `ERR long` (over 2,048 bytes), `ERR denied` (no good token), `ERR busy` (overloaded, or too many readers are waiting) and `ERR down` (the store failed). After the last two, wait a moment and resend.
 
 Anyone who can connect can do anything, unless you set `TOKENS` to pairs such as `ci:SECRET,farm:SECRET2`. An empty `TOKENS` counts as not set. With tokens, a connection has to begin with `AUTH SECRET`. All tokens have the same rights, and there's no TLS, so keep the server on a private network.
 
@@ -80,7 +80,9 @@ A test is judged when its latest result arrives. What another build reports afte
 ## Quotas
 A build has up to 1,000,000 tests and 10,000 workers, and a test up to 100 workers and 500 results. At once, 10,000 builds can be open and 100,000 workers at work. A test's name has up to 1,024 bytes, and any other name up to 128 of printable ASCII. A test's name can't have a space at either end, a control character such as a tab, or a mark that changes the direction of text. A timeout or a wait is 1 to 3,600 seconds.
 
-The server takes a little under half as many connections as `ulimit -Hn` allows open files. A waiting reader holds one until its wait is over, even if it has hung up.
+The server takes a little under half as many connections as `ulimit -Hn` allows open files. Waiting readers may hold half of those connections, rounded down, which is 224 of 448 with 1,024 files. When that many are waiting, a `VERDICT` or `STATUS` that would have to wait gets `ERR busy` at once, and its connection is closed. **A refused reader can still ask without waiting,** by leaving out the seconds. Nor does one need a place if its build has ended or doesn't exist.
+
+A reader's place is free as soon as its wait is over. One that closes its sending side still gets its answer, and one that hangs up looks the same, so it keeps its place too. Connections that aren't waiting can still fill the server, such as idle ones, or ones that go on sending after a refusal.
 
 Builds are kept on disk for good. On a four-core machine, 100 workers reported 100,000 tests in about 6 seconds, and the verdict took 0.3.
 
@@ -118,9 +120,9 @@ It's only tested that the watchdog ticks once a second, finds every open build, 
 - The bytes of a verdict that's sent in full are those of one snapshot: the status, the count of each finding, a line for each test that didn't simply pass, with its passes and failures, and a line for each lost worker. The lines come once each, in order of name, and the counts add up to `listed`.
 - Once a build has ended, no change alters a byte of its verdict.
 
-Waiting for a build to end is only tested.
+Waiting for a build to end is only tested. So are the limit on waiting readers, and that they keep no worker out and no build from ending.
 
-The replies and verdicts are also tested against a plain model, in src/model.tests. src/main.tests runs the whole server, with faults and with clients that race. test/load.py runs large builds through the built one, and test/crowd.py crowds it with readers while a worker tries to get through.
+The replies and verdicts are also tested against a plain model, in src/model.tests. src/main.tests runs the whole server, with faults and with clients that race. test/load.py runs large builds through the built one, test/crowd.py crowds it with clients while a worker tries to get through, and test/waits.py sends it more waiting readers than it has room for.
 
 ## The code
 main.stet starts the server, talk.stet handles a connection, and protocol.stet parses its lines. commands.stet applies them to the tables in state.stet, whose rows are in builds.stet, entries.stet and history.stet. verdicts.stet answers readers, and watchdog.stet notices silence.

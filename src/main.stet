@@ -12,7 +12,7 @@ import server/listener
 import server/saved_state
 import server/saved_state_disk
 import ./state { database }
-import ./talk
+import ./talk { WaitingPlaces }
 import ./watchdog { Trouble, TroubleFlag }
 
 data Options is cli.Cli {
@@ -45,7 +45,9 @@ fn run(listening: listener.Options) {
   }
 
   data: Path = options.data?.path() else "data"
-  with saved_state.Store = saved_state_disk.open_in(database, data), Trouble = TroubleFlag.new() {
+  with saved_state.Store = saved_state_disk.open_in(database, data),
+      Trouble = TroubleFlag.new(),
+      WaitingPlaces = talk.waiting_places(listening) {
     database.upkeep().run(() => serve(options.listen, listening, tokens))
   }
 }

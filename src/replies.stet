@@ -17,3 +17,4 @@ pub type Rejection =
   | unassigned  // The worker hasn't announced that test.
   | done        // The worker has said that it's done.
   | ended       // The build has ended.
+  | busy        // The reader would have to wait, and too many are waiting already.

@@ -1,6 +1,8 @@
 // Handles one connection. A command gets its reply only once it's safely on disk.
 import error
 import net
+import semaphore
+import tasks
 import server/auth_throttle
 import server/config
 import server/listener
@@ -30,6 +32,15 @@ pub const options: listener.Options = listener.Options {
   // The listener would take "LIST b HTTP/2" for a browser's request, and hang up. A real one starts
   // with a word that isn't a command, so `answer_requests` closes it.
   http: true,
+}
+
+// A reader holds one of these while it waits. One that has hung up looks just like one that has
+// only closed its sending side, so waits can't be cut short, and their number is limited instead.
+pub shared port WaitingPlaces = semaphore.Semaphore
+
+// The other half of the connections is left for workers, and for readers that needn't wait.
+pub fn waiting_places(listening: listener.Options) -> semaphore.Semaphore {
+  semaphore.Semaphore.new(listening.effective_max_connections() / 2)
 }
 
 pub fn handle_connection(edit connection: listener.Connection, tokens: config.Tokens?) {
@@ -69,6 +80,8 @@ fn answer_requests(edit connection: listener.Connection) {
       match e {
         // The client may be speaking another protocol, so its later lines mustn't run as commands.
         Rejection(:unknown) => return connection.send("ERR unknown\n")
+        // Its connection is closed, so that refused readers don't fill the server either.
+        Rejection(:busy) => return connection.send("ERR busy\n")
         Rejection(reason) => connection.send("ERR {reason.name}\n")
         listener.EndReason(reason) => fail reason
         error.Error(failure) => {
@@ -128,17 +141,29 @@ fn take_ready_command(edit connection: listener.Connection) -> Command? {
   command
 }
 
-// Returns when the build has ended, the time is up or the server is stopping.
+// Returns when the build has ended, the time is up or the server is stopping. Fails with `:busy` if
+// it would have to wait, and there's no place for that.
 fn wait_for_end(edit connection: listener.Connection, id: Name, patience: Duration) {
   connection.flush()
   deadline = Clock.monotonic() + patience
-  while Clock.monotonic() < deadline and not listener.is_draining() {
-    if store.read_state(database.state(), state => state.build(id).has_ended) { return }
-    news = database.watch(state => state.has_ended(id))
+  if not has_to_wait(id, deadline) { return }
 
-    // A shutdown doesn't end this wait, so it's kept short.
-    _ = connection.wait_for(news.key, min(deadline - Clock.monotonic(), 1s), () => news.is_due())
+  semaphore.with_permit(WaitingPlaces, timeout: 0s, () => {
+    while has_to_wait(id, deadline) {
+      news = database.watch(state => state.has_ended(id))
+
+      // A shutdown doesn't end this wait, so it's kept short.
+      _ = connection.wait_for(news.key, min(deadline - Clock.monotonic(), 1s), () => news.is_due())
+    }
+  }) catch tasks.CancelReason(_) {
+    fail Rejection.busy
   }
+}
+
+fn has_to_wait(id: Name, deadline: MonotonicTime) -> Bool {
+  Clock.monotonic() < deadline
+    and not listener.is_draining()
+    and not store.read_state(database.state(), state => state.build(id).has_ended)
 }
 
 // A verdict can be large, so it's sent in pages. They all come from one snapshot, and so add up.

@@ -21,14 +21,12 @@ def finish_worker():
 
 
 def try_full_server():
-    """Waiting readers take every connection, so the worker is turned away for two timeouts."""
+    """Idle clients take every connection, so the worker is turned away for two timeouts."""
     with server("full", max_files=256), ExitStack() as readers:
         send_all(["OPEN slow app r1 3600"])
-        closer = readers.enter_context(connect(["STATUS slow"]))
-        read_replies(closer, 1)
         start_worker()
         for _ in range(150):
-            readers.enter_context(connect(["STATUS slow 600"]))
+            readers.enter_context(connect(["STATUS slow"]))
             time.sleep(0.005)
 
         for _ in range(2 * TIMEOUT):
@@ -36,8 +34,6 @@ def try_full_server():
             reply = exchange(["PING b w"])
             assert reply == ["ERR busy"], reply
 
-        closer.sendall(b"CLOSE slow\n")
-        assert read_replies(closer, 1) == ["OK"]
         readers.close()
         time.sleep(1)
         finish_worker()

@@ -1,12 +1,15 @@
 #!/usr/bin/env python3
 """Has more readers wait than the built server has room for, and checks that builds go on."""
 import socket
+import struct
 import time
+from collections import Counter
 from contextlib import ExitStack, contextmanager
 
 from harness import connect, exchange, read_replies, send_all, server
 
 MAX_FILES = 1_024  # This makes room for 448 connections.
+PLACES = 224
 
 
 def status(word, listed=1, passed=0, lost=0):
@@ -48,6 +51,13 @@ def expect_refusal():
         expect(at_once(lambda: read_to_end(reader)), ["ERR busy"])
 
 
+def expect_free_place():
+    send_all(["OPEN c s r 60"])
+    began = time.monotonic()
+    expect(exchange(["STATUS c 1"]), [status("listing", listed=0)])
+    assert time.monotonic() - began >= 1, "the reader didn't wait"
+
+
 def try_other_clients():
     with long_build("others"):
         abandon_waits()
@@ -73,10 +83,18 @@ def try_freed_places():
         abandon_waits()
         send_all(["CLOSE long"])
         time.sleep(2)
-        send_all(["OPEN c s r 60"])
-        began = time.monotonic()
-        expect(exchange(["STATUS c 1"]), [status("listing", listed=0)])
-        assert time.monotonic() - began >= 1, "the reader didn't wait"
+        expect_free_place()
+
+
+def try_reset_readers():
+    with long_build("reset"):
+        readers = [connect(["STATUS long 3600"]) for _ in range(PLACES)]
+        time.sleep(1)
+        expect_refusal()
+        readers[0].setsockopt(socket.SOL_SOCKET, socket.SO_LINGER, struct.pack("ii", 1, 0))
+        readers[0].close()
+        time.sleep(0.5)
+        expect_free_place()
 
 
 def try_half_closed_readers():
@@ -90,7 +108,20 @@ def try_half_closed_readers():
             expect(read_replies(reader, 2), [status("passed", passed=1), "END"])
 
 
+def try_readers_that_stay():
+    """Nobody hangs up, even after a refusal."""
+    with long_build("stay"), ExitStack() as stack:
+        readers = [stack.enter_context(connect(["STATUS long 60"])) for _ in range(600)]
+        send_all(["PING long w"])
+        time.sleep(1)
+        send_all(["CLOSE long"])
+        replies = Counter(read_replies(reader, 1)[0] for reader in readers)
+        expect(replies, {status("incomplete", lost=1): PLACES, "ERR busy": 600 - PLACES})
+
+
 try_other_clients()
 try_dead_worker()
 try_freed_places()
+try_reset_readers()
 try_half_closed_readers()
+try_readers_that_stay()
