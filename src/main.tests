@@ -594,3 +594,12 @@ test "if the server has tokens, nothing is read or changed without one" {
     expect send("ci", ["AUTH {token}", "OPEN b app r1 60"]) == ["OK", "OK"]
   })
 }
+
+test "the server refuses to start if TOKENS is set and empty" {
+  scenarios.run(main, autostart: false, () => {
+    server = scenarios.start_command("TOKENS= --listen 127.0.0.1:8090")
+    expect server.wait_for_exit(10s) == 2
+    expect server.stderr().contains("TOKENS: it's empty")
+    expect server.stdout() == ""
+  })
+}
