@@ -15,6 +15,11 @@ import ./state { database }
 import ./talk { WaitingPlaces }
 import ./watchdog { Trouble, TroubleFlag }
 
+// A connection is served with no tokens to check only if there's no TOKENS variable at all.
+claim before talk.handle_connection(_, tokens) {
+  tokens is not none or (last Env.names returned names and not names.has("TOKENS"))
+}
+
 data Options is cli.Cli {
   listen: net.Address,  // where workers and readers connect
   data: cli.File?,      // the folder that holds the builds (data by default)

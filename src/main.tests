@@ -603,3 +603,29 @@ test "the server refuses to start if TOKENS is set and empty" {
     expect server.stdout() == ""
   })
 }
+
+test "whatever TOKENS is set to, the server either refuses to start or denies a stranger" {
+  value = each(
+    "",
+    " ",
+    ",",
+    ":",
+    "ci",
+    "ci:",
+    ":secret",
+    "ci:,farm:secret",
+    "ci:secret",
+    `{}`,
+    `{"":"ci"}`,
+  )
+  scenarios.run(main, autostart: false, () => {
+    server = scenarios.start_command("TOKENS='{value}' --listen 127.0.0.1:8090")
+    if server.wait_for_exit(10s) is some(code) {
+      expect code == 2 and server.stdout() == ""
+    } else {
+      for index, line in ["OPEN b app r1 60", "AUTH "] {
+        expect send("stranger-{index}", [line]) == ["ERR denied"]
+      }
+    }
+  })
+}
