@@ -2,7 +2,6 @@
 
 ## Open questions about the spec
 - **Should a resent `LIST` keep a build open?** It doesn't, so a CI that spends a whole timeout resending its list finds the build ended.
-- **Should an empty `TOKENS` stop the server from starting?** It starts, and is open to everyone, as with `TOKENS=$UNSET`.
 
 ## Rules that must always hold
 1. A build never passes while a listed test has no result, or has failed in it without passing.
@@ -12,6 +11,7 @@
 5. Once a build has ended, its verdict never changes.
 6. A dead worker can't keep a build from ending, and a build doesn't end by itself while a live worker is at work.
 7. Waiting readers alone never keep a worker out, or a dead worker's build from ending.
+8. A server that's started with `TOKENS` set never serves a client that has no good token.
 
 ## Other rules
 - A failure is longstanding if the test was also broken on the last earlier revision that ran it, and it fails the build. Running a revision again doesn't make its own breakage longstanding.

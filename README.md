@@ -55,7 +55,7 @@ A command's reply is `OK` once it's on disk, `OK duplicate` if the server alread
 
 These replies close the connection: `ERR unknown` (not a command), `ERR long` (over 2,048 bytes), `ERR denied` (no good token), `ERR busy` (overloaded, or too many readers are waiting) and `ERR down` (the store failed). After the last two, wait a moment and resend.
 
-Anyone who can connect can do anything, unless you set `TOKENS` to pairs such as `ci:SECRET,farm:SECRET2`. An empty `TOKENS` counts as not set. With tokens, a connection has to begin with `AUTH SECRET`. All tokens have the same rights, and there's no TLS, so keep the server on a private network.
+Anyone who can connect can do anything, unless you set `TOKENS` to pairs such as `ci:SECRET,farm:SECRET2`. If `TOKENS` is set and empty, the server says so and exits with 2. With tokens, a connection has to begin with `AUTH SECRET`. All tokens have the same rights, and there's no TLS, so keep the server on a private network.
 
 ## When a build ends
 - It ends as soon as every listed test has a result and no worker is still at work.
@@ -96,9 +96,9 @@ The proofs assume that the library's store does what it claims. They cover calls
 - A resent result gets `OK duplicate`, and changes neither the results nor the history. A new one adds no result but itself, and counts once.
 - Only `RESULT` gives a test a result, and only `SEAL` seals a list. No other command does, and nor does giving up on a worker or a build.
 - No change removes a listed test, or alters or removes a result. None alters a build that has ended, its tests or its lost workers. These are also checked at run time, before each save.
-- If the server has tokens, a connection can't read or change anything until the library has accepted its token.
+- If the environment lists a `TOKENS` variable, whatever its value, a connection can't read or change anything until the library has accepted its token.
 
-These start from parsed commands. Parsing, gathering lines into a batch, the word after `ERR`, reading `TOKENS`, and that what was saved survives a crash are only tested.
+These start from parsed commands. Parsing, gathering lines into a batch, the word after `ERR`, parsing or refusing the value of `TOKENS`, and that what was saved survives a crash are only tested.
 
 **When a build ends**
 - A build's counters are the numbers of its tests that are listed and that have a result.
@@ -122,7 +122,7 @@ It's only tested that the watchdog ticks once a second, finds every open build, 
 
 Waiting for a build to end is only tested. So are the limit on waiting readers, and that they keep no worker out and no build from ending.
 
-The replies and verdicts are also tested against a plain model, in src/model.tests. src/main.tests runs the whole server, with faults and with clients that race. test/load.py runs large builds through the built one, test/crowd.py crowds it with clients while a worker tries to get through, and test/waits.py sends it more waiting readers than it has room for.
+The replies and verdicts are also tested against a plain model, in src/model.tests. src/main.tests runs the whole server, with faults and with clients that race. test/load.py runs large builds through the built one, test/crowd.py crowds it with clients while a worker tries to get through, and test/waits.py sends it more waiting readers than it has room for. test/tokens.py starts it with an empty `TOKENS`, and with none.
 
 ## The code
 main.stet starts the server, talk.stet handles a connection, and protocol.stet parses its lines. commands.stet applies them to the tables in state.stet, whose rows are in builds.stet, entries.stet and history.stet. verdicts.stet answers readers, and watchdog.stet notices silence.

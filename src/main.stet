@@ -38,17 +38,25 @@ fn serve(address: net.Address, listening: listener.Options, tokens: config.Token
   if not has_listened { tasks.quit(1) }
 }
 
+// `settings.has` takes an empty variable for one that isn't set, so this looks for its name too.
+fn read_tokens() -> config.Tokens? {
+  if settings.has("TOKENS") { return config.tokens_from_env("TOKENS") }
+  if Env.names().has("TOKENS") {
+    fail config.invalid(
+      "TOKENS",
+      "it's empty. Give it name:token pairs, or unset it to let everyone in",
+    )
+  }
+
+  none
+}
+
 fn main() { run(talk.options) }
 
 fn run(listening: listener.Options) {
   system.private_file_modes()
   options = cli.read<Options>("collector")
-  tokens: config.Tokens? = if settings.has("TOKENS") {
-    config.tokens_from_env("TOKENS")
-  } else {
-    none
-  }
-
+  tokens = read_tokens()
   data: Path = options.data?.path() else "data"
   with saved_state.Store = saved_state_disk.open_in(database, data),
       Trouble = TroubleFlag.new(),
