@@ -203,6 +203,50 @@ test "a build that nobody works on ends by itself" {
   })
 }
 
+test "a CI that's resending its list keeps its build" {
+  with_server(() => {
+    send_all("ci", ["OPEN b s r 3", "LIST b t"])
+    for _ in 0..8 {
+      wait(1s)
+      expect send("ci", ["LIST b t"]) == ["OK duplicate"]
+    }
+
+    expect send("ci", ["SEAL b 1", "STATUS b"]) == [
+      "OK",
+      "OK running listed=1 passed=0 new=0 longstanding=0 flaky=0 missing=1 skipped=0 lost=0",
+    ]
+  })
+}
+
+test "resending a sealed list doesn't keep its build open" {
+  with_server(() => {
+    send_all("ci", ["OPEN b s r 3", "LIST b t", "SEAL b 1"])
+    for _ in 0..8 {
+      wait(1s)
+      expect send("ci", ["OPEN b s r 3", "LIST b t", "SEAL b 1"])
+        == ["OK duplicate", "OK duplicate", "OK duplicate"]
+    }
+
+    expect send("ci", ["STATUS b"]) == [abandoned_status]
+  })
+}
+
+test "a resent OPEN, a rejected command and a reader don't keep a build open" {
+  with_server(() => {
+    send_all("ci", ["OPEN b s r 3", "LIST b t"])
+    for _ in 0..8 {
+      wait(1s)
+      expect send("ci", ["OPEN b s r 3", "SEAL b 2"]) == ["OK duplicate", "ERR count"]
+      _ = verdict()
+    }
+
+    expect send("ci", ["STATUS b"]) == [abandoned_status]
+  })
+}
+
+const abandoned_status =
+  "OK incomplete listed=1 passed=0 new=0 longstanding=0 flaky=0 missing=1 skipped=0 lost=0"
+
 test "sealing a list gives its workers a whole timeout to turn up" {
   with_server(() => {
     send_all("ci", ["OPEN b app r1 60", "LIST b t"])
