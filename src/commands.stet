@@ -72,6 +72,18 @@ fn apply(edit state: State, command: Command) -> Ack fails Rejection {
     state.has_heard_since(old state, job, name)
   }
 
+  // **Listing.** Each LIST or SEAL that's confirmed while its build is listing starts the timeout
+  // again, even a resend. Any other resend of the CI's changes nothing, and so starts no timeout.
+  claim if succeeds {
+    match command {
+      :list(job, _) | :seal(job, _) if (old state).is_listing(job) =>
+        state.restarts_timeout_of(old state, job)
+      :open(..) | :list(..) | :seal(..) | :close(_) =>
+        result is :accepted or identical(state, old state)
+      :assign(..) | :record(..) | :ping(..) | :finish(..) => true
+    }
+  }
+
   match command {
     :open(build, plan) => state.open(build, plan)
     :list(build, test_name) => state.list(build, test_name)

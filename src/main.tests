@@ -218,6 +218,33 @@ test "a CI that's resending its list keeps its build" {
   })
 }
 
+test "a build waits for as long as its list keeps coming, and then for one more timeout" {
+  set_time_limit(120s)
+  (timeout, is_disk_slow) = (each(1, 3), each(false, true))
+  pattern = each("nnnnnn", "nrrrrr", "nrnrnr", "nrrnnr")  // Each line is new or resent.
+  with_server(() => {
+    send_all("ci", ["OPEN b app r1 {timeout}"])
+    if is_disk_slow { set_disk_fault(:slow(4s)) }
+
+    var listed = 0, replies = List<u8>(), expected = ""
+    for kind in pattern.bytes {
+      if kind == 'n' { listed += 1 }
+      expected.add(if kind == 'n' { "OK\n" } else { "OK duplicate\n" })
+
+      // A write takes up to 200 ms, so the lines come just under a timeout apart.
+      replies.append(write_bytes("ci", "LIST b t{listed}\n", 100ms).bytes())
+      wait(Duration.from_seconds(timeout) - 250ms)
+    }
+
+    expect verdict()[0] == "listing"
+    set_disk_fault(:ok)
+    wait(15s)
+    replies.append(write_bytes("ci", "", 100ms).bytes())
+    expect replies.utf8_lossy() == expected
+    expect verdict()[0] == "incomplete"
+  })
+}
+
 test "resending a sealed list doesn't keep its build open" {
   with_server(() => {
     send_all("ci", ["OPEN b s r 3", "LIST b t", "SEAL b 1"])

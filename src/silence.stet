@@ -1,4 +1,4 @@
-// A worker that has been heard from isn't taken for silent. This is only for proofs.
+// A worker or a build that has been heard from isn't taken for silent. This is only for proofs.
 part of state
 
 // The pulse is the latest sign of life from its worker, or from its build if that's idle.
@@ -42,6 +42,19 @@ spec fn State.has_outlived(self, pulse: Pulse) -> Bool {
     and if pulse.worker is some(worker) and @working.row((pulse.build, worker)) is some(at_work) {
       at_work.activity > pulse.activity
     }
+}
+
+pub spec fn State.is_listing(self, id: Name) -> Bool {
+  @builds.row(id) is some(build) and not build.is_sealed and not build.has_ended
+}
+
+// No pulse that the watchdog had from the idle build can end it now.
+pub spec fn State.restarts_timeout_of(self, before: State, id: Name) -> Bool {
+  every pulse: Pulse {
+    if pulse.build == id and pulse.worker is none and before.is_latest(pulse) {
+      @has_outlived(pulse)
+    }
+  }
 }
 
 proof fn step_keeps_numbers(before: State, after: State) {
