@@ -1,7 +1,7 @@
 # Notes
 
 ## Open questions about the spec
-- **Should a resent `LIST` keep a build open?** It doesn't, so a CI that spends a whole timeout resending its list finds the build ended.
+- **Does a refused reader that goes on sending count as a waiting reader?** Taken not to. Its connection takes up to 8 seconds to close, so some hundreds of them can fill a server with 1,024 files, as idle clients can.
 
 ## Rules that must always hold
 1. A build never passes while a listed test has no result, or has failed in it without passing.
@@ -12,6 +12,7 @@
 6. A dead worker can't keep a build from ending, and a build doesn't end by itself while a live worker is at work.
 7. Waiting readers alone never keep a worker out, or a dead worker's build from ending.
 8. A server that's started with `TOKENS` set never serves a client that has no good token.
+9. A build doesn't end by itself while its list is still being sent or resent, with less than a timeout between lines. That lasts until the list is sealed.
 
 ## Other rules
 - A failure is longstanding if the test was also broken on the last earlier revision that ran it, and it fails the build. Running a revision again doesn't make its own breakage longstanding.
@@ -27,7 +28,8 @@
 - Only silence makes a worker lost, and a dropped connection doesn't. Any command of its own that gets `OK` or `OK duplicate` shows that it's alive.
 - Silence is counted only while the server runs. Everyone's starts again after a restart, and whenever the server fails to save a command or has no room for a connection.
 - `CLOSE` counts the workers that are still at work as lost. A lost worker doesn't fail a build by itself.
-- A build that's never sealed ends as `incomplete` after a timeout with no new `LIST`.
+- A build that's never sealed ends as `incomplete` after a timeout with no `LIST`, new or resent. A resent `OPEN`, a rejected command and a reader's request don't start its timeout again.
+- Once a list is sealed, a resent `LIST` or `SEAL` starts no timeout again, and once the build has ended, they change nothing.
 - A list can't be empty, and a build's name can't be used again.
 - A last line with no line ending is dropped, since a dying worker may have cut it short.
 - Refusing a reader because too many are waiting starts nobody's timeout again.

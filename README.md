@@ -60,6 +60,7 @@ Anyone who can connect can do anything, unless you set `TOKENS` to pairs such as
 ## When a build ends
 - It ends as soon as every listed test has a result and no worker is still at work.
 - A worker that's silent for `timeout` seconds is *lost*. Another can announce its tests, and it can come back itself until the build ends.
+- Until its list is sealed, it ends after `timeout` seconds with no `LIST`. One that gets `OK duplicate` counts too.
 - If tests are missing and nobody is at work, the build waits another `timeout` for a worker, and then ends.
 - Every timeout starts again when the server can't save, or has no room for a connection. This can delay a verdict: no dead worker is noticed while that happens at least once in each timeout.
 
@@ -107,8 +108,9 @@ These start from parsed commands. Parsing, gathering lines into a batch, the wor
 - Of the workers and builds that the watchdog is shown, it picks exactly those whose count of silent ticks has reached `timeout`.
 - When it gives up on a worker, that one is lost and no other, and the build ends only if it's then complete. When it gives up on a build with no worker at work, the build ends.
 - Giving up on a worker changes nothing if it has had an `ASSIGN`, `RESULT` or `PING` confirmed since the watchdog looked, even a resend.
+- Giving up on a build changes nothing if, since the watchdog looked, it was still listing and had a `LIST` or `SEAL` confirmed, even a resent `LIST`. A resent `OPEN` or `CLOSE` changes nothing, and nor does a resent `LIST` or `SEAL` once the build is sealed or has ended.
 
-It's only tested that the watchdog ticks once a second, finds every open build, and gives up on the ones that it picked. So it's tested, and not proved, that a dead worker's build ends in the time given above. So is that a new `LIST` or `SEAL` starts an idle build's timeout again, and that every count starts again when the server can't save a command or has no room for a connection.
+It's only tested that the watchdog ticks once a second, finds every open build, and gives up on the ones that it picked. So it's tested, and not proved, that a dead worker's build ends in the time given above. So is that a build waits a whole timeout after each `LIST` or its `SEAL`, and that every count starts again when the server can't save a command or has no room for a connection.
 
 **Flaky, new and longstanding**
 - The history says that a test has passed or failed on a revision exactly if a build of that suite and revision has such a result. A new revision comes after the suite's others, and keeps its place.
@@ -134,7 +136,7 @@ These files are only for the proofs:
 | invariants.stet | What every change keeps true. It joins up the next five. |
 | counters.stet | A build's counters agree with its tests. |
 | endings.stet | When a build ends, and who is lost. |
-| silence.stet | A worker that has been heard from isn't taken for silent. |
+| silence.stet | A worker or a build that has been heard from isn't taken for silent. |
 | runs.stet | The history forgets no run. |
 | findings.stet | A test's finding follows from all the results. |
 | sources.stet | Only `RESULT` adds a result, and only `SEAL` seals a list. |

@@ -114,7 +114,12 @@ pub fn State.list(edit self, id: Name, test_name: TestName) -> Ack {
   claim if succeeds { @entries.row((id, test_name)) is not none }
 
   var build = @build(id)
-  if @entries.has((id, test_name)) { return :duplicate }
+  if @entries.has((id, test_name)) {
+    // Until the list is sealed, a resend shows that the CI is still sending it.
+    if not build.is_sealed and not build.has_ended { _ = @note_activity(id) }
+    return :duplicate
+  }
+
   if build.has_ended { fail Rejection.ended }
   if build.is_sealed { fail Rejection.sealed }
   if build.listed >= words.max_tests_per_build { fail Rejection.quota }
@@ -288,7 +293,7 @@ fn State.hear_from(edit self, id: Name, worker: Name) {
 }
 
 fn State.note_activity(edit self, id: Name) -> Size {
-  var build = @builds.get(id) else panic("a worker's build exists")
+  var build = @builds.get(id) else panic("the build that's worked on exists")
   build.activity += 1
   @builds.put(id, build)
   build.activity
