@@ -79,7 +79,7 @@ fn apply(edit state: State, command: Command) -> Ack fails Rejection {
       :list(job, _) | :seal(job, _) if (old state).is_listing(job) =>
         state.restarts_timeout_of(old state, job)
       :open(..) | :list(..) | :seal(..) | :close(_) =>
-        result is :accepted or identical(state, old state)
+        is_new_and_valid(old state, command) or identical(state, old state)
       :assign(..) | :record(..) | :ping(..) | :finish(..) => true
     }
   }
