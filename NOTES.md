@@ -1,7 +1,7 @@
 # Notes
 
 ## Open questions about the spec
-- **Does a refused reader that goes on sending count as a waiting reader?** Taken not to. Its connection takes up to 8 seconds to close, so some hundreds of them can fill a server with 1,024 files, as idle clients can.
+None.
 
 ## Rules that must always hold
 1. A build never passes while a listed test has no result, or has failed in it without passing.
@@ -13,14 +13,19 @@
 7. Waiting readers alone never keep a worker out, or a dead worker's build from ending.
 8. A server that's started with `TOKENS` set never serves a client that has no good token.
 9. A build doesn't end by itself while its list is still being sent or resent, with less than a timeout between lines. That lasts until the list is sealed.
+10. Once a revision has a parent, its later results are judged only by itself and its line, which is its nearest 1,000 ancestors.
+11. A parent that got `OK` is never lost or changed, and no revision is its own ancestor.
+12. `SINCE` never names as `first` a revision on which the test has passed, or has no failure.
 
 ## Other rules
-- A failure is longstanding if the test was also broken on the last earlier revision that ran it, and it fails the build. Running a revision again doesn't make its own breakage longstanding.
+- A failure is longstanding if the test was also broken on the nearest revision in its line that ran it, or with no parent, on the last earlier one that did. It still fails the build. Running a revision again doesn't make its own breakage longstanding.
 - A flaky test that passed in the build doesn't fail it. If every attempt there failed, the build fails, even though an earlier pass on that revision gets the test called flaky.
 - A skip is a result. It doesn't fail the build, even if every test was skipped.
 - Builds are kept for good.
-- A suite's revisions are ordered by when each was first opened. The server knows nothing of their ancestry, so after a branch is reset, a fresh breakage can be called longstanding.
+- A suite's revisions are ordered by when each was first opened, and `PARENT` gives none a place. One with no parent is compared with all those opened before it, even those that have a parent, so a fresh breakage there can be called longstanding.
+- `SINCE` goes by the links and results known now, and never by the order of opening, so it can disagree with a verdict.
 - "Earlier runs" are the results that the server had when the test's latest result in this build arrived. So of two builds that run at once, only the later to report a test is compared with the other. Builds that overlap aren't judged again.
+- A later `PARENT` or a resent result doesn't judge a test again. Any new result does, even a skip.
 - A test that was flaky on the previous revision, and only fails on this one, is a new failure.
 - A test that was skipped or never ran on a revision is compared with the revision before that.
 - A second outcome for the same attempt is refused, and the first stands.
@@ -30,7 +35,9 @@
 - `CLOSE` counts the workers that are still at work as lost. A lost worker doesn't fail a build by itself.
 - A build that's never sealed ends as `incomplete` after a timeout with no `LIST`, new or resent. A resent `OPEN`, a rejected command and a reader's request don't start its timeout again.
 - Once a list is sealed, a resent `LIST` or `SEAL` starts no timeout again, and once the build has ended, they change nothing.
+- `PARENT` starts no timeout again.
 - A list can't be empty, and a build's name can't be used again.
 - A last line with no line ending is dropped, since a dying worker may have cut it short.
 - Refusing a reader because too many are waiting starts nobody's timeout again.
+- A refused reader that goes on sending isn't a waiting reader. Its connection takes up to 8 seconds to close, so some hundreds of them can fill a server with 1,024 files, as idle clients can.
 - A connection that's silent for an hour is closed.
