@@ -78,7 +78,7 @@ fn apply(edit state: State, command: Command) -> Ack fails Rejection {
     match command {
       :list(job, _) | :seal(job, _) if (old state).is_listing(job) =>
         state.restarts_timeout_of(old state, job)
-      :open(..) | :list(..) | :seal(..) | :close(_) =>
+      :open(..) | :list(..) | :seal(..) | :close(_) | :link(..) =>
         is_new_and_valid(old state, command) or identical(state, old state)
       :assign(..) | :record(..) | :ping(..) | :finish(..) => true
     }
@@ -93,6 +93,7 @@ fn apply(edit state: State, command: Command) -> Ack fails Rejection {
     :ping(build, worker) => state.ping(build, worker)
     :finish(build, worker) => state.finish(build, worker)
     :close(build) => state.close(build)
+    :link(suite, revision, parent) => state.link(suite, revision, parent)
   }
 }
 
@@ -106,6 +107,7 @@ spec fn is_new_and_valid(state: State, command: Command) -> Bool {
     :ping(build, worker) => state.can_work(build, worker)
     :finish(build, worker) => state.can_finish(build, worker)
     :close(build) => state.is_open(build)
+    :link(suite, revision, parent) => state.can_link(suite, revision, parent)
   }
 }
 
@@ -122,6 +124,7 @@ spec fn is_done(state: State, command: Command) -> Bool {
     :ping(build, worker) => state.is_at_work(build, worker)
     :finish(build, worker) => state.departed.row((build, worker)) == :done
     :close(build) => state.is_ended(build)
+    :link(suite, revision, parent) => state.parent(suite, revision) == parent
   }
 }
 
@@ -136,6 +139,6 @@ spec fn sender(command: Command) -> (Name, Name)? {
   match command {
     :assign(build, worker, _) | :ping(build, worker) => (build, worker)
     :record(build, id, _, _) => (build, id.worker)
-    :open(..) | :list(..) | :seal(..) | :finish(..) | :close(_) => none
+    :open(..) | :list(..) | :seal(..) | :finish(..) | :close(_) | :link(..) => none
   }
 }

@@ -1,6 +1,8 @@
 // How each test has done on each revision of its suite, across all builds.
 import server/store
+import ./ancestry { Ancestry }
 import ./builds { Build, Plan }
+import ./replies { Ack, Rejection }
 import ./words { Name, Outcome, TestName }
 
 pub data Seen { has_passed: Bool = false, has_failed: Bool = false }
@@ -20,6 +22,7 @@ pub type History {
   // A suite's revisions are numbered in the order that they were first built.
   pub readonly positions: store.Table<(Name, Name), Int, store.OnDisk> = store.Table(),
   pub readonly seen: store.Table<HistoryKey, Seen, store.OnDisk> = store.Table(),
+  pub readonly ancestry: Ancestry = Ancestry.new(),
 }
 
 pub History is store.Tables
@@ -57,6 +60,10 @@ pub fn History.place_revision(edit self, suite: Name, revision: Name) -> Int {
   position = @positions.size()
   @positions.insert((suite, revision), position)
   position
+}
+
+pub fn History.link(edit self, suite: Name, revision: Name, parent: Name) -> Ack fails Rejection {
+  @ancestry.link(suite, revision, parent)
 }
 
 fn key_of(build: Build, test_name: TestName) -> HistoryKey {

@@ -22,3 +22,7 @@ test "a walk before a position has just that test's rows with a lower one" {
       == positions.filter(position => position < end).map(position => (suite, name, position))
   }
 }
+
+pub fn overwrite_parent(edit history: History, suite: Name, revision: Name, parent: Name?) {
+  ancestry.overwrite_parent(edit history.ancestry, suite, revision, parent)
+}

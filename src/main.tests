@@ -651,12 +651,81 @@ fn build_lines(id: Str, revision: Int, outcome: Str) -> List<Text> {
   ]
 }
 
+// ## Ancestry
+
+test "a parent survives a kill, and no reply to PARENT closes the connection" {
+  with_server(() => {
+    send_all("ci", ["PARENT s b a", "PARENT s c b"])
+    scenarios.kill()
+    start([])
+    for (line, reply) in [
+      ("PARENT s b a", "OK duplicate"),
+      ("PARENT s b x", "ERR conflict"),
+      ("PARENT s b c", "ERR conflict"),
+      ("PARENT s a c", "ERR cycle"),
+      ("PARENT s a a", "ERR cycle"),
+      ("PARENT other a c", "OK"),
+      ("PARENT s a", "ERR bad"),
+      ("PARENT s a x y", "ERR bad"),
+      ("PARENT s a x", "OK"),
+    ] {
+      expect (line, send("again", [line])) == (line, ["{reply}"])
+    }
+  })
+}
+
+test "of two links that race and can't both stand, just one is accepted" {
+  (rival, refusal) = each(
+    ("PARENT s a b", "ERR cycle"),
+    ("PARENT s b x", "ERR conflict"),
+    ("PARENT s b a", "OK duplicate"),
+  )
+  with_server(() => {
+    lines = ["PARENT s b a", rival]
+    replies = simulate(only: [], () => tasks.map_index(2, i => send("ci-{i}", [lines[i]])[0]))
+    expect replies.has("OK") and replies.has(refusal)
+  })
+}
+
+test "whatever fails, a confirmed parent is kept, and a cycle is still refused" {
+  set_time_limit(120s)
+  with_server(() => {
+    lines = ["PARENT s b a", "PARENT s d c", "PARENT s c b"]
+    first = simulate(() => send("first", lines))
+
+    again = send("again", lines)
+    for index, reply in first {
+      if reply == "OK" { expect again[index] == "OK duplicate" }
+    }
+
+    power_loss()
+    start([])
+    expect send("last", ["PARENT s a d"]) == ["ERR cycle"]
+  })
+}
+
+test "PARENT keeps no build open, and no worker alive" {
+  with_server(() => {
+    send_all("ci", ["OPEN b s r 3", "LIST b t", "SEAL b 1", "PING b w"])
+    send_all("ci", ["OPEN listing s r 3", "LIST listing t"])
+    for n in 0..10 {
+      wait(1s)
+      expect send("ci", ["PARENT s r r0", "PARENT s r{n} r{n + 1}"])
+        == [if n == 0 { "OK" } else { "OK duplicate" }, "OK"]
+    }
+
+    expect send("ci", ["STATUS listing"]) == [abandoned_status]
+    expect verdict() == ["incomplete", "missing 0 0 t", "lost w", "END"]
+  })
+}
+
 // ## Tokens
 
 test "if the server has tokens, nothing is read or changed without one" {
   token = "0123456789abcdef0123456789abcdef"
   scenarios.run(main, settings: ["--listen", "127.0.0.1:8090", "TOKENS=ci:{token}"], () => {
-    for index, opening in ["AUTH wrong", "AUTH ", "AUTH", "STATUS b", "OPEN b app r1 60"] {
+    openings = ["AUTH wrong", "AUTH ", "AUTH", "STATUS b", "OPEN b app r1 60", "PARENT s b a"]
+    for index, opening in openings {
       reply = write_bytes("stranger-{index}", "{opening}\nOPEN b app r1 60\n", 10s)
       expect reply.bytes() == "ERR denied\n"
       expect reply.is_closed()

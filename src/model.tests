@@ -16,10 +16,13 @@ data ModelBuild {
 
 data Logged { build: Text, worker: Text, attempt: Text, outcome: Text, name: Text }
 
-type Model { builds: Map<Text, ModelBuild> = Map(), log: List<Logged> = [] }
+data Link { suite: Text, revision: Text, parent: Text }
+
+type Model { builds: Map<Text, ModelBuild> = Map(), log: List<Logged> = [], links: List<Link> = [] }
 
 fn Model.reply(edit self, line: Str) -> Text {
   words = line.words().list()
+  if words[..] is ["PARENT", suite, revision, parent] { return @link(suite, revision, parent) }
   if words[..] is ["OPEN", id, suite, revision, _] {
     if @builds.get(id) is some(known) {
       return if known.suite == suite and known.revision == revision {
@@ -42,6 +45,22 @@ fn Model.reply(edit self, line: Str) -> Text {
 
   build.end_if_complete(@log.filter(logged => logged.build == words[1]))
   reply
+}
+
+fn Model.link(edit self, suite: Str, revision: Str, parent: Str) -> Text {
+  if @ancestors(suite, revision).first() is some(known) {
+    return if known == parent { "OK duplicate" } else { "ERR conflict" }
+  }
+
+  if parent == revision or @ancestors(suite, parent).has(revision) { return "ERR cycle" }
+  @links.push(Link { suite, revision, parent })
+  "OK"
+}
+
+// Returns them nearest first.
+fn Model.ancestors(self, suite: Str, revision: Str) -> List<Text> {
+  link = @links.first_where(it => it.suite == suite and it.revision == revision) else return []
+  [link.parent] + @ancestors(suite, link.parent)
 }
 
 fn ModelBuild.manage(edit self, words: [Str]) -> Text {
@@ -193,15 +212,18 @@ fn Model.verdict(self, id: Str) -> Text {
   text + "END"
 }
 
+const all_revisions = ["r", "r2", "r3", "unbuilt"]
+
 fn pick(choices: [Str]) -> Text { choices[Sim.below(choices.size)] }
 
 // Some steps are several lines, so that most builds get far enough to have results.
 fn random_lines(id: Str) -> List<Text> {
   (worker, name) = (pick(["w", "w2"]), pick(["t", "t", "t2", "t2", "u"]))
-  open = "OPEN {id} {pick(["app", "app", "app", "app2"])} {pick(["r", "r2", "r3"])} 60"
+  suite = pick(["app", "app", "app", "app2"])
+  open = "OPEN {id} {suite} {pick(["r", "r2", "r3"])} 60"
   assign = "ASSIGN {id} {worker} {name}"
   report = "RESULT {id} {worker} {pick(["1", "2"])} {pick(["pass", "fail", "fail", "fail", "skip"])} {name}"
-  match Sim.below(30) {
+  match Sim.below(32) {
     0 => [open]
     1 => ["LIST {id} {name}"]
     2 => ["SEAL {id} {pick(["1", "2", "3"])}"]
@@ -211,6 +233,7 @@ fn random_lines(id: Str) -> List<Text> {
     6 => [report]
     7..=10 => ["DONE {id} {worker}"]
     11..=15 => [open, "LIST {id} t", "LIST {id} t2", "SEAL {id} 2"]
+    16..=17 => ["PARENT {suite} {pick(all_revisions)} {pick(all_revisions)}"]
     else => [assign, report]
   }
 }

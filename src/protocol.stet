@@ -19,6 +19,7 @@ pub type Command =
   | ping(build: Name, worker: Name)
   | finish(build: Name, worker: Name)
   | close(build: Name)
+  | link(suite: Name, revision: Name, parent: Name)
 
 pub fn parse(line: [u8]) -> Request fails Rejection {
   (first_word, arguments) = line.cut(' ')
@@ -51,6 +52,7 @@ fn parse_command(verb: Str, edit fields: Fields) -> Command {
     "PING" => :ping(fields.name(), fields.name())
     "DONE" => :finish(fields.name(), fields.name())
     "CLOSE" => :close(fields.name())
+    "PARENT" => :link(fields.name(), fields.name(), fields.name())
     else => fail Rejection.unknown
   }
 }

@@ -25,6 +25,11 @@ test "a malformed argument is refused" {
     "RESULT b w 0 pass t",
     "RESULT b w 1 passed t",
     "RESULT b w 1 pass",
+    "PARENT s a",
+    "PARENT s a ",
+    "PARENT s a x y",
+    "PARENT s a é",
+    "PARENT s a {"x".repeat(129)}",
   )
   expect parse(line) fails :bad
 }
@@ -35,7 +40,7 @@ expect parse("") fails :unknown
 expect parse("open b app r1 60") fails :unknown
 
 test "any arguments are either parsed or refused" (arguments: List<u8>) {
-  verb = each("OPEN ", "LIST b ", "SEAL b ", "ASSIGN b ", "RESULT b w ")
+  verb = each("OPEN ", "LIST b ", "SEAL b ", "ASSIGN b ", "RESULT b w ", "PARENT s ")
   _ = parse(concat([verb, arguments])) catch reason { expect reason == :bad }
 }
 
@@ -57,6 +62,7 @@ fn written(command: Command) -> Text {
     :ping(build, worker) => "PING {build} {worker}"
     :finish(build, worker) => "DONE {build} {worker}"
     :close(build) => "CLOSE {build}"
+    :link(suite, revision, parent) => "PARENT {suite} {revision} {parent}"
   }
 }
 

@@ -8,6 +8,7 @@ pub type Rejection =
   | unknown     // There's no such command.
   | bad         // An argument is missing, malformed or out of range.
   | conflict    // It contradicts what was sent before, which stands.
+  | cycle       // The revision would become its own ancestor.
   | nobuild     // There's no such build.
   | sealed      // The build's list is sealed, so no test can be added.
   | count       // The list doesn't have the number of tests that SEAL gave.

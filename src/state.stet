@@ -64,6 +64,11 @@ pub State is saved_state.Stored {
     kept_ended = tx.keeps_rule("nothing changes in a build that has ended", ended_are_fixed)
     proved require kept_ended
 
+    parents_are_fixed =
+      after.history.ancestry.parents.all_old_rows(before.history.ancestry.parents, _ => false)
+    kept_parents = tx.keeps_rule("a parent is never changed or removed", parents_are_fixed)
+    proved require kept_parents
+
     if not tx.skips_proof {
       proved require after.may_follow(before)
     }
@@ -77,6 +82,12 @@ pub fn State.build(self, id: Name) -> Build fails Rejection {
 }
 
 pub fn State.has_ended(self, id: Name) -> Bool { @builds.get(id)?.has_ended == true }
+
+// ## Ancestry
+
+pub fn State.link(edit self, suite: Name, revision: Name, parent: Name) -> Ack {
+  @history.link(suite, revision, parent)
+}
 
 // ## Setting up a build
 

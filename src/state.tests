@@ -39,6 +39,20 @@ test "nothing can change in a build that has ended" {
   })
 }
 
+test "a parent can be added, but not changed or removed" {
+  var before = State.new()
+  _ = before.link("app", "r2", "r1")
+  expect is_allowed(before, state => { _ = state.link("app", "r1", "r0") })
+  expect not is_allowed(
+    before,
+    state => history.overwrite_parent(edit state.history, "app", "r2", "r0"),
+  )
+  expect not is_allowed(
+    before,
+    state => history.overwrite_parent(edit state.history, "app", "r2", none),
+  )
+}
+
 test "a worker that speaks just before the watchdog acts isn't lost, and its build goes on" {
   var state = running_state()
   [worker_pulse] = state.pulses() else panic("one worker is at work")
