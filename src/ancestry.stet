@@ -3,6 +3,8 @@ import server/store
 import ./replies { Ack, Rejection }
 import ./words { Name }
 
+const max_line_length = 1_000
+
 // The revisions that links join up are a family, and following leaders from any of them reaches the
 // same one, its head. This is union-find, so a leader needn't be an ancestor. `size` counts this
 // revision and those that it leads, directly or not.
@@ -27,6 +29,16 @@ pub spec fn Ancestry.ancestor(self, suite: Name, revision: Name, steps: Int) -> 
 // `other` is the revision itself, or an ancestor at any distance.
 pub spec fn Ancestry.descends_from(self, suite: Name, revision: Name, other: Name) -> Bool {
   any steps: Int { @ancestor(suite, revision, steps) == other }
+}
+
+// Returns the revision's parent, that one's parent, and so on.
+pub fn Ancestry.line(self, suite: Name, revision: Name) -> List<Name> {
+  var line = List<Name>()
+  while line.size < max_line_length {
+    line.push(@parents.get((suite, line.last() else revision)) else break)
+  }
+
+  line
 }
 
 pub fn Ancestry.link(edit self, suite: Name, revision: Name, parent: Name) -> Ack fails Rejection {

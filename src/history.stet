@@ -7,16 +7,23 @@ import ./words { Name, Outcome, TestName }
 
 pub data Seen { has_passed: Bool = false, has_failed: Bool = false }
 
+fn Seen.is_broken(self) -> Bool { @has_failed and not @has_passed }
+
 // What earlier runs say about a test, for one build.
 pub data Earlier {
   on_this_revision: Seen = Seen {},
 
-  // It failed, and never passed, on the last earlier revision that ran it.
+  // It failed, and never passed, on the nearest revision in the line that ran it, or with no
+  // parent, on the last earlier one that did. This is only worked out once it has failed in the
+  // build.
   was_broken: Bool = false,
 }
 
 // The suite, the test, and the revision's position and name. A test's rows sort oldest first.
 pub type HistoryKey = (Name, TestName, Int, Name)
+
+// A revision in another's line. It has no position unless it has been built.
+pub data Ancestor { revision: Name, position: Int? }
 
 pub type History {
   // A suite's revisions are numbered in the order that they were first built.
@@ -113,13 +120,18 @@ fn History.walk_before(
   @seen.all().under((suite, name)).before((suite, name, end))
 }
 
-pub fn History.earlier(self, build: Build, test_name: TestName) -> Earlier {
+pub fn History.earlier(self, build: Build, test_name: TestName, has_failed: Bool) -> Earlier {
   claim @gives(result, build, test_name)
 
-  Earlier {
-    on_this_revision: @seen.get(key_of(build, test_name)) else Seen {},
-    was_broken: @was_broken(build, test_name),
-  }
+  Plan { suite, revision, .. } = build.plan
+  was_broken = has_failed
+    and if @ancestry.parents.has((suite, revision)) {
+      @was_broken_in(@line(suite, revision), suite, test_name)
+    } else {
+      @was_broken(build, test_name)
+    }
+
+  Earlier { on_this_revision: @seen.get(key_of(build, test_name)) else Seen {}, was_broken }
 }
 
 fn History.was_broken(self, build: Build, test_name: TestName) -> Bool {
@@ -149,7 +161,29 @@ fn History.was_broken(self, build: Build, test_name: TestName) -> Bool {
     }
   }
 
-  previous.has_failed and not previous.has_passed
+  previous.is_broken()
+}
+
+fn History.was_broken_in(self, line: [Ancestor], suite: Name, test_name: TestName) -> Bool {
+  for ancestor in line {
+    if @seen_on(ancestor, suite, test_name) is some(seen) { return seen.is_broken() }
+  }
+
+  false
+}
+
+fn History.line(self, suite: Name, revision: Name) -> List<Ancestor> {
+  @ancestry.line(suite, revision).map(name => @locate(suite, name))
+}
+
+fn History.locate(self, suite: Name, revision: Name) -> Ancestor {
+  Ancestor { revision, position: @positions.get((suite, revision)) }
+}
+
+// Returns none if that revision didn't run the test.
+fn History.seen_on(self, ancestor: Ancestor, suite: Name, test_name: TestName) -> Seen? {
+  position = try ancestor.position
+  @seen.get((suite, test_name, position, ancestor.revision))
 }
 
 pub fn History.add(edit self, build: Build, test_name: TestName, outcome: Outcome) {

@@ -16,7 +16,8 @@ data ModelBuild {
 
 data Logged { build: Text, worker: Text, attempt: Text, outcome: Text, name: Text }
 
-data Link { suite: Text, revision: Text, parent: Text }
+// `results_before` is how long the log was when the link came.
+data Link { suite: Text, revision: Text, parent: Text, results_before: Int }
 
 type Model { builds: Map<Text, ModelBuild> = Map(), log: List<Logged> = [], links: List<Link> = [] }
 
@@ -48,19 +49,20 @@ fn Model.reply(edit self, line: Str) -> Text {
 }
 
 fn Model.link(edit self, suite: Str, revision: Str, parent: Str) -> Text {
-  if @ancestors(suite, revision).first() is some(known) {
+  if @ancestors(suite, revision, @log.size).first() is some(known) {
     return if known == parent { "OK duplicate" } else { "ERR conflict" }
   }
 
-  if parent == revision or @ancestors(suite, parent).has(revision) { return "ERR cycle" }
-  @links.push(Link { suite, revision, parent })
+  if parent == revision or @ancestors(suite, parent, @log.size).has(revision) { return "ERR cycle" }
+  @links.push(Link { suite, revision, parent, results_before: @log.size })
   "OK"
 }
 
-// Returns them nearest first.
-fn Model.ancestors(self, suite: Str, revision: Str) -> List<Text> {
+// Returns them nearest first, by the links that came with no more than `count` results logged.
+fn Model.ancestors(self, suite: Str, revision: Str, count: Int) -> List<Text> {
   link = @links.first_where(it => it.suite == suite and it.revision == revision) else return []
-  [link.parent] + @ancestors(suite, link.parent)
+  if link.results_before > count { return [] }
+  [link.parent] + @ancestors(suite, link.parent, count)
 }
 
 fn ModelBuild.manage(edit self, words: [Str]) -> Text {
@@ -167,6 +169,9 @@ fn Model.finding(self, id: Str, name: Str) -> Text {
   for _, build in @builds {
     if build.suite == suite { revisions.push_unique(build.revision) }
   }
+
+  line = @ancestors(suite, revision, latest)
+  if not line.is_empty() { revisions = line.first_items(1_000).reversed() }
 
   var was_broken = false
   for earlier in revisions {

@@ -142,3 +142,99 @@ test "later builds don't change a verdict" {
   expect verdict(edit state, "b1") == ["failed", "new 0 1 t"]
   expect verdict(edit state, "b2") == ["failed", "longstanding 0 1 t"]
 }
+
+// ## Revisions that have a parent
+
+// Runs a build of the one test "t" on each revision in turn. It has the revision's name.
+fn build_each(edit state: State, steps: [(Str, Str)]) {
+  for (revision, outcomes) in steps { run_build(edit state, revision, revision, [("t", outcomes)]) }
+}
+
+test "two pull requests are each compared with their base, and not with each other" {
+  var state = State.new()
+  send_all(edit state, ["PARENT app a1 m1", "PARENT app b1 m1"])
+  run_build(edit state, "m1", "m1", [("cart", "fail"), ("login", "pass")])
+  for name in ["a1", "b1"] {
+    run_build(edit state, name, name, [("cart", "fail"), ("login", "fail")])
+    expect send(edit state, "VERDICT {name}") == """
+      OK failed listed=2 passed=0 new=1 longstanding=1 flaky=0 missing=0 skipped=0 lost=0
+      longstanding 0 1 cart
+      new 0 1 login
+      END
+      """
+  }
+}
+
+test "an ancestor that didn't run the test is passed over, even if it runs it later" {
+  var state = State.new()
+  for n in reverse 2..=5 { send_all(edit state, ["PARENT app r{n} r{n - 1}"]) }
+  build_each(edit state, [("r1", "pass"), ("r3", "fail"), ("r4", "skip"), ("r5", "fail")])
+  expect verdict(edit state, "r5") == ["failed", "longstanding 0 1 t"]
+
+  build_each(edit state, [("r2", "fail")])
+  for build in ["r2", "r3"] { expect verdict(edit state, build) == ["failed", "new 0 1 t"] }
+}
+
+test "a test that was flaky on the parent wasn't broken there" {
+  var state = State.new()
+  send_all(edit state, ["PARENT app r2 r1", "PARENT app r3 r2"])
+  build_each(edit state, [("r1", "fail"), ("r2", "fail pass"), ("r3", "fail")])
+  expect verdict(edit state, "r2") == ["passed", "flaky 1 1 t"]
+  expect verdict(edit state, "r3") == ["failed", "new 0 1 t"]
+}
+
+test "the order of opening only counts for a revision with no parent" {
+  var state = State.new()
+  build_each(edit state, [("r1", "fail"), ("r2", "fail")])
+  expect verdict(edit state, "r2") == ["failed", "longstanding 0 1 t"]
+
+  build_each(edit state, [("r3", "skip")])
+  send_all(edit state, ["PARENT app r4 r3"])
+  build_each(edit state, [("r4", "fail")])
+  expect verdict(edit state, "r4") == ["failed", "new 0 1 t"]
+}
+
+test "PARENT gives neither revision a place in the order of opening" {
+  var state = State.new()
+  send_all(edit state, ["PARENT app child base"])
+  build_each(edit state, [("other", "pass"), ("child", "fail"), ("base", "fail")])
+  expect verdict(edit state, "base") == ["failed", "longstanding 0 1 t"]
+}
+
+test "a parent that comes after a result counts only from the test's next result" {
+  (next, line) = each(("fail", "new 0 2 t"), ("skip", "new 0 1 t"))
+  var state = State.new()
+  build_each(edit state, [("m1", "pass"), ("a1", "fail")])
+  start_build(edit state, "b", "b1", ["t"])
+  send_all(edit state, ["ASSIGN b w t", "RESULT b w 1 fail t", "PARENT app b1 m1"])
+  expect send(edit state, "RESULT b w 1 fail t") == "OK duplicate"
+  expect verdict(edit state, "b") == ["running", "longstanding 0 1 t"]
+
+  send_all(edit state, ["RESULT b w 2 {next} t"])
+  expect verdict(edit state, "b") == ["running", line]
+}
+
+test "each result is judged by the line as it is then, though it grows while the build runs" {
+  var state = State.new()
+  build_each(edit state, [("r1", "fail")])
+  start_build(edit state, "b", "r3", ["t"])
+  send_all(edit state, ["PARENT app r3 r2", "ASSIGN b w t", "RESULT b w 1 fail t"])
+  expect verdict(edit state, "b") == ["running", "new 0 1 t"]
+
+  send_all(edit state, ["PARENT app r2 r1", "RESULT b w 2 skip t"])
+  expect verdict(edit state, "b") == ["running", "longstanding 0 1 t"]
+
+  build_each(edit state, [("r2", "pass")])
+  send_all(edit state, ["RESULT b w 3 fail t"])
+  expect verdict(edit state, "b") == ["running", "new 0 2 t"]
+}
+
+test "a line has at most 1,000 ancestors, but a cycle is refused however long it is" {
+  set_time_limit(120s)
+  var state = State.new()
+  for n in 1..=1_500 { send_all(edit state, ["PARENT app r{n} r{n - 1}"]) }
+  build_each(edit state, [("r0", "fail"), ("r1001", "fail"), ("r1000", "fail")])
+  expect verdict(edit state, "r1001") == ["failed", "new 0 1 t"]
+  expect verdict(edit state, "r1000") == ["failed", "longstanding 0 1 t"]
+  expect send(edit state, "PARENT app r0 r1500") == "ERR cycle"
+}
