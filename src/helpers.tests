@@ -15,6 +15,7 @@ fn respond(edit state: State, line: Str) -> Text {
   match protocol.parse(line) {
     :command(command) => commands.run(edit state, [command])
     :query(query) => verdict(state, query)
+    :since(since) => verdicts.where_broken(state, since)
   }
 }
 

@@ -25,6 +25,10 @@ pub type HistoryKey = (Name, TestName, Int, Name)
 // A revision in another's line. It has no position unless it has been built.
 pub data Ancestor { revision: Name, position: Int? }
 
+// `good` is the nearest ancestor on which a test has passed, and `first` is the farthest revision
+// short of that on which it has failed.
+pub data Breakage { first: Name, good: Name? }
+
 pub type History {
   // A suite's revisions are numbered in the order that they were first built.
   pub readonly positions: store.Table<(Name, Name), Int, store.OnDisk> = store.Table(),
@@ -170,6 +174,22 @@ fn History.was_broken_in(self, line: [Ancestor], suite: Name, test_name: TestNam
   }
 
   false
+}
+
+// Returns where the test broke, or none if it has passed on this revision.
+pub fn History.breakage(self, suite: Name, revision: Name, test_name: TestName) -> Breakage?
+    fails Rejection {
+  here = @seen_on(@locate(suite, revision), suite, test_name) else fail Rejection.norun
+  if here.has_passed { return none }
+
+  var first = revision
+  for ancestor in @line(suite, revision) {
+    seen = @seen_on(ancestor, suite, test_name) else continue
+    if seen.has_passed { return Breakage { first, good: ancestor.revision } }
+    first = ancestor.revision
+  }
+
+  Breakage { first, good: none }
 }
 
 fn History.line(self, suite: Name, revision: Name) -> List<Ancestor> {

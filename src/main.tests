@@ -653,7 +653,7 @@ fn build_lines(id: Str, revision: Int, outcome: Str) -> List<Text> {
 
 // ## Ancestry
 
-test "a parent survives a kill, and no reply to PARENT closes the connection" {
+test "a parent survives a kill, and no reply to PARENT or SINCE closes the connection" {
   with_server(() => {
     send_all("ci", ["PARENT s b a", "PARENT s c b"])
     scenarios.kill()
@@ -667,6 +667,8 @@ test "a parent survives a kill, and no reply to PARENT closes the connection" {
       ("PARENT other a c", "OK"),
       ("PARENT s a", "ERR bad"),
       ("PARENT s a x y", "ERR bad"),
+      ("SINCE s a", "ERR bad"),
+      ("SINCE s c t", "ERR norun"),
       ("PARENT s a x", "OK"),
     ] {
       expect (line, send("again", [line])) == (line, ["{reply}"])
@@ -704,14 +706,39 @@ test "whatever fails, a confirmed parent is kept, and a cycle is still refused" 
   })
 }
 
-test "PARENT keeps no build open, and no worker alive" {
+test "SINCE sees the lines streamed before it, and doesn't wait for a build to end" {
+  with_server(() => {
+    send_all("ci", build_lines("base", 0, "pass"))
+    power_loss()
+    start([])
+    send_all("w", ["OPEN b app r1 60", "LIST b t", "SEAL b 1", "ASSIGN b w t"])
+    expect send("w", [
+      "SINCE app r1 t",
+      "RESULT b w 1 fail t",
+      "SINCE app r1 t",
+      "PARENT app r1 r0",
+      "SINCE app r1 t\r",
+      "SINCE app r0 t",
+    ])
+      == [
+        "ERR norun",
+        "OK",
+        "OK broken first=r1",
+        "OK",
+        "OK broken first=r1 good=r0",
+        "OK unbroken",
+      ]
+  })
+}
+
+test "PARENT and SINCE keep no build open, and no worker alive" {
   with_server(() => {
     send_all("ci", ["OPEN b s r 3", "LIST b t", "SEAL b 1", "PING b w"])
     send_all("ci", ["OPEN listing s r 3", "LIST listing t"])
     for n in 0..10 {
       wait(1s)
-      expect send("ci", ["PARENT s r r0", "PARENT s r{n} r{n + 1}"])
-        == [if n == 0 { "OK" } else { "OK duplicate" }, "OK"]
+      expect send("ci", ["PARENT s r r0", "PARENT s r{n} r{n + 1}", "SINCE s r t"])
+        == [if n == 0 { "OK" } else { "OK duplicate" }, "OK", "ERR norun"]
     }
 
     expect send("ci", ["STATUS listing"]) == [abandoned_status]
@@ -724,7 +751,9 @@ test "PARENT keeps no build open, and no worker alive" {
 test "if the server has tokens, nothing is read or changed without one" {
   token = "0123456789abcdef0123456789abcdef"
   scenarios.run(main, settings: ["--listen", "127.0.0.1:8090", "TOKENS=ci:{token}"], () => {
-    openings = ["AUTH wrong", "AUTH ", "AUTH", "STATUS b", "OPEN b app r1 60", "PARENT s b a"]
+    openings = [
+      "AUTH wrong", "AUTH ", "AUTH", "STATUS b", "OPEN b app r1 60", "PARENT s b a", "SINCE s b t",
+    ]
     for index, opening in openings {
       reply = write_bytes("stranger-{index}", "{opening}\nOPEN b app r1 60\n", 10s)
       expect reply.bytes() == "ERR denied\n"

@@ -183,6 +183,20 @@ fn Model.finding(self, id: Str, name: Str) -> Text {
   if was_broken { "longstanding" } else { "new" }
 }
 
+fn Model.since(self, suite: Str, revision: Str, name: Str) -> Text {
+  here = @outcomes(suite, revision, name, @log.size)
+  if here.is_empty() { return "ERR norun" }
+  if here.has("pass") { return "OK unbroken" }
+
+  ancestors = @ancestors(suite, revision, @log.size)
+  line = ancestors.first_items(1_000)
+  runs = line.map(ancestor => @outcomes(suite, ancestor, name, @log.size))
+  good = runs.find_where(there => there.has("pass"))
+  first = runs[..good else runs.size].find_last_where(there => there.has("fail"))
+  "OK broken first={first.map(at => line[at]) else revision}"
+    + (good.map(at => " good={line[at]}") else "")
+}
+
 fn Model.count(self, id: Str, name: Str, outcome: Str) -> Int {
   @log.count(logged => logged.build == id and logged.name == name and logged.outcome == outcome)
 }
@@ -266,5 +280,39 @@ test "replies and verdicts agree with the model" {
     }
 
     for id in ids { expect send(edit state, "VERDICT {id}") == model.verdict(id) }
+  })
+}
+
+// The test above seldom makes a long line, so this one has more revisions and only one test.
+test "links, findings and SINCE agree with the model, in whatever order links and results come" {
+  set_time_limit(120s)
+  simulate(() => {
+    var state = State.new(), model = Model {}
+    for _ in 0..40 {
+      (suite, number) = (pick(["app", "app", "app", "app2"]), Sim.below(8))
+      id = "{suite}-{number}-{Sim.below(2)}"
+      lines: List<Text> = match Sim.below(6) {
+        0 => ["PARENT {suite} r{number} r{Sim.below(8)}"]
+        1..=2 => ["PARENT {suite} r{number} r{(number + 1) % 8}"]
+        else => [
+          "OPEN {id} {suite} r{number} 60",
+          "LIST {id} t",
+          "SEAL {id} 1",
+          "ASSIGN {id} w t",
+          "RESULT {id} w {1 + Sim.below(3)} {pick(["pass", "fail", "fail", "fail", "skip"])} t",
+        ]
+      }
+
+      for line in lines {
+        expect (line, send(edit state, line)) == (line, model.reply(line))
+      }
+
+      expect send(edit state, "VERDICT {id}") == model.verdict(id)
+      for n in 0..8 {
+        expect send(edit state, "SINCE {suite} r{n} t") == model.since(suite, "r{n}", "t")
+      }
+    }
+
+    for id, _ in model.builds { expect send(edit state, "VERDICT {id}") == model.verdict(id) }
   })
 }

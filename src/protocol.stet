@@ -4,11 +4,14 @@ import ./entries { ResultId }
 import ./replies { Rejection }
 import ./words { Attempt, Name, Outcome, Seconds, TestCount, TestName }
 
-pub type Request = command(Command) | query(Query)
+pub type Request = command(Command) | query(Query) | since(Since)
 
 // STATUS asks for just the first line of a verdict. `patience` is how long to wait for the build to
 // end.
 pub data Query { build: Name, patience: Seconds?, names_tests: Bool }
+
+// Asks where a test broke.
+pub data Since { suite: Name, revision: Name, test_name: TestName }
 
 pub type Command =
   | open(build: Name, plan: Plan)
@@ -31,6 +34,8 @@ pub fn parse(line: [u8]) -> Request fails Rejection {
       patience: if fields.rest is none { none } else { fields.seconds() },
       names_tests: verb == "VERDICT",
     })
+    "SINCE" =>
+      :since(Since { suite: fields.name(), revision: fields.name(), test_name: fields.test_name() })
     else => :command(parse_command(verb, edit fields))
   }
 

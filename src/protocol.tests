@@ -30,6 +30,10 @@ test "a malformed argument is refused" {
     "PARENT s a x y",
     "PARENT s a é",
     "PARENT s a {"x".repeat(129)}",
+    "SINCE s a",
+    "SINCE s a ",
+    "SINCE s é t",
+    "SINCE s a padded ",
   )
   expect parse(line) fails :bad
 }
@@ -40,7 +44,7 @@ expect parse("") fails :unknown
 expect parse("open b app r1 60") fails :unknown
 
 test "any arguments are either parsed or refused" (arguments: List<u8>) {
-  verb = each("OPEN ", "LIST b ", "SEAL b ", "ASSIGN b ", "RESULT b w ", "PARENT s ")
+  verb = each("OPEN ", "LIST b ", "SEAL b ", "ASSIGN b ", "RESULT b w ", "PARENT s ", "SINCE s ")
   _ = parse(concat([verb, arguments])) catch reason { expect reason == :bad }
 }
 
@@ -70,4 +74,8 @@ test "every valid query is read as it was written" (query: Query) {
   verb = if query.names_tests { "VERDICT" } else { "STATUS" }
   patience = query.patience.map(seconds => " {seconds}") else ""
   expect parse("{verb} {query.build}{patience}") == :query(query)
+}
+
+test "every valid SINCE is read as it was written" (since: Since) {
+  expect parse("SINCE {since.suite} {since.revision} {since.test_name}") == :since(since)
 }

@@ -18,4 +18,5 @@ pub type Rejection =
   | unassigned  // The worker hasn't announced that test.
   | done        // The worker has said that it's done.
   | ended       // The build has ended.
+  | norun       // The test hasn't passed or failed on that revision.
   | busy        // The reader would have to wait, and too many are waiting already.

@@ -5,7 +5,7 @@ import server/saved_state
 import server/store
 import ./builds { Build, Plan }
 import ./entries { Entry, ResultId }
-import ./history { History, HistoryKey, Seen }
+import ./history { Breakage, History, HistoryKey, Seen }
 import ./replies { Ack, Rejection }
 import ./words { Name, Outcome, Seconds, TestCount, TestName }
 
@@ -87,6 +87,10 @@ pub fn State.has_ended(self, id: Name) -> Bool { @builds.get(id)?.has_ended == t
 
 pub fn State.link(edit self, suite: Name, revision: Name, parent: Name) -> Ack {
   @history.link(suite, revision, parent)
+}
+
+pub fn State.breakage(self, suite: Name, revision: Name, test_name: TestName) -> Breakage? {
+  @history.breakage(suite, revision, test_name)
 }
 
 // ## Setting up a build

@@ -102,6 +102,10 @@ fn respond(edit connection: listener.Connection, line: [u8]) {
 
       _ = send_verdict(edit connection, database.state(), query)
     }
+    :since(since) => {
+      reply = store.read_state(database.state(), state => verdicts.where_broken(state, since))
+      connection.send(reply)
+    }
     :command(command) => {
       // Commands that are streamed together are saved together, and so share one sync of the disk.
       var batch: List<Command> = [command]

@@ -1,9 +1,9 @@
-// Works out what readers are told about a build.
+// Works out what readers are told about a build, and about where a test broke.
 part verdict_text
 
 import ./builds { Build }
 import ./entries { Entry, Finding }
-import ./protocol { Query }
+import ./protocol { Query, Since }
 import ./replies { Rejection }
 import ./state { State }
 import ./words { Name, TestName }
@@ -175,4 +175,11 @@ fn line(name: TestName, entry: Entry) -> Text {
   finding = entry.finding()
   if finding is :passed { return "" }
   "{finding.name} {entry.count(:pass)} {entry.count(:failure)} {name}\n"
+}
+
+pub fn where_broken(state: State, since: Since) -> Text fails Rejection {
+  breakage =
+    state.breakage(since.suite, since.revision, since.test_name) else return "OK unbroken\n"
+  good = breakage.good else return "OK broken first={breakage.first}\n"
+  "OK broken first={breakage.first} good={good}\n"
 }

@@ -163,6 +163,13 @@ test "two pull requests are each compared with their base, and not with each oth
       END
       """
   }
+
+  expect send(edit state, "SINCE app b1 login") == "OK broken first=b1 good=m1"
+  expect send(edit state, "SINCE app b1 cart") == "OK broken first=m1"
+  expect send(edit state, "SINCE app m1 login") == "OK unbroken"
+  for unknown in ["other b1 cart", "app other cart", "app b1 other"] {
+    expect send(edit state, "SINCE {unknown}") == "ERR norun"
+  }
 }
 
 test "an ancestor that didn't run the test is passed over, even if it runs it later" {
@@ -170,9 +177,12 @@ test "an ancestor that didn't run the test is passed over, even if it runs it la
   for n in reverse 2..=5 { send_all(edit state, ["PARENT app r{n} r{n - 1}"]) }
   build_each(edit state, [("r1", "pass"), ("r3", "fail"), ("r4", "skip"), ("r5", "fail")])
   expect verdict(edit state, "r5") == ["failed", "longstanding 0 1 t"]
+  expect send(edit state, "SINCE app r5 t") == "OK broken first=r3 good=r1"
+  expect send(edit state, "SINCE app r4 t") == "ERR norun"
 
   build_each(edit state, [("r2", "fail")])
   for build in ["r2", "r3"] { expect verdict(edit state, build) == ["failed", "new 0 1 t"] }
+  expect send(edit state, "SINCE app r5 t") == "OK broken first=r2 good=r1"
 }
 
 test "a test that was flaky on the parent wasn't broken there" {
@@ -181,12 +191,15 @@ test "a test that was flaky on the parent wasn't broken there" {
   build_each(edit state, [("r1", "fail"), ("r2", "fail pass"), ("r3", "fail")])
   expect verdict(edit state, "r2") == ["passed", "flaky 1 1 t"]
   expect verdict(edit state, "r3") == ["failed", "new 0 1 t"]
+  expect send(edit state, "SINCE app r3 t") == "OK broken first=r3 good=r2"
+  expect send(edit state, "SINCE app r2 t") == "OK unbroken"
 }
 
 test "the order of opening only counts for a revision with no parent" {
   var state = State.new()
   build_each(edit state, [("r1", "fail"), ("r2", "fail")])
   expect verdict(edit state, "r2") == ["failed", "longstanding 0 1 t"]
+  expect send(edit state, "SINCE app r2 t") == "OK broken first=r2"
 
   build_each(edit state, [("r3", "skip")])
   send_all(edit state, ["PARENT app r4 r3"])
@@ -209,6 +222,7 @@ test "a parent that comes after a result counts only from the test's next result
   send_all(edit state, ["ASSIGN b w t", "RESULT b w 1 fail t", "PARENT app b1 m1"])
   expect send(edit state, "RESULT b w 1 fail t") == "OK duplicate"
   expect verdict(edit state, "b") == ["running", "longstanding 0 1 t"]
+  expect send(edit state, "SINCE app b1 t") == "OK broken first=b1 good=m1"
 
   send_all(edit state, ["RESULT b w 2 {next} t"])
   expect verdict(edit state, "b") == ["running", line]
@@ -236,5 +250,7 @@ test "a line has at most 1,000 ancestors, but a cycle is refused however long it
   build_each(edit state, [("r0", "fail"), ("r1001", "fail"), ("r1000", "fail")])
   expect verdict(edit state, "r1001") == ["failed", "new 0 1 t"]
   expect verdict(edit state, "r1000") == ["failed", "longstanding 0 1 t"]
+  expect send(edit state, "SINCE app r1000 t") == "OK broken first=r0"
+  expect send(edit state, "SINCE app r1001 t") == "OK broken first=r1000"
   expect send(edit state, "PARENT app r0 r1500") == "ERR cycle"
 }
