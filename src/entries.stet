@@ -39,15 +39,16 @@ pub fn Entry.has_result(self, id: ResultId, outcome: Outcome) -> Bool fails Reje
   true
 }
 
-pub fn Entry.record(edit self, id: ResultId, outcome: Outcome, earlier: Earlier) fails Rejection {
+pub fn Entry.record(edit self, id: ResultId, outcome: Outcome) fails Rejection {
   require not @results.has(id)
   claim if succeeds { @has_one_more_than(old self, outcome) }
 
   if not @workers.has(id.worker) { fail Rejection.unassigned }
   if @results.size >= max_results_per_test { fail Rejection.quota }
   @results[id] = outcome
-  @earlier = earlier
 }
+
+pub fn Entry.judge(edit self, earlier: Earlier) { @earlier = earlier }
 
 pub spec fn Entry.has(self, outcome: Outcome) -> Bool {
   any _, known in @results { known == outcome }

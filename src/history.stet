@@ -5,6 +5,8 @@ import ./builds { Build, Plan }
 import ./replies { Ack, Rejection }
 import ./words { Name, Outcome, TestName }
 
+const max_cached_lines = 100
+
 pub data Seen { has_passed: Bool = false, has_failed: Bool = false }
 
 fn Seen.is_broken(self) -> Bool { @has_failed and not @has_passed }
@@ -34,6 +36,11 @@ pub type History {
   pub readonly positions: store.Table<(Name, Name), Int, store.OnDisk> = store.Table(),
   pub readonly seen: store.Table<HistoryKey, Seen, store.OnDisk> = store.Table(),
   pub readonly ancestry: Ancestry = Ancestry.new(),
+
+  // A cache, by the suite and the revision, since a line takes up to 2,000 reads and each of a
+  // build's failures needs it. A new link or position empties it.
+  pub readonly lines: store.Table<(Name, Name), Frozen<List<Ancestor>>, store.Unsaved> =
+    store.Table(),
 }
 
 pub History is store.Tables
@@ -70,11 +77,14 @@ pub fn History.place_revision(edit self, suite: Name, revision: Name) -> Int {
   if @positions.get((suite, revision)) is some(position) { return position }
   position = @positions.size()
   @positions.insert((suite, revision), position)
+  @lines.clear()
   position
 }
 
 pub fn History.link(edit self, suite: Name, revision: Name, parent: Name) -> Ack fails Rejection {
-  @ancestry.link(suite, revision, parent)
+  ack = @ancestry.link(suite, revision, parent)
+  if ack is :accepted { @lines.clear() }
+  ack
 }
 
 fn key_of(build: Build, test_name: TestName) -> HistoryKey {
@@ -124,13 +134,14 @@ fn History.walk_before(
   @seen.all().under((suite, name)).before((suite, name, end))
 }
 
-pub fn History.earlier(self, build: Build, test_name: TestName, has_failed: Bool) -> Earlier {
+pub fn History.earlier(edit self, build: Build, test_name: TestName, has_failed: Bool) -> Earlier {
   claim @gives(result, build, test_name)
 
   Plan { suite, revision, .. } = build.plan
   was_broken = has_failed
     and if @ancestry.parents.has((suite, revision)) {
-      @was_broken_in(@line(suite, revision), suite, test_name)
+      line = @cached_line(suite, revision)
+      @was_broken_in(line, suite, test_name)
     } else {
       @was_broken(build, test_name)
     }
@@ -194,6 +205,14 @@ pub fn History.breakage(self, suite: Name, revision: Name, test_name: TestName) 
 
 fn History.line(self, suite: Name, revision: Name) -> List<Ancestor> {
   @ancestry.line(suite, revision).map(name => @locate(suite, name))
+}
+
+fn History.cached_line(edit self, suite: Name, revision: Name) -> Frozen<List<Ancestor>> {
+  if @lines.get((suite, revision)) is some(known) { return known }
+  if @lines.size() >= max_cached_lines { @lines.clear() }
+  line = Frozen.of(@line(suite, revision))
+  @lines.put((suite, revision), line)
+  line
 }
 
 fn History.locate(self, suite: Name, revision: Name) -> Ancestor {

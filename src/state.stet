@@ -233,9 +233,9 @@ pub fn State.record(
   if entry.has_result(result_id, outcome) { return @hear_repeat(id, result_id.worker) }
   if @refusal(id, result_id.worker) is some(reason) { fail reason }
   if entry.results.is_empty() { build.reported += 1 }
-  has_failed = outcome is :failure or entry.count(:failure) > 0
-  entry.record(result_id, outcome, @history.earlier(build, test_name, has_failed))
+  entry.record(result_id, outcome)
 
+  entry.judge(@history.earlier(build, test_name, has_failed: entry.count(:failure) > 0))
   @history.add(build, test_name, outcome)
   @entries.put((id, test_name), entry)
   @builds.put(id, build)
