@@ -53,10 +53,6 @@ pub spec fn State.can_finish(self, id: Name, worker: Name) -> Bool {
   @can_work(id, worker) and @departed.row((id, worker)) != :done
 }
 
-pub spec fn State.parent(self, suite: Name, revision: Name) -> Name? {
-  @history.ancestry.parents.row((suite, revision))
-}
-
 pub spec fn State.can_link(self, suite: Name, revision: Name, parent: Name) -> Bool {
   @parent(suite, revision) is none and not @history.ancestry.descends_from(suite, parent, revision)
 }

@@ -27,9 +27,10 @@ pub fn run(edit state: State, batch: [Command]) -> Text {
 fn reply_to(edit state: State, command: Command) -> Text {
   claim state.is_step_from(old state)
 
-  // **Accepted.** A command gets "OK" exactly if it's new and valid. The quota of open builds comes
-  // from an index on disk, which a proof can't read, so OPEN is left out.
-  claim if command is not :open(..) { (result == "OK\n") == is_new_and_valid(old state, command) }
+  // **Accepted.** A command gets "OK" exactly if it's new and valid.
+  claim if has_known_answer(old state, command) {
+    (result == "OK\n") == is_new_and_valid(old state, command)
+  }
 
   // What's confirmed has been done, and anything else has changed nothing.
   claim if result == "OK\n" or result == "OK duplicate\n" {
@@ -50,7 +51,7 @@ fn reply_to(edit state: State, command: Command) -> Text {
 fn apply(edit state: State, command: Command) -> Ack fails Rejection {
   claim state.is_step_from(old state)
   claim if fails { identical(state, old state) } else { is_done(state, command) }
-  claim if command is not :open(..) {
+  claim if has_known_answer(old state, command) {
     (succeeds and result is :accepted) == is_new_and_valid(old state, command)
   }
 
@@ -63,9 +64,11 @@ fn apply(edit state: State, command: Command) -> Ack fails Rejection {
     else => state.stops_nothing_since(old state)
   }
 
-  // **Nothing made up.** Only RESULT gives a test a result, and only SEAL seals a list.
+  // **Nothing made up.** Only RESULT gives a test a result, only SEAL seals a list, and only PARENT
+  // gives a revision a parent.
   claim command is :record(..) or state.has_same_results_as(old state)
   claim command is :seal(..) or state.has_same_seals_as(old state)
+  claim command is :link(..) or state.has_same_links_as(old state)
 
   // A worker's command shows that it's alive, even if it's a resend.
   claim if succeeds and sender(command) is some((job, name)) and (old state).can_work(job, name) {
@@ -78,8 +81,9 @@ fn apply(edit state: State, command: Command) -> Ack fails Rejection {
     match command {
       :list(job, _) | :seal(job, _) if (old state).is_listing(job) =>
         state.restarts_timeout_of(old state, job)
-      :open(..) | :list(..) | :seal(..) | :close(_) | :link(..) =>
+      :open(..) | :list(..) | :seal(..) | :close(_) =>
         is_new_and_valid(old state, command) or identical(state, old state)
+      :link(..) => state.only_changes_links(old state)
       :assign(..) | :record(..) | :ping(..) | :finish(..) => true
     }
   }
@@ -95,6 +99,12 @@ fn apply(edit state: State, command: Command) -> Ack fails Rejection {
     :close(build) => state.close(build)
     :link(suite, revision, parent) => state.link(suite, revision, parent)
   }
+}
+
+// The quota of open builds comes from an index on disk, which a proof can't read, so OPEN is left
+// out. PARENT relies on the links being sound, which every change keeps them.
+spec fn has_known_answer(state: State, command: Command) -> Bool {
+  command is not :open(..) and (command is not :link(..) or state.has_sound_links())
 }
 
 spec fn is_new_and_valid(state: State, command: Command) -> Bool {

@@ -8,7 +8,8 @@ spec fn State.judges_by_history_of(self, before: State) -> Bool {
       if now.results.size == was.results.size {
         now.earlier == was.earlier
       } else {
-        before.builds.row(id) is some(build) and before.history.gives(now.earlier, build, name)
+        before.builds.row(id) is some(build)
+          and before.history.gives(now.earlier, build, name, now.has(:failure))
       }
     }
   }
@@ -60,9 +61,47 @@ proof fn history_shows_breakage(state: State, build: Build, name: TestName) {
   }
 }
 
+// The test failed, and never passed, on the nearest revision in the line that ran it.
+spec fn State.was_broken_in_line(self, suite: Name, revision: Name, name: TestName) -> Bool {
+  line = @line_of(suite, revision)
+  any at in 0..line.size {
+    @has_run(suite, line[at], name, :failure)
+      and not @has_run(suite, line[at], name, :pass)
+      and every nearer in 0..at {
+        not @has_run(suite, line[nearer], name, :pass)
+          and not @has_run(suite, line[nearer], name, :failure)
+      }
+  }
+}
+
+// The test has a row on just the revisions that ran it, and each says how it did there.
+proof fn rows_show_runs(state: State, suite: Name, name: TestName) {
+  require state.is_truthful(), state.has_whole_history()
+
+  claim every revision: Name {
+    has_passed = state.has_run(suite, revision, name, :pass)
+    has_failed = state.has_run(suite, revision, name, :failure)
+    state.row_for(suite, revision, name)
+      == if has_passed or has_failed { some(Seen { has_passed, has_failed }) } else { none }
+  } by {
+    history_has_every_run(state, suite, revision, name)
+    prove every key: HistoryKey { state.is_filed(key) }
+  }
+}
+
+proof fn history_shows_breakage_in_line(state: State, suite: Name, revision: Name, name: TestName) {
+  require state.is_truthful(), state.has_whole_history()
+
+  claim state.history.is_broken_in(state.line_of(suite, revision), suite, name)
+    == state.was_broken_in_line(suite, revision, name)
+
+  rows_show_runs(state, suite, name)
+}
+
 // **Judged.** When a test gets a result, it's compared with every result that the server has by
 // then. It's flaky exactly if this revision has both answers. If it has only failed there, it's
-// longstanding if it was broken before, and otherwise new.
+// longstanding if it was broken before, and otherwise new. With a parent, just its line counts as
+// before.
 pub proof fn result_is_judged_by_all_runs(
   before: State,
   after: State,
@@ -83,12 +122,18 @@ pub proof fn result_is_judged_by_all_runs(
   spec is_broken = entry.has(:failure) and not has_passed
   claim (entry.finding() is :flaky) == (has_run and has_passed and has_failed)
   claim (entry.finding() is :new | :longstanding) == is_broken
-  claim if is_broken and before.history.is_cut_at(suite, name, build.position) {
+  spec has_parent = before.parent(suite, revision) is not none
+  claim if is_broken and has_parent and before.history.has_fresh_lines() {
+    (entry.finding() is :longstanding) == before.was_broken_in_line(suite, revision, name)
+  }
+
+  claim if is_broken and not has_parent and before.history.is_cut_at(suite, name, build.position) {
     (entry.finding() is :longstanding) == before.was_broken_before(build, name)
   }
 
   prove before.is_placed(id)
-  prove before.history.gives(entry.earlier, build, name)
+  prove before.history.gives(entry.earlier, build, name, entry.has(:failure))
   history_has_every_run(before, suite, revision, name)
   history_shows_breakage(before, build, name)
+  history_shows_breakage_in_line(before, suite, revision, name)
 }

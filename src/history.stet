@@ -62,7 +62,8 @@ pub spec fn History.is_ordered(self) -> Bool {
 pub fn History.place_revision(edit self, suite: Name, revision: Name) -> Int {
   claim @positions.row((suite, revision)) == result
   claim @positions.differs_only_at(old @positions, (suite, revision))
-  claim identical(@seen, old @seen)
+  claim identical(@seen, old @seen), identical(@ancestry, old @ancestry)
+  claim if (old self).has_fresh_lines() { @has_fresh_lines() }
   claim if (old self).is_ordered() { @is_ordered() }
 
   // A revision keeps its position, and a new one comes after all the others.
@@ -82,6 +83,8 @@ pub fn History.place_revision(edit self, suite: Name, revision: Name) -> Int {
 }
 
 pub fn History.link(edit self, suite: Name, revision: Name, parent: Name) -> Ack fails Rejection {
+  claim if (old self).has_fresh_lines() { @has_fresh_lines() }
+
   ack = @ancestry.link(suite, revision, parent)
   if ack is :accepted { @lines.clear() }
   ack
@@ -92,12 +95,56 @@ fn key_of(build: Build, test_name: TestName) -> HistoryKey {
 }
 
 // That's what this history says of the test, for that build.
-pub spec fn History.gives(self, earlier: Earlier, build: Build, name: TestName) -> Bool {
+pub spec fn History.gives(
+  self,
+  earlier: Earlier,
+  build: Build,
+  name: TestName,
+  has_failed: Bool,
+) -> Bool {
+  opaque
   Plan { suite, revision, .. } = build.plan
   earlier.on_this_revision == (@seen.row((suite, name, build.position, revision)) else Seen {})
-    and if @is_cut_at(suite, name, build.position) {
+    and if not has_failed {
+      not earlier.was_broken
+    } else if @ancestry.parent(suite, revision) is not none {
+      if @has_fresh_lines() {
+        earlier.was_broken == @is_broken_in(@ancestry.line_of(suite, revision), suite, name)
+      }
+    } else if @is_cut_at(suite, name, build.position) {
       earlier.was_broken == @is_broken_before(suite, name, build.position)
     }
+}
+
+pub spec fn History.row_for(self, suite: Name, revision: Name, name: TestName) -> Seen? {
+  @seen.row((suite, name, try @positions.row((suite, revision)), revision))
+}
+
+// The first of those revisions to have a row for the test has a failure and no pass.
+pub spec fn History.is_broken_in(self, line: [Name], suite: Name, name: TestName) -> Bool {
+  opaque
+  any at in 0..line.size {
+    @row_for(suite, line[at], name) == Seen { has_failed: true }
+      and every nearer in 0..at { @row_for(suite, line[nearer], name) is none }
+  }
+}
+
+// Those are the revisions, with the positions that they have now.
+spec fn History.locates(self, line: [Ancestor], suite: Name, revisions: [Name]) -> Bool {
+  line.size == revisions.size and every at in 0..line.size {
+    line[at].revision == revisions[at]
+      and line[at].position == @positions.row((suite, revisions[at]))
+  }
+}
+
+// No line in the cache is out of date.
+pub spec fn History.has_fresh_lines(self) -> Bool {
+  opaque
+  every suite: Name, revision: Name {
+    if @lines.row((suite, revision)) is some(line) {
+      @locates(line, suite, @ancestry.line_of(suite, revision))
+    }
+  }
 }
 
 // The test's last row before that position has a failure and no pass.
@@ -135,13 +182,14 @@ fn History.walk_before(
 }
 
 pub fn History.earlier(edit self, build: Build, test_name: TestName, has_failed: Bool) -> Earlier {
-  claim @gives(result, build, test_name)
+  claim (old self).gives(result, build, test_name, has_failed)
+  claim identical(self, History { ..old self, lines: @lines })
+  claim if (old self).has_fresh_lines() { @has_fresh_lines() }
 
   Plan { suite, revision, .. } = build.plan
   was_broken = has_failed
     and if @ancestry.parents.has((suite, revision)) {
-      line = @cached_line(suite, revision)
-      @was_broken_in(line, suite, test_name)
+      @was_broken_in_line(suite, revision, test_name)
     } else {
       @was_broken(build, test_name)
     }
@@ -179,8 +227,19 @@ fn History.was_broken(self, build: Build, test_name: TestName) -> Bool {
   previous.is_broken()
 }
 
-fn History.was_broken_in(self, line: [Ancestor], suite: Name, test_name: TestName) -> Bool {
-  for ancestor in line {
+fn History.was_broken_in_line(edit self, suite: Name, revision: Name, test_name: TestName) -> Bool {
+  spec revisions = (old @ancestry).line_of(suite, revision)
+  claim identical(self, History { ..old self, lines: @lines })
+  claim if (old self).has_fresh_lines() {
+    @has_fresh_lines() and result == (old self).is_broken_in(revisions, suite, test_name)
+  }
+
+  line = @cached_line(suite, revision)
+  for at, ancestor in line {
+    invariant if (old self).has_fresh_lines() {
+      every nearer in 0..at { @row_for(suite, revisions[nearer], test_name) is none }
+    }
+
     if @seen_on(ancestor, suite, test_name) is some(seen) { return seen.is_broken() }
   }
 
@@ -204,10 +263,17 @@ pub fn History.breakage(self, suite: Name, revision: Name, test_name: TestName) 
 }
 
 fn History.line(self, suite: Name, revision: Name) -> List<Ancestor> {
+  claim @locates(result, suite, @ancestry.line_of(suite, revision))
+
   @ancestry.line(suite, revision).map(name => @locate(suite, name))
 }
 
 fn History.cached_line(edit self, suite: Name, revision: Name) -> Frozen<List<Ancestor>> {
+  claim identical(self, History { ..old self, lines: @lines })
+  claim if (old self).has_fresh_lines() {
+    @has_fresh_lines() and @locates(result, suite, @ancestry.line_of(suite, revision))
+  }
+
   if @lines.get((suite, revision)) is some(known) { return known }
   if @lines.size() >= max_cached_lines { @lines.clear() }
   line = Frozen.of(@line(suite, revision))
@@ -229,6 +295,8 @@ pub fn History.add(edit self, build: Build, test_name: TestName, outcome: Outcom
   spec row = (build.plan.suite, test_name, build.position, build.plan.revision)
   spec was = (old @seen).row(row) else Seen {}
   claim identical(@positions, old @positions), @seen.differs_only_at(old @seen, row)
+  claim identical(@ancestry, old @ancestry)
+  claim if (old self).has_fresh_lines() { @has_fresh_lines() }
   claim @seen.row(row) == match outcome {
     :pass => Seen { ..was, has_passed: true }
     :failure => Seen { ..was, has_failed: true }

@@ -5,6 +5,7 @@ pub spec fn State.may_follow(self, before: State) -> Bool {
   @keeps_results_of(before)
     and @keeps_ended_builds_of(before)
     and @reuses_no_number_of(before)
+    and @keeps_links_of(before)
     and (if before.is_truthful() { @is_truthful() })
     and (if before.has_whole_history() { @has_whole_history() })
     and (if before.is_counted() { @is_counted() })
@@ -85,6 +86,7 @@ pub spec fn State.is_step_from(self, before: State) -> Bool {
     and @adds_only_runs_to(before)
     and @copies_only_history_of(before)
     and @keeps_history_of(before)
+    and @keeps_links_of(before)
     and @judges_by_history_of(before)
     and @keeps_counts_of(before)
     and @keeps_time_of(before)

@@ -7,7 +7,7 @@ pub spec fn State.position(self, suite: Name, revision: Name) -> Int? {
 }
 
 spec fn State.row_for(self, suite: Name, revision: Name, name: TestName) -> Seen? {
-  @history.seen.row((suite, name, try @position(suite, revision), revision))
+  @history.row_for(suite, revision, name)
 }
 
 spec fn State.seen_by(self, build: Build, name: TestName) -> Seen {

@@ -1,8 +1,9 @@
 // The stored data, and the changes that can be made to it.
-part acceptance, counters, endings, findings, invariants, runs, silence, sources
+part acceptance, counters, endings, findings, invariants, links, runs, silence, sources
 
 import server/saved_state
 import server/store
+import ./ancestry { new_ancestry_is_sound }
 import ./builds { Build, Plan }
 import ./entries { Entry, ResultId }
 import ./history { Breakage, History, HistoryKey, Seen }
@@ -86,6 +87,18 @@ pub fn State.has_ended(self, id: Name) -> Bool { @builds.get(id)?.has_ended == t
 // ## Ancestry
 
 pub fn State.link(edit self, suite: Name, revision: Name, parent: Name) -> Ack {
+  claim @is_step_from(old self), @only_changes_links(old self)
+  claim if fails or result is :duplicate { identical(self, old self) }
+  claim if (old self).has_sound_links() {
+    (succeeds and result is :accepted) == (old self).can_link(suite, revision, parent)
+  }
+
+  claim if succeeds { @parent(suite, revision) == parent }
+  claim @history.ancestry.parents.differs_only_at(
+    (old @history).ancestry.parents,
+    (suite, revision),
+  )
+
   @history.link(suite, revision, parent)
 }
 
@@ -97,7 +110,7 @@ pub fn State.breakage(self, suite: Name, revision: Name, test_name: TestName) ->
 
 pub fn State.open(edit self, id: Name, plan: Plan) -> Ack {
   claim @is_step_from(old self), @stops_nothing_since(old self)
-  claim @has_same_results_as(old self), @has_same_seals_as(old self)
+  claim @has_same_results_as(old self), @has_same_seals_as(old self), @has_same_links_as(old self)
   claim if fails { identical(self, old self) }
   claim if succeeds { @builds.row(id)?.plan == plan }
 
@@ -123,7 +136,7 @@ pub fn State.open(edit self, id: Name, plan: Plan) -> Ack {
 
 pub fn State.list(edit self, id: Name, test_name: TestName) -> Ack {
   claim @is_step_from(old self), @stops_nothing_since(old self)
-  claim @has_same_results_as(old self), @has_same_seals_as(old self)
+  claim @has_same_results_as(old self), @has_same_seals_as(old self), @has_same_links_as(old self)
   claim if fails { identical(self, old self) }
   claim (succeeds and result is :accepted) == (old self).can_list(id, test_name)
   claim if succeeds { @entries.row((id, test_name)) is not none }
@@ -150,6 +163,7 @@ pub fn State.list(edit self, id: Name, test_name: TestName) -> Ack {
 pub fn State.seal(edit self, id: Name, count: TestCount) -> Ack {
   claim @is_step_from(old self), @stops_nothing_since(old self)
   claim @has_same_results_as(old self), @builds.differs_only_at(old @builds, id)
+  claim @has_same_links_as(old self)
   claim if fails { identical(self, old self) }
   claim (succeeds and result is :accepted) == (old self).can_seal(id, count)
   claim if succeeds {
@@ -172,7 +186,7 @@ pub fn State.seal(edit self, id: Name, count: TestCount) -> Ack {
 
 pub fn State.assign(edit self, id: Name, worker: Name, test_name: TestName) -> Ack {
   claim @is_step_from(old self), @stops_nothing_since(old self)
-  claim @has_same_results_as(old self), @has_same_seals_as(old self)
+  claim @has_same_results_as(old self), @has_same_seals_as(old self), @has_same_links_as(old self)
   claim if fails { identical(self, old self) }
   claim (succeeds and result is :accepted) == (old self).can_assign(id, worker, test_name)
   claim if succeeds {
@@ -199,7 +213,7 @@ pub fn State.record(
   outcome: Outcome,
 ) -> Ack {
   claim @is_step_from(old self), @stops_nothing_since(old self)
-  claim @has_same_seals_as(old self)
+  claim @has_same_seals_as(old self), @has_same_links_as(old self)
   claim if fails { identical(self, old self) }
   claim (succeeds and result is :accepted) == (old self).can_record(id, test_name, result_id)
   claim if succeeds and (old self).can_work(id, result_id.worker) {
@@ -252,7 +266,7 @@ pub fn State.record(
 
 pub fn State.ping(edit self, id: Name, worker: Name) -> Ack {
   claim @is_step_from(old self), @stops_nothing_since(old self)
-  claim @has_same_results_as(old self), @has_same_seals_as(old self)
+  claim @has_same_results_as(old self), @has_same_seals_as(old self), @has_same_links_as(old self)
   claim if fails { identical(self, old self) }
   claim (succeeds and result is :accepted) == (old self).can_work(id, worker)
   claim if succeeds { @has_heard_since(old self, id, worker) }
@@ -264,7 +278,7 @@ pub fn State.ping(edit self, id: Name, worker: Name) -> Ack {
 
 pub fn State.finish(edit self, id: Name, worker: Name) -> Ack {
   claim @is_step_from(old self)
-  claim @has_same_results_as(old self), @has_same_seals_as(old self)
+  claim @has_same_results_as(old self), @has_same_seals_as(old self), @has_same_links_as(old self)
   claim if fails { identical(self, old self) }
   claim (succeeds and result is :accepted) == (old self).can_finish(id, worker)
   claim if succeeds { @departed.row((id, worker)) == :done }
@@ -337,7 +351,7 @@ fn State.depart(edit self, id: Name, worker: Name, departure: Departure) {
 // Ends the build as it stands. Any workers that are still at work count as lost.
 pub fn State.close(edit self, id: Name) -> Ack {
   claim @is_step_from(old self)
-  claim @has_same_results_as(old self), @has_same_seals_as(old self)
+  claim @has_same_results_as(old self), @has_same_seals_as(old self), @has_same_links_as(old self)
   claim if fails { identical(self, old self) }
   claim (succeeds and result is :accepted) == (old self).is_open(id)
   claim if succeeds { @is_ended(id) }
@@ -378,7 +392,7 @@ fn State.end(edit self, id: Name) {
 fn State.leave(edit self, id: Name, worker: Name, departure: Departure) {
   proved require @is_open(id)
   claim @is_step_from(old self), @stops_only(old self, id, worker)
-  claim @has_same_results_as(old self), @has_same_seals_as(old self)
+  claim @has_same_results_as(old self), @has_same_seals_as(old self), @has_same_links_as(old self)
   claim not @is_at_work(id, worker) and @departed.row((id, worker)) == departure
 
   @depart(id, worker, departure)
@@ -421,7 +435,7 @@ fn State.pulses_of(self, id: Name, build: Build) -> List<Pulse> {
 // Gives up on a silent worker or build, unless it has been heard from since this pulse.
 pub fn State.give_up(edit self, pulse: Pulse) {
   claim @is_step_from(old self)
-  claim @has_same_results_as(old self), @has_same_seals_as(old self)
+  claim @has_same_results_as(old self), @has_same_seals_as(old self), @has_same_links_as(old self)
 
   // **Silence.** A silent worker is lost, and a silent build with no worker at work ends. If it has
   // been heard from since, nothing changes.
