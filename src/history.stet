@@ -246,17 +246,52 @@ fn History.was_broken_in_line(edit self, suite: Name, revision: Name, test_name:
   false
 }
 
+// That's what the test's rows say, as `State.broke_at` puts it for the results themselves.
+pub spec fn History.shows(
+  self,
+  breakage: Breakage,
+  suite: Name,
+  revision: Name,
+  name: TestName,
+) -> Bool {
+  line = @ancestry.line_of(suite, revision)
+  any end in 0..=line.size, back in 0..=end {
+    breakage.good == line.get(end)
+      and (end == line.size or @row_for(suite, line[end], name)?.has_passed == true)
+      and every at in 0..end { @row_for(suite, line[at], name)?.has_passed != true }
+      and breakage.first == (if back == 0 { revision } else { line[back - 1] })
+      and (back == 0 or @row_for(suite, line[back - 1], name) is not none)
+      and every at in back..end { @row_for(suite, line[at], name) is none }
+  }
+}
+
 // Returns where the test broke, or none if it has passed on this revision.
 pub fn History.breakage(self, suite: Name, revision: Name, test_name: TestName) -> Breakage?
     fails Rejection {
+  claim if @row_for(suite, revision, test_name) is some(row) {
+    succeeds and (result is none) == row.has_passed
+  } else {
+    fails :norun
+  }
+
+  claim if succeeds and result is some(found) { @shows(found, suite, revision, test_name) }
+
   here = @seen_on(@locate(suite, revision), suite, test_name) else fail Rejection.norun
   if here.has_passed { return none }
 
   var first = revision
-  for ancestor in @line(suite, revision) {
+  spec line = @ancestry.line_of(suite, revision)
+  spec var back = 0
+  for done, ancestor in @line(suite, revision) {
+    invariant 0 <= back <= done and first == (if back == 0 { revision } else { line[back - 1] })
+    invariant @row_for(suite, first, test_name) is not none
+    invariant every at in 0..done { @row_for(suite, line[at], test_name)?.has_passed != true }
+    invariant every at in back..done { @row_for(suite, line[at], test_name) is none }
+
     seen = @seen_on(ancestor, suite, test_name) else continue
     if seen.has_passed { return Breakage { first, good: ancestor.revision } }
     first = ancestor.revision
+    spec back = done + 1
   }
 
   Breakage { first, good: none }

@@ -39,7 +39,13 @@ pub spec fn State.keeps_ended_builds_of(self, before: State) -> Bool {
 // ## Flaky tests
 
 // Some build of this suite and revision has that outcome for the test.
-spec fn State.has_run(self, suite: Name, revision: Name, name: TestName, outcome: Outcome) -> Bool {
+pub spec fn State.has_run(
+  self,
+  suite: Name,
+  revision: Name,
+  name: TestName,
+  outcome: Outcome,
+) -> Bool {
   opaque
   any id: Name {
     @builds.row(id) is some(build)

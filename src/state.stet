@@ -1,5 +1,5 @@
 // The stored data, and the changes that can be made to it.
-part acceptance, counters, endings, findings, invariants, links, runs, silence, sources
+part acceptance, breakages, counters, endings, findings, invariants, links, runs, silence, sources
 
 import server/saved_state
 import server/store
@@ -103,6 +103,27 @@ pub fn State.link(edit self, suite: Name, revision: Name, parent: Name) -> Ack {
 }
 
 pub fn State.breakage(self, suite: Name, revision: Name, test_name: TestName) -> Breakage? {
+  spec has_passed = @has_run(suite, revision, test_name, :pass)
+  spec has_failed = @has_run(suite, revision, test_name, :failure)
+  claim if @knows_every_run() {
+    if has_passed or has_failed {
+      succeeds and (result is none) == has_passed
+    } else {
+      fails :norun
+    }
+  }
+
+  claim if @knows_every_run() and succeeds and result is some(found) {
+    @broke_at(found, suite, revision, test_name)
+  }
+
+  // **Blamed.** The test has failed on the revision that's named as first, and never passed there.
+  claim if @knows_every_run() and succeeds and result is some(found) {
+    @has_run(suite, found.first, test_name, :failure)
+      and not @has_run(suite, found.first, test_name, :pass)
+  }
+
+  proof if @knows_every_run() { rows_show_runs(self, suite, test_name) }
   @history.breakage(suite, revision, test_name)
 }
 

@@ -3,6 +3,7 @@ part verdict_text
 
 import ./builds { Build }
 import ./entries { Entry, Finding }
+import ./history { Breakage }
 import ./protocol { Query, Since }
 import ./replies { Rejection }
 import ./state { State }
@@ -178,8 +179,27 @@ fn line(name: TestName, entry: Entry) -> Text {
 }
 
 pub fn where_broken(state: State, since: Since) -> Text fails Rejection {
+  claim if state.knows_every_run() {
+    Since { suite, revision, test_name } = since
+    if state.has_run(suite, revision, test_name, :pass) {
+      succeeds and result == "OK unbroken\n"
+    } else if state.has_run(suite, revision, test_name, :failure) {
+      succeeds and any found: Breakage {
+        state.broke_at(found, suite, revision, test_name)
+          and result.bytes == line_for_breakage(found)
+      }
+    } else {
+      fails :norun
+    }
+  }
+
   breakage =
     state.breakage(since.suite, since.revision, since.test_name) else return "OK unbroken\n"
   good = breakage.good else return "OK broken first={breakage.first}\n"
   "OK broken first={breakage.first} good={good}\n"
+}
+
+spec fn line_for_breakage(breakage: Breakage) -> [u8] {
+  good = if breakage.good is some(name) { " good=".bytes + name.bytes } else { [] }
+  "OK broken first=".bytes + breakage.first.bytes + good + "\n".bytes
 }
