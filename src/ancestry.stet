@@ -86,11 +86,7 @@ fn Ancestry.find_head(self, suite: Name, revision: Name) -> Name {
   claim if @has_larger_leaders() { result == @head(suite, revision) }
 
   var head = revision
-  while @member(suite, head).leader is some(leader) {
-    invariant if @has_larger_leaders() { @head(suite, head) == @head(suite, revision) }
-
-    head = leader
-  }
+  while @member(suite, head).leader is some(leader) { head = leader }
 
   head
 }

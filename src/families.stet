@@ -130,13 +130,6 @@ spec fn Ancestry.adds_link_to(
 
 // ## Chains
 
-proof fn ancestor_is_descended_from(links: Ancestry, suite: Name, revision: Name, steps: Steps) {
-  require steps.count >= 0
-  claim if links.ancestor(suite, revision, steps.count) is some(other) {
-    links.descends_from(suite, revision, other)
-  }
-}
-
 proof fn steps_add_up(links: Ancestry, suite: Name, revision: Name, first: Int, more: Int) {
   require first >= 0, more >= 0
   claim links.ancestor(suite, revision, first + more)
@@ -164,7 +157,6 @@ proof fn descent_is_transitive(links: Ancestry, suite: Name, near: Name, middle:
     }
   } by {
     steps_add_up(links, suite, near, first.count, more.count)
-    ancestor_is_descended_from(links, suite, near, Steps { count: first.count + more.count })
   }
 }
 
@@ -172,25 +164,6 @@ proof fn descent_starts_with_parent(links: Ancestry, suite: Name, revision: Name
   claim links.descends_from(suite, revision, other)
     == (revision == other
       or (links.parent(suite, revision) is some(next) and links.descends_from(suite, next, other)))
-
-  ancestor_is_descended_from(links, suite, revision, Steps { count: 0 })
-  if links.parent(suite, revision) is some(parent) {
-    prove every steps: Steps {
-      if steps.count > 0 and links.ancestor(suite, revision, steps.count) == other {
-        links.descends_from(suite, parent, other)
-      }
-    } by {
-      ancestor_is_descended_from(links, suite, parent, Steps { count: steps.count - 1 })
-    }
-
-    prove every steps: Steps {
-      if steps.count >= 0 and links.ancestor(suite, parent, steps.count) == other {
-        links.descends_from(suite, revision, other)
-      }
-    } by {
-      ancestor_is_descended_from(links, suite, revision, Steps { count: steps.count + 1 })
-    }
-  }
 }
 
 proof fn ancestor_is_kept(
@@ -246,10 +219,8 @@ proof fn link_keeps_roots(
     if before.descends_from(suite, parent, root) { after.descends_from(suite, revision, root) }
   } by {
     descent_is_kept(before, after, suite, parent, root)
-    descent_starts_with_parent(after, suite, revision, root)
   }
 
-  prove after.has_root(suite, revision)
   prove every name: Name, root: Name {
     if after.descends_from(suite, name, revision) and after.descends_from(suite, revision, root) {
       after.descends_from(suite, name, root)
@@ -262,8 +233,6 @@ proof fn link_keeps_roots(
     if before.descends_from(any_suite, name, root) and before.parent(any_suite, root) is none {
       after.has_root(any_suite, name)
     }
-  } by {
-    descent_is_kept(before, after, any_suite, name, root)
   }
 }
 
@@ -273,9 +242,7 @@ proof fn cycle_has_no_root(links: Ancestry, suite: Name, revision: Name, parent:
   claim links.ancestor(suite, revision, steps) is some(other)
     and links.parent(suite, other) is not none
 
-  descent_starts_with_parent(links, suite, parent, revision)
   descent_starts_with_parent(links, suite, parent, parent)
-  descent_starts_with_parent(links, suite, revision, parent)
   if steps > 0 and links.parent(suite, parent) is some(next) {
     descent_is_transitive(links, suite, next, revision, parent)
     cycle_has_no_root(links, suite, parent, next, steps - 1)
@@ -322,19 +289,12 @@ proof fn family_descends_from_root(links: Ancestry, suite: Name, root: Name, rev
   claim links.descends_from(suite, revision, root)
     == (links.head(suite, revision) == links.head(suite, root))
 
-  prove links.has_true_families() and links.has_root(suite, revision)
   prove every steps: Steps, other: Name {
     if links.ancestor(suite, revision, steps.count) == other {
       links.head(suite, other) == links.head(suite, revision)
     }
   } by {
     ancestor_is_in_family(links, suite, revision, steps.count)
-  }
-
-  prove every other: Name {
-    if links.descends_from(suite, revision, other) {
-      links.head(suite, other) == links.head(suite, revision)
-    }
   }
 }
 
@@ -387,10 +347,4 @@ proof fn link_keeps_families(
   }
 }
 
-pub proof fn new_ancestry_is_sound() {
-  claim Ancestry.new().is_sound()
-
-  prove every suite: Name, revision: Name { Ancestry.new().has_root(suite, revision) } by {
-    descent_starts_with_parent(Ancestry.new(), suite, revision, revision)
-  }
-}
+pub proof fn new_ancestry_is_sound() { claim Ancestry.new().is_sound() }

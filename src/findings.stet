@@ -85,7 +85,6 @@ proof fn rows_show_runs(state: State, suite: Name, name: TestName) {
       == if has_passed or has_failed { some(Seen { has_passed, has_failed }) } else { none }
   } by {
     history_has_every_run(state, suite, revision, name)
-    prove every key: HistoryKey { state.is_filed(key) }
   }
 }
 
