@@ -11,6 +11,7 @@ import server/config
 import server/listener
 import server/saved_state
 import server/saved_state_disk
+import ./backlog { Backlog, Batches }
 import ./state { database }
 import ./talk { WaitingPlaces }
 import ./watchdog { Trouble, TroubleFlag }
@@ -59,6 +60,7 @@ fn run(listening: listener.Options) {
   tokens = read_tokens()
   data: Path = options.data?.path() else "data"
   with saved_state.Store = saved_state_disk.open_in(database, data),
+      Backlog = Batches.new(),
       Trouble = TroubleFlag.new(),
       WaitingPlaces = talk.waiting_places(listening) {
     database.upkeep().run(() => serve(options.listen, listening, tokens))

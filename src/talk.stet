@@ -9,6 +9,7 @@ import server/listener
 import server/rules
 import server/saved_state
 import server/store
+import ./backlog { Backlog }
 import ./commands
 import ./protocol { Command, Query }
 import ./replies { Rejection }
@@ -124,15 +125,17 @@ fn run_commands(edit connection: listener.Connection, batch: [Command]) {
     last saved_state.Database<State>.change<Text>(_, _) returned saved and bytes == saved.bytes
   }
 
-  replies = database.change(
-    rules.no_caller(),
-    (state, _) => commands.run(edit state, batch),
-  ) catch e {
+  connection.send(save(batch))
+}
+
+// Returns the replies. The ticket isn't held while they're sent, or a client that doesn't read them
+// would hold up the watchdog.
+fn save(batch: [Command]) -> Text {
+  _ticket = Backlog.enter()
+  database.change(rules.no_caller(), (state, _) => commands.run(edit state, batch)) catch e {
     Trouble.raise()
     fail e
   }
-
-  connection.send(replies)
 }
 
 // Takes the next line if it has fully arrived and is a command. Anything else is left to be read.

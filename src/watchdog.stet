@@ -6,6 +6,7 @@
 import tasks
 import server/rules
 import server/store
+import ./backlog
 import ./state { database, Pulse, State, step_may_follow }
 
 const pulses_per_change = 1_000
@@ -39,6 +40,11 @@ fn tick(edit silent_seconds: Map<Pulse, Int>) {
   // There's no telling who else was trying to get through, so they all get a fresh start.
   if Trouble.lower() { silent_seconds.clear() }
   overdue = count_second(edit silent_seconds, pulses)
+  if overdue.is_empty() { return }
+
+  // A sign of life may still be waiting for the store, which may yet fail to save it.
+  backlog.wait_for_earlier_batches()
+  if Trouble.lower() { return silent_seconds.clear() }
   for batch in overdue.chunks(pulses_per_change) {
     database.change(rules.no_caller(), (state, _) => give_up_all(edit state, batch))
   }

@@ -1,0 +1,20 @@
+fn hold_ticket(delay: Duration, length: Duration) {
+  _ = tasks.sleep(delay)
+  _ticket = Backlog.enter()
+  _ = tasks.sleep(length)
+}
+
+test "a wait lasts until the earlier batches are done, and not the later ones"
+    with Backlog = Batches.new() {
+  began = Clock.monotonic()
+  _ = tasks.all(
+    () => hold_ticket(1s, 4s),
+    () => hold_ticket(1s, 2s),
+    () => hold_ticket(3s, 60s),
+    () => {
+      _ = tasks.sleep(2s)
+      wait_for_earlier_batches()
+      expect 5s <= Clock.monotonic() - began < 5.1s
+    },
+  )
+}
