@@ -40,16 +40,18 @@ A request is a line of UTF-8, with one space between its fields. A test's name c
 
 | Who | Request | Meaning |
 |-|-|-|
-| CI | `OPEN build suite revision timeout` | Starts a build. It's compared with the suite's other builds, so use a suite for each branch and platform. |
+| CI | `OPEN build suite revision timeout` | Starts a build. It's compared with the suite's other builds, so use one suite for each platform. |
 | CI | `LIST build test` | Adds a test to the full list. |
 | CI | `SEAL build count` | Says that the list is whole, and has that many tests. Workers can then start. |
 | CI | `CLOSE build` | Ends the build now, as it stands. This is optional. |
+| CI | `PARENT suite revision parent` | Says what the revision was made from. For a merge, give the first parent. |
 | Worker | `ASSIGN build worker test` | Announces a test that this worker will run. |
 | Worker | `RESULT build worker attempt outcome test` | Reports `pass`, `fail` or `skip`. Number a test's attempts from 1. |
 | Worker | `PING build worker` | Shows that it's alive during a long test. |
 | Worker | `DONE build worker` | Says that it has nothing more to report. |
 | Reader | `VERDICT build [seconds]` | Gets the verdict, after waiting up to that long for the build to end. |
 | Reader | `STATUS build [seconds]` | The same, but just the first line. |
+| Reader | `SINCE suite revision test` | Asks where a test broke. It never waits. |
 
 A command's reply is `OK` once it's on disk, `OK duplicate` if the server already had it, or `ERR word`. src/replies.stet explains the words of a rejected command, which changes nothing. **If a connection drops, connect again and resend whatever you're unsure of.** A result is identified by its build, test, worker and attempt, so a worker that starts over needs a new name or new attempt numbers.
 
@@ -71,12 +73,51 @@ A verdict has a line for each test that didn't simply pass, with its passes and 
 | Line | The test |
 |-|-|
 | `new` | has only failed on this revision, and wasn't broken before |
-| `longstanding` | has only failed on this revision, and on the last earlier one that ran it |
+| `longstanding` | has only failed on this revision, and on the nearest one in its line that ran it, or with no parent, on the last earlier one that did |
 | `flaky` | has both passed and failed on this revision, in this build or with an earlier one |
 | `missing` | has no result |
 | `skipped` | was only skipped |
 
-A test is judged when its latest result arrives. What another build reports after that doesn't change its line, even if this build is still running.
+A test is judged when its latest result arrives. What another build reports after that doesn't change its finding, even if this build is still running, and nor does a later `PARENT`.
+
+## Pull requests
+A revision's *line* is its parent, that one's parent, and so on, for **1,000 ancestors at most**. A revision with a parent is compared only with its line, and if nothing there ran the test, a failure is `new`. One with no parent is compared with all those opened before it. A revision *ran* a test if it passed or failed in any build of that suite and revision.
+
+Say that `cart` failed and `login` passed on main's revision m1. A pull request's revision a1 is made from m1, and both fail there:
+
+    PARENT linux a1 m1
+    OPEN pr7 linux a1 60
+    LIST pr7 cart
+    LIST pr7 login
+    SEAL pr7 2
+    ASSIGN pr7 w cart
+    ASSIGN pr7 w login
+    RESULT pr7 w 1 fail cart
+    RESULT pr7 w 1 fail login
+    DONE pr7 w
+    VERDICT pr7
+    SINCE linux a1 login
+    SINCE linux a1 cart
+
+Whatever other pull requests were built in between, the last three get:
+
+    OK failed listed=2 passed=0 new=1 longstanding=1 flaky=0 missing=0 skipped=0 lost=0
+    longstanding 0 1 cart
+    new 0 1 login
+    END
+    OK broken first=a1 good=m1
+    OK broken first=m1
+
+Links may come in any order, and neither revision need ever be built. But send them before the results that they should count for. A parent can't be changed, so another gets `ERR conflict`, and one that would make a revision its own ancestor gets `ERR cycle`.
+
+`SINCE` goes by the links and results known now, so building a revision in between narrows its answer.
+
+| Reply | The test |
+|-|-|
+| `ERR norun` | didn't run on that revision, or it, the suite or the revision is unknown |
+| `OK unbroken` | has passed on it, even if it has also failed |
+| `OK broken first=F good=G` | has only failed on it. G is the nearest in the line on which it has passed. F is the farthest before G on which it has failed, or else the revision itself |
+| `OK broken first=F` | the same, but it has passed nowhere in the line, so the whole line counts |
 
 ## Quotas
 A build has up to 1,000,000 tests and 10,000 workers, and a test up to 100 workers and 500 results. At once, 10,000 builds can be open and 100,000 workers at work. A test's name has up to 1,024 bytes, and any other name up to 128 of printable ASCII. A test's name can't have a space at either end, a control character such as a tab, or a mark that changes the direction of text. A timeout or a wait is 1 to 3,600 seconds.
@@ -85,10 +126,12 @@ The server takes a little under half as many connections as `ulimit -Hn` allows 
 
 A reader's place is free as soon as its wait is over. One that closes its sending side still gets its answer, and one that hangs up looks the same, so it keeps its place too. Connections that aren't waiting can still fill the server, such as idle ones, or ones that go on sending after a refusal.
 
-Builds are kept on disk for good. On a four-core machine, 100 workers reported 100,000 tests in about 6 seconds, and the verdict took 0.3.
+Builds are kept on disk for good. On a four-core machine, 100 workers reported 100,000 tests in about 6 seconds, and the verdict took 0.3. A chain of 100,000 links took about 3, in either order, and a line of 1,000 unbuilt revisions didn't slow a build. A failure does take a read for each built ancestor, up to the nearest that ran the test, which is 1 to 5 ms if none of 1,000 did.
+
+Data from before `PARENT` was added still opens, and its builds count as runs. But a server from before then can't open this one's data, so take a backup if you may go back.
 
 ## What's proved
-The proofs assume that the library's store does what it claims. They cover calls that return, so they don't rule out a panic. Those about counters, history and endings hold for a store that began empty: every change is proved to keep them true, but data on disk isn't checked against them.
+The proofs assume that the library's store does what it claims. They cover calls that return, so they don't rule out a panic. Those about counters, history, links and endings hold for a store that began empty: every change is proved to keep them true, but data on disk isn't checked against them.
 
 **Commands**
 - A command other than `OPEN` gets `OK` exactly if it's new, valid and within the quotas, as src/acceptance.stet spells out. That a valid `OPEN` is accepted, and its quota, are only tested.
@@ -110,12 +153,18 @@ These start from parsed commands. Parsing, gathering lines into a batch, the wor
 - Giving up on a worker changes nothing if it has had an `ASSIGN`, `RESULT` or `PING` confirmed since the watchdog looked, even a resend.
 - Giving up on a build changes nothing if, since the watchdog looked, it was still listing and had a `LIST` or `SEAL` confirmed, even a resent `LIST`. A resent `OPEN` or `CLOSE` changes nothing, and nor does a resent `LIST` or `SEAL` once the build is sealed or has ended.
 
-It's only tested that the watchdog ticks once a second, finds every open build, and gives up on the ones that it picked. So it's tested, and not proved, that a dead worker's build ends in the time given above. So is that a build waits a whole timeout after each `LIST` or its `SEAL`, and that every count starts again when the server can't save a command or has no room for a connection.
+It's only tested that the watchdog ticks once a second, finds every open build, and gives up on the ones that it picked. So it's tested, and not proved, that a dead worker's build ends in the time given above. So is that a build waits a whole timeout after each `LIST` or its `SEAL`, and that every count starts again when the server can't save a command or has no room for a connection, and that the watchdog lets commands that are waiting for the store finish first.
 
 **Flaky, new and longstanding**
 - The history says that a test has passed or failed on a revision exactly if a build of that suite and revision has such a result. A new revision comes after the suite's others, and keeps its place.
 - A test is judged whenever it gets a result, against all the results that the server has by then. If it has passed or failed in this build, it's `flaky` exactly if its revision has both a pass and a failure for it. It's `new` or `longstanding` exactly if it has failed in this build and never passed on the revision.
-- Of those two, it's `longstanding` exactly if it failed, and never passed, on the last earlier revision that ran it. This rests on one more assumption: that the store's `before` cuts the history at the right row. The prover doesn't know that for so long a key, so src/history.tests tests it.
+- Of those two, if its revision has a parent by then, it's `longstanding` exactly if it failed, and never passed, on the nearest of its first 1,000 ancestors that ran it. That covers the cache of lines, which is never out of date.
+- With no parent, it's `longstanding` exactly if it failed, and never passed, on the last earlier revision that ran it. This rests on one more assumption: that the store's `before` cuts the history at the right row. The prover doesn't know that for so long a key, so src/history.tests tests it.
+
+**Parents, and where a test broke**
+- No change alters or removes a parent, which is also checked before each save. No revision is its own ancestor, at any distance.
+- `PARENT` gets `OK` exactly if the revision has no parent, and wouldn't become its own ancestor. It adds just that link, and changes no build, worker or test, nor the order of opening. No other command adds a link.
+- The reply that's worked out for `SINCE` is as the table above gives it, going by the builds' own results. The test has failed, and never passed, on the revision that it names as `first`. Sending that reply is only tested.
 
 **What a reader gets**
 - An ended build's status is `passed` exactly when it was sealed, every listed test has a result, and each one that failed in it also passed in it. The other statuses are as given above.
@@ -124,21 +173,24 @@ It's only tested that the watchdog ticks once a second, finds every open build, 
 
 Waiting for a build to end is only tested. So are the limit on waiting readers, and that they keep no worker out and no build from ending.
 
-The replies and verdicts are also tested against a plain model, in src/model.tests. src/main.tests runs the whole server, with faults and with clients that race. test/load.py runs large builds through the built one, test/crowd.py crowds it with clients while a worker tries to get through, and test/waits.py sends it more waiting readers than it has room for. test/tokens.py starts it with an empty `TOKENS`, and with none.
+The replies and verdicts are also tested against a plain model, in src/model.tests. src/main.tests runs the whole server, with faults and with clients that race. test/load.py runs large builds through the built one, test/crowd.py crowds it with clients while a worker tries to get through, and test/waits.py sends it more waiting readers than it has room for. test/lines.py times long chains of links and a build with a long line, and test/backlog.py keeps its store busy while a worker pings. test/tokens.py starts it with an empty `TOKENS`, and with none.
 
 ## The code
-main.stet starts the server, talk.stet handles a connection, and protocol.stet parses its lines. commands.stet applies them to the tables in state.stet, whose rows are in builds.stet, entries.stet and history.stet. verdicts.stet answers readers, and watchdog.stet notices silence.
+main.stet starts the server, talk.stet handles a connection, and protocol.stet parses its lines. commands.stet applies them to the tables in state.stet, whose rows are in builds.stet, entries.stet, history.stet and ancestry.stet. verdicts.stet answers readers. watchdog.stet notices silence, and backlog.stet tells it which commands are still waiting for the store.
 
 These files are only for the proofs:
 
 | File | What it says |
 |-|-|
-| invariants.stet | What every change keeps true. It joins up the next five. |
+| invariants.stet | What every change keeps true. It joins up the next six. |
 | counters.stet | A build's counters agree with its tests. |
 | endings.stet | When a build ends, and who is lost. |
 | silence.stet | A worker or a build that has been heard from isn't taken for silent. |
 | runs.stet | The history forgets no run. |
+| links.stet | Parents are kept, and the cache of lines is up to date. |
 | findings.stet | A test's finding follows from all the results. |
+| families.stet | The links have no cycle, and just those that would make one are refused for it. |
+| breakages.stet | What `SINCE` has to name. |
 | sources.stet | Only `RESULT` adds a result, and only `SEAL` seals a list. |
 | acceptance.stet | Which commands have to be accepted. |
 | verdict_text.stet | What a verdict has to say. |
