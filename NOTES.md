@@ -1,7 +1,8 @@
 # Notes
 
 ## Open questions about the spec
-None.
+- **May a pass be reused from another suite or revision?** Taken not to, though the ticket lists no such refusal, so it gets `ERR mismatch`. It would count as a pass on code that never ran the test, and a real breakage there would be called flaky, against rule 2.
+- **Does a reused pass excuse a failure in its new build?** Taken to, since it's a pass in that build. In whichever order they come, the test is `flaky` and the build can pass.
 
 ## Rules that must always hold
 1. A build never passes while a listed test has no result, or has failed in it without passing.
@@ -16,10 +17,12 @@ None.
 10. Once a revision has a parent, its later results are judged only by itself and its line, which is its nearest 1,000 ancestors.
 11. A parent that got `OK` is never lost or changed, and no revision is its own ancestor.
 12. `SINCE` never names as `first` a revision on which the test has passed, or has no failure.
+13. A pass is reused only from a build that has ended, and counts that test as `passed`.
+14. However often `REUSE` is sent, it gives a test at most one pass in a build.
 
 ## Other rules
 - A failure is longstanding if the test was also broken on the nearest revision in its line that ran it, or with no parent, on the last earlier one that did. It still fails the build. Running a revision again doesn't make its own breakage longstanding.
-- A flaky test that passed in the build doesn't fail it. If every attempt there failed, the build fails, even though an earlier pass on that revision gets the test called flaky.
+- A flaky test that passed in the build doesn't fail it. If every attempt there failed and it has no reused pass, the build fails, even though an earlier pass on that revision gets the test called flaky.
 - A skip is a result. It doesn't fail the build, even if every test was skipped.
 - Builds are kept for good.
 - A suite's revisions are ordered by when each was first opened, and `PARENT` gives none a place. One with no parent is compared with all those opened before it, even those that have a parent, so a fresh breakage there can be called longstanding.
@@ -37,6 +40,7 @@ None.
 - A build that's never sealed ends as `incomplete` after a timeout with no `LIST`, new or resent. A resent `OPEN`, a rejected command and a reader's request don't start its timeout again.
 - Once a list is sealed, a resent `LIST` or `SEAL` starts no timeout again, and once the build has ended, they change nothing.
 - `PARENT` starts no timeout again.
+- A refused `REUSE` starts no timeout again, so a build with no worker at work can end during a long run of refusals.
 - A list can't be empty, and a build's name can't be used again.
 - A last line with no line ending is dropped, since a dying worker may have cut it short.
 - Refusing a reader because too many are waiting starts nobody's timeout again.
