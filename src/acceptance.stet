@@ -46,7 +46,7 @@ pub spec fn State.can_record(self, id: Name, name: TestName, result_id: ResultId
     and @entries.row((id, name)) is some(entry)
     and entry.workers.has(result_id.worker)
     and not entry.results.has(result_id)
-    and entry.results.size < 500
+    and entry.result_count() < 500
 }
 
 pub spec fn State.can_finish(self, id: Name, worker: Name) -> Bool {
@@ -55,4 +55,19 @@ pub spec fn State.can_finish(self, id: Name, worker: Name) -> Bool {
 
 pub spec fn State.can_link(self, suite: Name, revision: Name, parent: Name) -> Bool {
   @parent(suite, revision) is none and not @history.ancestry.descends_from(suite, parent, revision)
+}
+
+pub spec fn State.can_reuse(self, id: Name, earlier: Name, name: TestName) -> Bool {
+  @builds.row(id) is some(build)
+    and build.is_sealed
+    and not build.has_ended
+    and @entries.row((id, name)) is some(entry)
+    and not entry.has_reused_pass
+    and entry.results.size < 500
+    and @builds.row(earlier) is some(source)
+    and source.has_ended
+    and source.plan.suite == build.plan.suite
+    and source.plan.revision == build.plan.revision
+    and @entries.row((earlier, name)) is some(reused)
+    and reused.finding() is :passed
 }

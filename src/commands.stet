@@ -84,7 +84,7 @@ fn apply(edit state: State, command: Command) -> Ack fails Rejection {
       :open(..) | :list(..) | :seal(..) | :close(_) =>
         is_new_and_valid(old state, command) or identical(state, old state)
       :link(..) => state.only_changes_links(old state)
-      :assign(..) | :record(..) | :ping(..) | :finish(..) => true
+      :assign(..) | :record(..) | :ping(..) | :finish(..) | :reuse(..) => true
     }
   }
 
@@ -98,6 +98,7 @@ fn apply(edit state: State, command: Command) -> Ack fails Rejection {
     :finish(build, worker) => state.finish(build, worker)
     :close(build) => state.close(build)
     :link(suite, revision, parent) => state.link(suite, revision, parent)
+    :reuse(build, earlier, test_name) => state.reuse(build, earlier, test_name)
   }
 }
 
@@ -118,6 +119,7 @@ spec fn is_new_and_valid(state: State, command: Command) -> Bool {
     :finish(build, worker) => state.can_finish(build, worker)
     :close(build) => state.is_open(build)
     :link(suite, revision, parent) => state.can_link(suite, revision, parent)
+    :reuse(build, earlier, test_name) => state.can_reuse(build, earlier, test_name)
   }
 }
 
@@ -135,6 +137,7 @@ spec fn is_done(state: State, command: Command) -> Bool {
     :finish(build, worker) => state.departed.row((build, worker)) == :done
     :close(build) => state.is_ended(build)
     :link(suite, revision, parent) => state.parent(suite, revision) == parent
+    :reuse(build, _, test_name) => state.has_reused_pass(build, test_name)
   }
 }
 
@@ -149,6 +152,6 @@ spec fn sender(command: Command) -> (Name, Name)? {
   match command {
     :assign(build, worker, _) | :ping(build, worker) => (build, worker)
     :record(build, id, _, _) => (build, id.worker)
-    :open(..) | :list(..) | :seal(..) | :finish(..) | :close(_) | :link(..) => none
+    :open(..) | :list(..) | :seal(..) | :finish(..) | :close(_) | :link(..) | :reuse(..) => none
   }
 }

@@ -1,4 +1,4 @@
-import ./helpers { expect_replies, send_all, start_build }
+import ./helpers { expect_replies, run_build, send, send_all, start_build }
 
 test "a list is sealed only with its exact count, and then can't grow" {
   var state = State.new()
@@ -117,4 +117,121 @@ test "a closed build takes nothing new" {
     ("SEAL early 1", "ERR ended"),
     ("CLOSE other", "ERR nobuild"),
   ])
+}
+
+// ## Reusing a pass
+
+test "a rerun only has to run what didn't pass" {
+  var state = State.new()
+  start_build(edit state, "b1", "r", ["a", "b", "c"])
+  for name in ["a", "b"] {
+    send_all(edit state, ["ASSIGN b1 w {name}", "RESULT b1 w 1 pass {name}"])
+  }
+
+  send_all(edit state, ["CLOSE b1"])
+  start_build(edit state, "b2", "r", ["a", "b", "c"])
+  expect_replies(edit state, [
+    ("REUSE b2 b1 a", "OK"),
+    ("REUSE b2 b1 b", "OK"),
+    ("REUSE b2 b1 c", "ERR nopass"),
+  ])
+  expect send(edit state, "STATUS b2")
+    == "OK running listed=3 passed=2 new=0 longstanding=0 flaky=0 missing=1 skipped=0 lost=0"
+
+  send_all(edit state, ["ASSIGN b2 w c", "RESULT b2 w 1 pass c", "DONE b2 w"])
+  expect send(edit state, "VERDICT b2")
+    == "OK passed listed=3 passed=3 new=0 longstanding=0 flaky=0 missing=0 skipped=0 lost=0\nEND"
+}
+
+test "a test that failed, was flaky, was skipped or wasn't listed has to run again" {
+  var state = State.new()
+  run_build(edit state, "b1", "r", [("a", "fail"), ("b", "fail pass"), ("c", "skip")])
+  start_build(edit state, "b2", "r", ["a", "b", "c", "d"])
+  for name in ["a", "b", "c", "d"] {
+    expect send(edit state, "REUSE b2 b1 {name}") == "ERR nopass"
+  }
+
+  expect send(edit state, "STATUS b2")
+    == "OK running listed=4 passed=0 new=0 longstanding=0 flaky=0 missing=4 skipped=0 lost=0"
+}
+
+test "a reused pass can be reused in turn, and a second from any build is a duplicate" {
+  var state = State.new()
+  run_build(edit state, "b1", "r", [("a", "pass")])
+  start_build(edit state, "b2", "r", ["a", "b"])
+  send_all(edit state, ["REUSE b2 b1 a", "CLOSE b2"])
+  expect send(edit state, "VERDICT b2") == """
+    OK incomplete listed=2 passed=1 new=0 longstanding=0 flaky=0 missing=1 skipped=0 lost=0
+    missing 0 0 b
+    END
+    """
+
+  start_build(edit state, "b3", "r", ["a", "b"])
+  expect_replies(edit state, [
+    ("REUSE b3 b2 a", "OK"),
+    ("REUSE b3 b1 a", "OK duplicate"),
+    ("REUSE b3 b3 a", "OK duplicate"),
+    ("REUSE b3 nope a", "ERR nobuild"),
+  ])
+}
+
+test "a build that has ended takes no reused pass" {
+  var state = State.new()
+  run_build(edit state, "b1", "r", [("a", "pass")])
+  run_build(edit state, "b2", "r", [("a", ""), ("b", "")])
+  verdict = send(edit state, "VERDICT b2")
+  expect_replies(edit state, [
+    ("REUSE b2 b1 a", "ERR ended"),
+    ("REUSE b2 b1 b", "ERR nopass"),
+    ("REUSE b1 b1 a", "ERR ended"),
+  ])
+  expect send(edit state, "VERDICT b2") == verdict
+}
+
+test "a pass from another suite or revision is refused, so a breakage isn't called flaky" {
+  code = each("app r2", "other r")
+  var state = State.new()
+  run_build(edit state, "b1", "r", [("a", "pass")])
+  send_all(edit state, ["OPEN b2 {code} 60", "LIST b2 a", "LIST b2 b", "SEAL b2 2"])
+  expect_replies(edit state, [("REUSE b2 b1 a", "ERR mismatch"), ("REUSE b2 b1 b", "ERR nopass")])
+  send_all(edit state, ["ASSIGN b2 w a", "RESULT b2 w 1 fail a"])
+  expect send(edit state, "VERDICT b2").lines()[1] == "new 0 1 a"
+}
+
+test "a reused pass counts once beside a worker's failure, and its build waits for the worker" {
+  (reuse, report) = ("REUSE b2 b1 a", "RESULT b2 w 1 fail a")
+  (first, second) = each((reuse, report), (report, reuse))
+  var state = State.new()
+  run_build(edit state, "b1", "r", [("a", "pass pass")])
+  start_build(edit state, "b2", "r", ["a"])
+  send_all(edit state, ["ASSIGN b2 w a", first, second])
+  expect send(edit state, reuse) == "OK duplicate"
+  expect not state.has_ended("b2")
+
+  send_all(edit state, ["DONE b2 w"])
+  expect send(edit state, "VERDICT b2") == """
+    OK passed listed=1 passed=0 new=0 longstanding=0 flaky=1 missing=0 skipped=0 lost=0
+    flaky 1 1 a
+    END
+    """
+}
+
+test "a reused pass is flaky if the test has since failed on its revision" {
+  var state = State.new()
+  run_build(edit state, "b1", "r", [("a", "pass")])
+  run_build(edit state, "b2", "r", [("a", "fail")])
+  for build in ["b3", "b4"] { start_build(edit state, build, "r", ["a"]) }
+  expect_replies(edit state, [("REUSE b3 b1 a", "OK"), ("REUSE b4 b3 a", "ERR nopass")])
+  expect send(edit state, "VERDICT b3").lines()[1] == "flaky 1 0 a"
+}
+
+test "a reused pass is one of a test's 500 results" {
+  (reuse, report) = ("REUSE b2 b1 a", "RESULT b2 w 500 skip a")
+  (last, too_many) = each((reuse, report), (report, reuse))
+  var state = State.new()
+  run_build(edit state, "b1", "r", [("a", "pass")])
+  start_build(edit state, "b2", "r", ["a"])
+  send_all(edit state, ["ASSIGN b2 w a"])
+  for n in 1..500 { send_all(edit state, ["RESULT b2 w {n} skip a"]) }
+  expect_replies(edit state, [(last, "OK"), (too_many, "ERR quota"), (last, "OK duplicate")])
 }

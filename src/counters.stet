@@ -30,7 +30,7 @@ pub spec fn State.count_listed(self, id: Name) -> Int {
 }
 
 spec fn State.count_reported(self, id: Name) -> Int {
-  @entries.entries().count((((build, _), entry)) => build == id and not entry.results.is_empty())
+  @entries.entries().count((((build, _), entry)) => build == id and entry.result_count() > 0)
 }
 
 pub proof fn new_state_is_counted() { claim State.new().is_counted() }

@@ -12,7 +12,7 @@ pub spec fn State.is_idle(self, id: Name) -> Bool {
 // Nothing is left to wait for. This goes by the tests themselves, and not by the counters.
 pub spec fn State.is_complete(self, id: Name) -> Bool {
   @builds.row(id)?.is_sealed == true and @is_idle(id) and every name: TestName {
-    if @entries.row((id, name)) is some(entry) { not entry.results.is_empty() }
+    if @entries.row((id, name)) is some(entry) { entry.result_count() > 0 }
   }
 }
 

@@ -19,6 +19,9 @@ pub type Entry {
   // The history as it was at the latest result. It's copied here so that later builds can't change
   // this one's verdict.
   pub readonly earlier: Earlier = Earlier {},
+
+  // A pass that was taken from an earlier build. It's a result too, but no worker's.
+  pub readonly has_reused_pass: Bool = false,
 }
 
 pub Entry is store.Row
@@ -44,24 +47,34 @@ pub fn Entry.record(edit self, id: ResultId, outcome: Outcome) fails Rejection {
   claim if succeeds { @has_one_more_than(old self, outcome) }
 
   if not @workers.has(id.worker) { fail Rejection.unassigned }
-  if @results.size >= max_results_per_test { fail Rejection.quota }
+  if @result_count() >= max_results_per_test { fail Rejection.quota }
   @results[id] = outcome
 }
+
+pub fn Entry.reuse_pass(edit self) fails Rejection {
+  require not @has_reused_pass
+
+  if @result_count() >= max_results_per_test { fail Rejection.quota }
+  @has_reused_pass = true
+}
+
+pub fn Entry.result_count(self) -> Int { @results.size + Int(@has_reused_pass) }
 
 pub fn Entry.judge(edit self, earlier: Earlier) { @earlier = earlier }
 
 pub spec fn Entry.has(self, outcome: Outcome) -> Bool {
-  any _, known in @results { known == outcome }
+  (outcome is :pass and @has_reused_pass) or any _, known in @results { known == outcome }
 }
 
 // Each id counts once, however often its result was sent.
 pub spec fn Entry.times(self, outcome: Outcome) -> Int {
   @results.entry_list().count(known => known.value == outcome)
+    + Int(outcome is :pass and @has_reused_pass)
 }
 
 pub spec fn Entry.has_one_more_than(self, was: Entry, outcome: Outcome) -> Bool {
   opaque
-  @results.size == was.results.size + 1
+  @result_count() == was.result_count() + 1
     and every other: Outcome { @times(other) == was.times(other) + Int(other == outcome) }
 }
 
@@ -69,14 +82,14 @@ pub fn Entry.count(self, outcome: Outcome) -> Size {
   claim (result > 0) == @has(outcome)
   claim result == @times(outcome)
 
-  @results.count((_, known) => known == outcome)
+  @results.count((_, known) => known == outcome) + Int(outcome is :pass and @has_reused_pass)
 }
 
 // What a verdict says of a test.
 pub type Finding = passed | skipped | flaky | new | longstanding | missing
 
 pub fn Entry.finding(self) -> Finding {
-  claim (result is :missing) == @results.is_empty()
+  claim (result is :missing) == (@results.is_empty() and not @has_reused_pass)
 
   // A test that ran in this build is flaky exactly if it has given both answers.
   spec has_passed = @has(:pass) or @earlier.on_this_revision.has_passed
@@ -88,7 +101,7 @@ pub fn Entry.finding(self) -> Finding {
   claim (result is :longstanding) == (@has(:failure) and not has_passed and @earlier.was_broken)
   claim (result is :passed) == (@has(:pass) and not has_failed)
 
-  if @results.is_empty() { return :missing }
+  if @result_count() == 0 { return :missing }
   seen = @earlier.on_this_revision
   match (@count(:pass) > 0, @count(:failure) > 0) {
     (false, false) => :skipped

@@ -5,7 +5,7 @@ part of state
 spec fn State.judges_by_history_of(self, before: State) -> Bool {
   every id: Name, name: TestName {
     if before.entries.row((id, name)) is some(was) and @entries.row((id, name)) is some(now) {
-      if now.results.size == was.results.size {
+      if now.result_count() == was.result_count() {
         now.earlier == was.earlier
       } else {
         before.builds.row(id) is some(build)
@@ -111,7 +111,7 @@ pub proof fn result_is_judged_by_all_runs(
 ) {
   require before.is_truthful(), before.has_whole_history(), after.is_step_from(before)
   require before.builds.row(id) == build, identical(after.entries.row((id, name)), some(entry))
-  require before.entries.row((id, name)) is some(was) and was.results.size != entry.results.size
+  require before.entries.row((id, name)) is some(was) and was.result_count() != entry.result_count()
 
   spec suite = build.plan.suite
   spec revision = build.plan.revision

@@ -45,3 +45,17 @@ pub fn start_build(edit state: State, build: Str, revision: Str, test_names: [St
   for name in test_names { send_all(edit state, ["LIST {build} {name}"]) }
   send_all(edit state, ["SEAL {build} {test_names.size}"])
 }
+
+// Runs a whole build on one worker. Each test comes with its outcomes, as in "fail pass".
+pub fn run_build(edit state: State, build: Str, revision: Str, tests: [(Str, Str)]) {
+  start_build(edit state, build, revision, tests.map(((name, _)) => name))
+  for (name, outcomes) in tests {
+    send_all(edit state, ["ASSIGN {build} w {name}"])
+    for index, outcome in outcomes.words().list() {
+      send_all(edit state, ["RESULT {build} w {index + 1} {outcome} {name}"])
+    }
+  }
+
+  send_all(edit state, ["DONE {build} w"])
+  _ = send(edit state, "CLOSE {build}")
+}

@@ -18,6 +18,7 @@ spec fn State.keeps_results_of(self, before: State) -> Bool {
     if before.entries.row((id, name)) is some(was) {
       @entries.row((id, name)) is some(now)
         and every result_id, outcome in was.results { now.results.get(result_id) == outcome }
+        and (now.has_reused_pass or not was.has_reused_pass)
     }
   }
 }

@@ -23,6 +23,7 @@ pub type Command =
   | finish(build: Name, worker: Name)
   | close(build: Name)
   | link(suite: Name, revision: Name, parent: Name)
+  | reuse(build: Name, earlier: Name, test_name: TestName)
 
 pub fn parse(line: [u8]) -> Request fails Rejection {
   (first_word, arguments) = line.cut(' ')
@@ -58,6 +59,7 @@ fn parse_command(verb: Str, edit fields: Fields) -> Command {
     "DONE" => :finish(fields.name(), fields.name())
     "CLOSE" => :close(fields.name())
     "PARENT" => :link(fields.name(), fields.name(), fields.name())
+    "REUSE" => :reuse(fields.name(), fields.name(), fields.test_name())
     else => fail Rejection.unknown
   }
 }

@@ -34,6 +34,12 @@ test "a malformed argument is refused" {
     "SINCE s a ",
     "SINCE s é t",
     "SINCE s a padded ",
+    "REUSE b",
+    "REUSE b a",
+    "REUSE b a ",
+    "REUSE b  t",
+    "REUSE b é t",
+    "REUSE b a padded ",
   )
   expect parse(line) fails :bad
 }
@@ -44,7 +50,16 @@ expect parse("") fails :unknown
 expect parse("open b app r1 60") fails :unknown
 
 test "any arguments are either parsed or refused" (arguments: List<u8>) {
-  verb = each("OPEN ", "LIST b ", "SEAL b ", "ASSIGN b ", "RESULT b w ", "PARENT s ", "SINCE s ")
+  verb = each(
+    "OPEN ",
+    "LIST b ",
+    "SEAL b ",
+    "ASSIGN b ",
+    "RESULT b w ",
+    "PARENT s ",
+    "SINCE s ",
+    "REUSE b ",
+  )
   _ = parse(concat([verb, arguments])) catch reason { expect reason == :bad }
 }
 
@@ -67,6 +82,7 @@ fn written(command: Command) -> Text {
     :finish(build, worker) => "DONE {build} {worker}"
     :close(build) => "CLOSE {build}"
     :link(suite, revision, parent) => "PARENT {suite} {revision} {parent}"
+    :reuse(build, earlier, name) => "REUSE {build} {earlier} {name}"
   }
 }
 

@@ -19,4 +19,6 @@ pub type Rejection =
   | done        // The worker has said that it's done.
   | ended       // The build has ended.
   | norun       // The test hasn't passed or failed on that revision.
+  | nopass      // The earlier build hasn't ended, or its verdict doesn't count the test as passed.
+  | mismatch    // The earlier build is of another suite or revision.
   | busy        // The reader would have to wait, and too many are waiting already.

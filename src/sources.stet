@@ -10,6 +10,10 @@ pub spec fn State.has_same_results_as(self, before: State) -> Bool {
   }
 }
 
+pub spec fn State.has_reused_pass(self, id: Name, name: TestName) -> Bool {
+  @entries.row((id, name))?.has_reused_pass == true
+}
+
 pub spec fn State.has_same_seals_as(self, before: State) -> Bool {
   every id: Name { @is_sealed(id) == before.is_sealed(id) }
 }

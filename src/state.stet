@@ -52,7 +52,9 @@ pub State is saved_state.Stored {
   fn rules(before: State, after: State, edit tx: saved_state.Tx) {
     keeps_results = after.entries.all_changes(before.entries, (_, old_entry, new_entry) => {
       was = old_entry else return true
-      new_entry is some(now) and was.results.all((id, outcome) => now.results.get(id) == outcome)
+      new_entry is some(now)
+        and was.results.all((id, outcome) => now.results.get(id) == outcome)
+        and (now.has_reused_pass or not was.has_reused_pass)
     })
 
     kept_results =
@@ -264,16 +266,13 @@ pub fn State.record(
     @adds_one_result_to(old self, id, test_name, outcome)
   }
 
-  var build = @build(id), entry = @entry_to_run(id, test_name)
+  build = @build(id)
+  var entry = @entry_to_run(id, test_name)
   if entry.has_result(result_id, outcome) { return @hear_repeat(id, result_id.worker) }
   if @refusal(id, result_id.worker) is some(reason) { fail reason }
-  if entry.results.is_empty() { build.reported += 1 }
   entry.record(result_id, outcome)
 
-  entry.judge(@history.earlier(build, test_name, has_failed: entry.count(:failure) > 0))
-  @history.add(build, test_name, outcome)
-  @entries.put((id, test_name), entry)
-  @builds.put(id, build)
+  @save_result(id, build, test_name, entry, outcome)
   @hear_from(id, result_id.worker)
 
   // The whole claim is slow to prove at once, so these are its larger parts.
@@ -314,6 +313,22 @@ pub fn State.finish(edit self, id: Name, worker: Name) -> Ack {
 fn State.entry_to_run(self, id: Name, test_name: TestName) -> Entry fails Rejection {
   if not @build(id).is_sealed { fail Rejection.unsealed }
   @entries.get((id, test_name)) else fail Rejection.unlisted
+}
+
+// Judges and saves an entry that has just been given a result.
+fn State.save_result(
+  edit self,
+  id: Name,
+  take build: Build,
+  test_name: TestName,
+  take entry: Entry,
+  outcome: Outcome,
+) {
+  if entry.result_count() == 1 { build.reported += 1 }
+  entry.judge(@history.earlier(build, test_name, has_failed: entry.count(:failure) > 0))
+  @history.add(build, test_name, outcome)
+  @entries.put((id, test_name), entry)
+  @builds.put(id, build)
 }
 
 // Returns why this worker can't work on the build, or none if it can.
@@ -367,6 +382,35 @@ fn State.depart(edit self, id: Name, worker: Name, departure: Departure) {
   _ = @note_activity(id)
 }
 
+// ## Reusing a pass
+
+pub fn State.reuse(edit self, id: Name, earlier: Name, test_name: TestName) -> Ack {
+  claim @is_step_from(old self)
+  claim if fails { identical(self, old self) }
+  claim (succeeds and result is :accepted) == (old self).can_reuse(id, earlier, test_name)
+  claim if succeeds { @has_reused_pass(id, test_name) }
+
+  (build, source) = (@build(id), @build(earlier))
+  var entry = @entry_to_run(id, test_name)
+  if entry.has_reused_pass { return :duplicate }
+  if not source.has_ended or @entries.get((earlier, test_name))?.finding() != :passed {
+    fail Rejection.nopass
+  }
+
+  if build.has_ended { fail Rejection.ended }
+
+  // A pass from other code would get a real breakage in this build called flaky.
+  if source.plan.suite != build.plan.suite or source.plan.revision != build.plan.revision {
+    fail Rejection.mismatch
+  }
+
+  entry.reuse_pass()
+
+  @save_result(id, build, test_name, entry, :pass)
+  @end_if_complete(id)
+  :accepted
+}
+
 // ## Ending a build
 
 // Ends the build as it stands. Any workers that are still at work count as lost.
@@ -409,6 +453,11 @@ fn State.end(edit self, id: Name) {
   _ = @builds.update(id, build => { build.has_ended = true })
 }
 
+fn State.end_if_complete(edit self, id: Name) {
+  proof count_shows_idleness(self, id)
+  if @builds.get(id) is some(build) and build.is_complete(@working.count_under(id)) { @end(id) }
+}
+
 // The last worker to leave a build ends it, if every test has a result.
 fn State.leave(edit self, id: Name, worker: Name, departure: Departure) {
   proved require @is_open(id)
@@ -417,9 +466,8 @@ fn State.leave(edit self, id: Name, worker: Name, departure: Departure) {
   claim not @is_at_work(id, worker) and @departed.row((id, worker)) == departure
 
   @depart(id, worker, departure)
-  proof count_shows_idleness(self, id)
   proof if (old self).is_counted() { counters_show_completion(self, id) }
-  if @builds.get(id) is some(build) and build.is_complete(@working.count_under(id)) { @end(id) }
+  @end_if_complete(id)
 
   // The whole claim is slow to prove at once, so these are its larger parts.
   prove @keeps_counts_of(old self)

@@ -28,6 +28,14 @@ test "a result can be added, but neither it nor a listed test can be removed" {
   expect not is_allowed(before, state => state.entries.remove(("b", "u")))
 }
 
+test "a reused pass can't be removed" {
+  var before = running_state(), entry = Entry.new()
+  entry.reuse_pass()
+  before.entries.put(("b", "u"), entry)
+  expect is_allowed(before, state => { _ = state.assign("b", "w", "u") })
+  expect not is_allowed(before, state => state.entries.put(("b", "u"), Entry.new()))
+}
+
 test "nothing can change in a build that has ended" {
   var before = running_state()
   _ = before.close("b")

@@ -40,7 +40,7 @@ fn Tally.add(edit self, finding: Finding) {
 
 // The test has a result, and if it failed in this build then it passed in it too.
 spec fn is_in_order(entry: Entry) -> Bool {
-  not entry.results.is_empty() and if entry.has(:failure) { entry.has(:pass) }
+  entry.result_count() > 0 and if entry.has(:failure) { entry.has(:pass) }
 }
 
 // This reads every test and doesn't trust the build's counters, so that a slip in those can't make

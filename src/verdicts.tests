@@ -1,18 +1,4 @@
-import ./helpers { send, send_all, start_build }
-
-// Runs a whole build on one worker. Each test comes with its outcomes, as in "fail pass".
-fn run_build(edit state: State, build: Str, revision: Str, tests: [(Str, Str)]) {
-  start_build(edit state, build, revision, tests.map(((name, _)) => name))
-  for (name, outcomes) in tests {
-    send_all(edit state, ["ASSIGN {build} w {name}"])
-    for index, outcome in outcomes.words().list() {
-      send_all(edit state, ["RESULT {build} w {index + 1} {outcome} {name}"])
-    }
-  }
-
-  send_all(edit state, ["DONE {build} w"])
-  _ = send(edit state, "CLOSE {build}")
-}
+import ./helpers { run_build, send, send_all, start_build }
 
 // Returns a build's status, and then the lines that name tests and workers.
 fn verdict(edit state: State, build: Str) -> List<Text> {
