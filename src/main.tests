@@ -746,6 +746,128 @@ test "PARENT and SINCE keep no build open, and no worker alive" {
   })
 }
 
+// ## Reusing a pass
+
+// Opens and seals a build of the suite "s" and the revision "r".
+fn set_up(id: Str, test_names: [Str], timeout: Int = 60) {
+  send_all("ci", ["OPEN {id} s r {timeout}"])
+  send_all("ci", test_names.map(name => "LIST {id} {name}") + ["SEAL {id} {test_names.size}"])
+}
+
+// A whole build "b1", whose one test "a" passes.
+fn pass_earlier_build() {
+  set_up("b1", ["a"])
+  send_all("w", ["ASSIGN b1 w a", "RESULT b1 w 1 pass a", "DONE b1 w"])
+}
+
+test "a reused pass ends its build at once if it was the last one missing, and survives a kill" {
+  name = "cart adds up"
+  status = "OK passed listed=1 passed=1 new=0 longstanding=0 flaky=0 missing=0 skipped=0 lost=0"
+  with_server(() => {
+    set_up("b1", [name])
+    send_all("w", ["ASSIGN b1 w {name}", "RESULT b1 w 1 pass {name}"])
+    send_all("w", ["RESULT b1 w 2 pass {name}", "DONE b1 w"])
+    set_up("b2", [name])
+    expect send("ci", ["REUSE b2 b1 {name}", "STATUS b2"]) == ["OK", status]
+    scenarios.kill()
+    start([])
+    expect send("again", ["REUSE b2 b1 {name}", "STATUS b2"]) == ["OK duplicate", status]
+  })
+}
+
+test "REUSE's refusals come in order, and leave the connection open" {
+  with_server(() => {
+    set_up("b1", ["a"])
+    send_all("w", ["ASSIGN b1 w a", "RESULT b1 w 1 pass a"])
+    for (line, reply) in [
+      ("OPEN b2 s r 60", "OK"),
+      ("LIST b2 a", "OK"),
+      ("REUSE b2 b1", "ERR bad"),
+      ("REUSE b2 nope a", "ERR nobuild"),
+      ("REUSE nope b1 a", "ERR nobuild"),
+      ("REUSE b2 b1 a", "ERR unsealed"),
+      ("SEAL b2 1", "OK"),
+      ("REUSE b2 b1 z", "ERR unlisted"),
+      ("REUSE b2 b1 a", "ERR nopass"),
+      ("REUSE b2 b2 a", "ERR nopass"),
+      ("DONE b1 w", "OK"),
+      ("REUSE b2 b1 a", "OK"),
+    ] {
+      expect (line, send("ci", [line])) == (line, ["{reply}"])
+    }
+  })
+}
+
+test "a build waits for as long as REUSE is resent, and then ends" {
+  with_server(() => {
+    pass_earlier_build()
+    set_up("b2", ["a", "b"], timeout: 3)
+    for n in 0..8 {
+      wait(1s)
+      expect send("ci", ["REUSE b2 b1 a"]) == [if n == 0 { "OK" } else { "OK duplicate" }]
+    }
+
+    expect send("ci", ["STATUS b2"])[0].starts_with("OK running ")
+    expect write_bytes("ci", "STATUS b2 20\n", 20s).bytes()
+      == "OK incomplete listed=2 passed=1 new=0 longstanding=0 flaky=0 missing=1 skipped=0 lost=0\n"
+  })
+}
+
+test "a new REUSE starts its build's wait again, and a refused one doesn't" {
+  with_server(() => {
+    pass_earlier_build()
+    set_up("b", ["a", "t"])
+    wait(50s)
+    send_all("ci", ["REUSE b b1 a"])
+    wait(50s)
+    expect send("ci", ["REUSE b b1 t"]) == ["ERR nopass"]
+    expect verdict()[0] == "running"
+    wait(15s)
+    expect verdict() == ["incomplete", "missing 0 0 t", "END"]
+  })
+}
+
+test "REUSE keeps no worker alive" {
+  with_server(() => {
+    pass_earlier_build()
+    set_up("b", ["a"])
+    send_all("w", ["PING b w"])
+    wait(50s)
+    expect send("ci", ["REUSE b b1 a", "REUSE b b1 a"]) == ["OK", "OK duplicate"]
+    expect verdict() == ["running", "END"]
+    wait(15s)
+    expect verdict() == ["passed", "lost w", "END"]
+  })
+}
+
+test "a pass that's reused on two connections at once, while a worker reports, is counted once" {
+  with_server(() => {
+    pass_earlier_build()
+    set_up("b", ["a"])
+    send_all("w", ["ASSIGN b w a"])
+    lines = ["REUSE b b1 a", "REUSE b b1 a", "RESULT b w 1 fail a"]
+    replies = simulate(only: [], () => tasks.map_index(3, i => send("c-{i}", [lines[i]])[0]))
+    expect replies.sorted() == ["OK", "OK", "OK duplicate"]
+    expect verdict() == ["running", "flaky 1 1 a", "END"]
+  })
+}
+
+test "whatever fails, a confirmed REUSE is kept, and sending it again ends the build" {
+  set_time_limit(120s)
+  with_server(() => {
+    pass_earlier_build()
+    set_up("b", ["a"])
+    first = simulate(() => send("first", ["REUSE b b1 a"]))
+
+    again = send("again", ["REUSE b b1 a"])
+    if first == ["OK"] { expect again == ["OK duplicate"] }
+
+    power_loss()
+    start([])
+    expect verdict() == ["passed", "END"]
+  })
+}
+
 // ## Tokens
 
 test "if the server has tokens, nothing is read or changed without one" {
@@ -753,6 +875,7 @@ test "if the server has tokens, nothing is read or changed without one" {
   scenarios.run(main, settings: ["--listen", "127.0.0.1:8090", "TOKENS=ci:{token}"], () => {
     openings = [
       "AUTH wrong", "AUTH ", "AUTH", "STATUS b", "OPEN b app r1 60", "PARENT s b a", "SINCE s b t",
+      "REUSE b a t",
     ]
     for index, opening in openings {
       reply = write_bytes("stranger-{index}", "{opening}\nOPEN b app r1 60\n", 10s)

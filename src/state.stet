@@ -392,7 +392,12 @@ pub fn State.reuse(edit self, id: Name, earlier: Name, test_name: TestName) -> A
 
   (build, source) = (@build(id), @build(earlier))
   var entry = @entry_to_run(id, test_name)
-  if entry.has_reused_pass { return :duplicate }
+  if entry.has_reused_pass {
+    // A resend shows that the CI is still streaming, and may not have started its workers yet.
+    if not build.has_ended { _ = @note_activity(id) }
+    return :duplicate
+  }
+
   if not source.has_ended or @entries.get((earlier, test_name))?.finding() != :passed {
     fail Rejection.nopass
   }
@@ -407,6 +412,7 @@ pub fn State.reuse(edit self, id: Name, earlier: Name, test_name: TestName) -> A
   entry.reuse_pass()
 
   @save_result(id, build, test_name, entry, :pass)
+  _ = @note_activity(id)
   @end_if_complete(id)
   :accepted
 }
