@@ -14,6 +14,7 @@ data ModelBuild {
   has_ended: Bool = false,
 }
 
+// A reused pass has an empty worker and attempt.
 data Logged { build: Text, worker: Text, attempt: Text, outcome: Text, name: Text }
 
 // `results_before` is how long the log was when the link came.
@@ -24,6 +25,7 @@ type Model { builds: Map<Text, ModelBuild> = Map(), log: List<Logged> = [], link
 fn Model.reply(edit self, line: Str) -> Text {
   words = line.words().list()
   if words[..] is ["PARENT", suite, revision, parent] { return @link(suite, revision, parent) }
+  if words[..] is ["REUSE", id, earlier, name] { return @reuse(id, earlier, name) }
   if words[..] is ["OPEN", id, suite, revision, _] {
     if @builds.get(id) is some(known) {
       return if known.suite == suite and known.revision == revision {
@@ -46,6 +48,22 @@ fn Model.reply(edit self, line: Str) -> Text {
 
   build.end_if_complete(@log.filter(logged => logged.build == words[1]))
   reply
+}
+
+fn Model.reuse(edit self, id: Str, earlier: Str, name: Str) -> Text {
+  if not @builds.has(id) or not @builds.has(earlier) { return "ERR nobuild" }
+  (build, source) = (@builds[id], @builds[earlier])
+  pass = Logged { build: id, worker: "", attempt: "", outcome: "pass", name }
+  if not build.is_sealed { return "ERR unsealed" }
+  if not build.tests.has(name) { return "ERR unlisted" }
+  if @log.has(pass) { return "OK duplicate" }
+  if not source.has_ended or @finding(earlier, name) != "passed" { return "ERR nopass" }
+  if build.has_ended { return "ERR ended" }
+  if (build.suite, build.revision) != (source.suite, source.revision) { return "ERR mismatch" }
+
+  @log.push(pass)
+  @builds[id].end_if_complete(@log.filter(logged => logged.build == id))
+  "OK"
 }
 
 fn Model.link(edit self, suite: Str, revision: Str, parent: Str) -> Text {
@@ -257,6 +275,14 @@ fn random_lines(id: Str) -> List<Text> {
   }
 }
 
+fn time_out(edit state: State, edit model: Model, id: Str) {
+  for pulse in state.pulses() {
+    if pulse.build == id { state.give_up(pulse) }
+  }
+
+  model.fall_silent(id)
+}
+
 test "replies and verdicts agree with the model" {
   set_time_limit(120s)
   simulate(() => {
@@ -265,11 +291,7 @@ test "replies and verdicts agree with the model" {
     for _ in 0..100 {
       id = pick(ids)
       if Sim.below(30) == 0 {
-        for pulse in state.pulses() {
-          if pulse.build == id { state.give_up(pulse) }
-        }
-
-        model.fall_silent(id)
+        time_out(edit state, edit model, id)
       } else {
         for line in random_lines(id) {
           expect (line, send(edit state, line)) == (line, model.reply(line))
@@ -311,6 +333,35 @@ test "links, findings and SINCE agree with the model, in whatever order links an
       for n in 0..8 {
         expect send(edit state, "SINCE {suite} r{n} t") == model.since(suite, "r{n}", "t")
       }
+    }
+
+    for id, _ in model.builds { expect send(edit state, "VERDICT {id}") == model.verdict(id) }
+  })
+}
+
+// Most of these builds are of the same code and mostly pass, so that there's something to reuse.
+test "reruns agree with the model" {
+  set_time_limit(120s)
+  simulate(() => {
+    var state = State.new(), model = Model {}
+    for step in 0..100 {
+      number = step / 12 + Sim.below(2)
+      (id, name) = ("b{number}", pick(["t", "t", "t2", "t2", "u"]))
+      open = "OPEN {id} {pick(["app r", "app r", "app r", "app r", "app r2", "app2 r"])} 60"
+      lines: List<Text> = match Sim.below(12) {
+        0..=2 => [open, "LIST {id} t", "LIST {id} t2", "SEAL {id} 2"]
+        3..=4 => ["ASSIGN {id} w {name}", "RESULT {id} w 1 pass {name}"]
+        5..=6 => random_lines(id)
+        else => ["REUSE {id} b{number - Sim.below(3)} {name}"]
+      }
+
+      for line in lines {
+        expect (line, send(edit state, line)) == (line, model.reply(line))
+      }
+
+      if Sim.below(8) == 0 { time_out(edit state, edit model, "b{number - 1}") }
+      expect send(edit state, "VERDICT {id}") == model.verdict(id)
+      expect send(edit state, "SINCE app r2 {name}") == model.since("app", "r2", name)
     }
 
     for id, _ in model.builds { expect send(edit state, "VERDICT {id}") == model.verdict(id) }
