@@ -61,12 +61,14 @@ fn apply(edit state: State, command: Command) -> Ack fails Rejection {
   claim match command {
     :close(closed) => state.stops_nothing_outside(old state, closed)
     :finish(finished, leaver) => state.stops_only(old state, finished, leaver)
+    :reuse(rerun, _, _) => state.only_completes(old state, rerun)
     else => state.stops_nothing_since(old state)
   }
 
-  // **Nothing made up.** Only RESULT gives a test a result, only SEAL seals a list, and only PARENT
-  // gives a revision a parent.
-  claim command is :record(..) or state.has_same_results_as(old state)
+  // **Nothing made up.** Only RESULT gives a test a worker's result, only REUSE gives it a reused
+  // pass, only SEAL seals a list, and only PARENT gives a revision a parent.
+  claim command is :record(..) or state.has_same_worker_results_as(old state)
+  claim command is :reuse(..) or state.has_same_reused_passes_as(old state)
   claim command is :seal(..) or state.has_same_seals_as(old state)
   claim command is :link(..) or state.has_same_links_as(old state)
 
@@ -76,15 +78,17 @@ fn apply(edit state: State, command: Command) -> Ack fails Rejection {
   }
 
   // **Listing.** Each LIST or SEAL that's confirmed while its build is listing starts the timeout
-  // again, even a resend. Any other resend of the CI's changes nothing, and so starts no timeout.
+  // again, even a resend, and so does each REUSE while it's running. Any other resend of the CI's
+  // changes nothing, and so starts no timeout.
   claim if succeeds {
     match command {
       :list(job, _) | :seal(job, _) if (old state).is_listing(job) =>
         state.restarts_timeout_of(old state, job)
       :open(..) | :list(..) | :seal(..) | :close(_) =>
         is_new_and_valid(old state, command) or identical(state, old state)
+      :reuse(job, _, _) => state.restarts_timeout_of(old state, job)
       :link(..) => state.only_changes_links(old state)
-      :assign(..) | :record(..) | :ping(..) | :finish(..) | :reuse(..) => true
+      :assign(..) | :record(..) | :ping(..) | :finish(..) => true
     }
   }
 

@@ -83,9 +83,22 @@ pub spec fn State.stops_only(self, before: State, id: Name, worker: Name) -> Boo
     and every other: Name {
       other == worker or @is_at_work(id, other) == before.is_at_work(id, other)
     }
-    and if @is_ended(id) and not before.is_ended(id) {
-      @is_idle(id) and if before.is_counted() { @is_complete(id) }
-    }
+    and @ends_only_if_complete(before, id)
+}
+
+// No worker has joined, left or been heard from. If the build has ended, that's because it's now
+// complete, and no other has.
+pub spec fn State.only_completes(self, before: State, id: Name) -> Bool {
+  @stops_nothing_outside(before, id)
+    and identical(@working, before.working)
+    and identical(@departed, before.departed)
+    and @ends_only_if_complete(before, id)
+}
+
+spec fn State.ends_only_if_complete(self, before: State, id: Name) -> Bool {
+  if @is_ended(id) and not before.is_ended(id) {
+    @is_idle(id) and if before.is_counted() { @is_complete(id) }
+  }
 }
 
 // The build's workers that were at work are lost, and no others.

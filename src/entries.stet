@@ -53,6 +53,7 @@ pub fn Entry.record(edit self, id: ResultId, outcome: Outcome) fails Rejection {
 
 pub fn Entry.reuse_pass(edit self) fails Rejection {
   require not @has_reused_pass
+  claim if succeeds { @has_one_more_than(old self, :pass) }
 
   if @result_count() >= max_results_per_test { fail Rejection.quota }
   @has_reused_pass = true
@@ -76,6 +77,14 @@ pub spec fn Entry.has_one_more_than(self, was: Entry, outcome: Outcome) -> Bool 
   opaque
   @result_count() == was.result_count() + 1
     and every other: Outcome { @times(other) == was.times(other) + Int(other == outcome) }
+}
+
+// It has all the results that it had, and one more with that outcome.
+pub spec fn Entry.adds_result_to(self, was: Entry, outcome: Outcome) -> Bool {
+  @result_count() == was.result_count() + 1
+    and (@has_reused_pass or not was.has_reused_pass)
+    and every id, known in was.results { @results.get(id) == known }
+    and every other: Outcome { @has(other) == (was.has(other) or other == outcome) }
 }
 
 pub fn Entry.count(self, outcome: Outcome) -> Size {

@@ -87,6 +87,11 @@ spec fn State.has_truthful_entries(self) -> Bool {
 
 // What each of State's methods claims. Unlike `may_follow`, it only compares the rows.
 pub spec fn State.is_step_from(self, before: State) -> Bool {
+  @keeps_records_of(before) and @keeps_time_of(before) and @reuses_no_number_of(before)
+}
+
+// The part of a step that isn't about when builds end or workers are lost.
+spec fn State.keeps_records_of(self, before: State) -> Bool {
   @keeps_results_of(before)
     and @keeps_ended_builds_of(before)
     and @keeps_plans_of(before)
@@ -96,8 +101,6 @@ pub spec fn State.is_step_from(self, before: State) -> Bool {
     and @keeps_links_of(before)
     and @judges_by_history_of(before)
     and @keeps_counts_of(before)
-    and @keeps_time_of(before)
-    and @reuses_no_number_of(before)
 }
 
 spec fn State.keeps_plans_of(self, before: State) -> Bool {

@@ -1,12 +1,22 @@
-// Only RESULT gives a test a result, and only SEAL seals a list. This is only for proofs.
+// Only RESULT and REUSE give a test a result, and only SEAL seals a list. This is only for proofs.
 //
 // A verdict is proved against the rows, so a build would pass if anything else filled them in.
 part of state
 
 pub spec fn State.has_same_results_as(self, before: State) -> Bool {
+  @has_same_worker_results_as(before) and @has_same_reused_passes_as(before)
+}
+
+pub spec fn State.has_same_worker_results_as(self, before: State) -> Bool {
   every id: Name, name: TestName, result_id: ResultId {
     @entries.row((id, name))?.results.get(result_id)
       == before.entries.row((id, name))?.results.get(result_id)
+  }
+}
+
+pub spec fn State.has_same_reused_passes_as(self, before: State) -> Bool {
+  every id: Name, name: TestName {
+    @has_reused_pass(id, name) == before.has_reused_pass(id, name)
   }
 }
 

@@ -237,6 +237,7 @@ pub fn State.record(
 ) -> Ack {
   claim @is_step_from(old self), @stops_nothing_since(old self)
   claim @has_same_seals_as(old self), @has_same_links_as(old self)
+  claim @has_same_reused_passes_as(old self)
   claim if fails { identical(self, old self) }
   claim (succeeds and result is :accepted) == (old self).can_record(id, test_name, result_id)
   claim if succeeds and (old self).can_work(id, result_id.worker) {
@@ -324,6 +325,13 @@ fn State.save_result(
   take entry: Entry,
   outcome: Outcome,
 ) {
+  proved require @builds.row(id) == build, not build.has_ended
+  proved require @entries.row((id, test_name)) is some(was) and entry.adds_result_to(was, outcome)
+  claim @keeps_records_of(old self), @has_same_links_as(old self)
+  claim identical(@working, old @working), identical(@departed, old @departed)
+  claim @builds.differs_only_at(old @builds, id)
+  claim @entries.differs_only_at(old @entries, (id, test_name))
+
   if entry.result_count() == 1 { build.reported += 1 }
   entry.judge(@history.earlier(build, test_name, has_failed: entry.count(:failure) > 0))
   @history.add(build, test_name, outcome)
@@ -385,10 +393,27 @@ fn State.depart(edit self, id: Name, worker: Name, departure: Departure) {
 // ## Reusing a pass
 
 pub fn State.reuse(edit self, id: Name, earlier: Name, test_name: TestName) -> Ack {
-  claim @is_step_from(old self)
+  claim @is_step_from(old self), @only_completes(old self, id)
+  claim @has_same_seals_as(old self), @has_same_links_as(old self)
+  claim @has_same_worker_results_as(old self)
   claim if fails { identical(self, old self) }
   claim (succeeds and result is :accepted) == (old self).can_reuse(id, earlier, test_name)
-  claim if succeeds { @has_reused_pass(id, test_name) }
+  claim if succeeds {
+    @has_reused_pass(id, test_name) and @restarts_timeout_of(old self, id)
+  }
+
+  // **Reused once.** Only a test's first REUSE gives it a pass, and no other test gets one.
+  claim @entries.differs_only_at(old @entries, (id, test_name))
+  claim if succeeds and not (old self).has_reused_pass(id, test_name) {
+    result is :accepted and @adds_one_result_to(old self, id, test_name, :pass)
+  } else {
+    identical(@entries, old @entries) and identical(@history, old @history)
+  }
+
+  // **No run made up.** No test comes to have passed on code where it hadn't.
+  claim every suite: Name, revision: Name, name: TestName {
+    if @has_run(suite, revision, name, :pass) { (old self).has_run(suite, revision, name, :pass) }
+  }
 
   (build, source) = (@build(id), @build(earlier))
   var entry = @entry_to_run(id, test_name)
@@ -409,11 +434,21 @@ pub fn State.reuse(edit self, id: Name, earlier: Name, test_name: TestName) -> A
     fail Rejection.mismatch
   }
 
+  prove @has_run(build.plan.suite, build.plan.revision, test_name, :pass)
   entry.reuse_pass()
 
   @save_result(id, build, test_name, entry, :pass)
   _ = @note_activity(id)
+  prove @keeps_counts_of(old self)
+  proof if (old self).is_counted() { counters_show_completion(self, id) }
   @end_if_complete(id)
+
+  // The whole claim is slow to prove at once, so these are its larger parts.
+  prove @keeps_counts_of(old self)
+  prove @keeps_history_of(old self)
+  prove @judges_by_history_of(old self)
+  prove @adds_only_runs_to(old self)
+  prove @keeps_time_of(old self)
   :accepted
 }
 
@@ -460,6 +495,13 @@ fn State.end(edit self, id: Name) {
 }
 
 fn State.end_if_complete(edit self, id: Name) {
+  claim identical(self, State { ..old self, builds: @builds })
+  claim @builds.differs_only_at(old @builds, id)
+  claim @builds.row(id) == (old @builds).row(id).map(was => Build {
+    ..was,
+    has_ended: was.has_ended or (was.is_sealed and was.reported == was.listed and @is_idle(id)),
+  })
+
   proof count_shows_idleness(self, id)
   if @builds.get(id) is some(build) and build.is_complete(@working.count_under(id)) { @end(id) }
 }
