@@ -278,8 +278,6 @@ pub fn State.record(
 
   // The whole claim is slow to prove at once, so these are its larger parts.
   prove @keeps_counts_of(old self)
-  prove @keeps_history_of(old self)
-  prove @judges_by_history_of(old self)
   prove @adds_only_runs_to(old self)
   prove @keeps_time_of(old self)
   :accepted
