@@ -104,6 +104,26 @@ def expected_verdict():
     ]
 
 
+def rerun():
+    """Reuses what passed in b2, and hands the rest to a worker."""
+    open_build("b3", "r2")
+    reuses = [f"REUSE b3 b2 {name(number)}" for number in range(TESTS)]
+    for label, reply in [("reuse", "OK"), ("resend the reuses", "OK duplicate")]:
+        replies = timed(label, lambda: exchange(reuses))
+        assert replies == ["ERR nopass" if n % 100 < 3 else reply for n in range(TESTS)], set(replies)
+
+    refused = [name(n) for n in range(TESTS) if n % 100 < 3]
+    expect_all("OK", [
+        *(f"ASSIGN b3 w {test}" for test in refused),
+        *(f"RESULT b3 w 1 pass {test}" for test in refused),
+        "DONE b3 w",
+    ])
+    assert exchange(["STATUS b3"]) == [
+        f"OK passed listed={TESTS} passed={TESTS - len(refused)} new=0 longstanding=0 "
+        f"flaky={len(refused)} missing=0 skipped=0 lost=0"
+    ]
+
+
 server = start_server()
 try:
     for build, revision in [("b1", "r1"), ("b2", "r2")]:
@@ -116,6 +136,7 @@ try:
     server = timed("restart", start_server)
     timed("resend b2", lambda: run_workers("b2", "r2", "OK duplicate"))
     assert timed("verdict", lambda: exchange(["VERDICT b2 60"])) == expected_verdict()
+    rerun()
 
     server.terminate()
     assert server.wait(30) == 0, "the server didn't stop cleanly"
