@@ -43,6 +43,7 @@ A request is a line of UTF-8, with one space between its fields. A test's name c
 | CI | `OPEN build suite revision timeout` | Starts a build. It's compared with the suite's other builds, so use one suite for each platform. |
 | CI | `LIST build test` | Adds a test to the full list. |
 | CI | `SEAL build count` | Says that the list is whole, and has that many tests. Workers can then start. |
+| CI | `REUSE build earlier test` | Gives the test one pass, taken from the build `earlier`. |
 | CI | `CLOSE build` | Ends the build now, as it stands. This is optional. |
 | CI | `PARENT suite revision parent` | Says what the revision was made from. For a merge, give the first parent. |
 | Worker | `ASSIGN build worker test` | Announces a test that this worker will run. |
@@ -63,7 +64,7 @@ Anyone who can connect can do anything, unless you set `TOKENS` to pairs such as
 - It ends as soon as every listed test has a result and no worker is still at work.
 - A worker that's silent for `timeout` seconds is *lost*. Another can announce its tests, and it can come back itself until the build ends.
 - Until its list is sealed, it ends after `timeout` seconds with no `LIST`. One that gets `OK duplicate` counts too.
-- If tests are missing and nobody is at work, the build waits another `timeout` for a worker, and then ends.
+- If tests are missing and nobody is at work, the build waits another `timeout` for a worker, and then ends. A `REUSE` that gets `OK` or `OK duplicate` starts that wait again, but no worker's timeout.
 - Every timeout starts again when the server can't save, or has no room for a connection. This can delay a verdict: no dead worker is noticed while that happens at least once in each timeout.
 
 Its status is `listing` or `running` until then. After that it's `failed` if a test failed in it without ever passing in it, or else `incomplete` if a test has no result or the list was never sealed, or else `passed`.
@@ -79,6 +80,43 @@ A verdict has a line for each test that didn't simply pass, with its passes and 
 | `skipped` | was only skipped |
 
 A test is judged when its latest result arrives. What another build reports after that doesn't change its finding, even if this build is still running, and nor does a later `PARENT`.
+
+## Reruns
+Say that build b7 of revision 9d31e0 ended `incomplete`: `cart` passed, and its worker died before `login`. The CI opens and seals a new build of the same suite and revision, sends a `REUSE` for each test, and hands the refused ones to workers:
+
+    OPEN b8 shop 9d31e0 60
+    LIST b8 cart
+    LIST b8 login
+    SEAL b8 2
+    REUSE b8 b7 cart
+    REUSE b8 b7 login
+    ASSIGN b8 w login
+    RESULT b8 w 1 pass login
+    DONE b8 w
+    STATUS b8
+
+The second `REUSE` gets `ERR nopass`, the other commands get `OK`, and `STATUS` gets:
+
+    OK passed listed=2 passed=2 new=0 longstanding=0 flaky=0 missing=0 skipped=0 lost=0
+
+A reused pass is a result that belongs to no worker, and can be reused in turn. If it was the last one missing, and no worker is at work, the build ends at once. It's judged like any other pass, so the test is `flaky` if it has failed on that revision since, or fails in this build.
+
+The reply to `REUSE` is the first of these that applies. A refusal here changes nothing, and leaves the connection open.
+
+| Reply | When |
+|-|-|
+| `ERR bad` | A field is missing or malformed. |
+| `ERR nobuild` | Either build is unknown. |
+| `ERR unsealed` | `build`'s list isn't sealed. |
+| `ERR unlisted` | The test isn't on that list. |
+| `OK duplicate` | The test already has a reused pass in `build`, from any build. |
+| `ERR nopass` | `earlier` hasn't ended, or its verdict doesn't count the test as `passed`. So a flaky or skipped test has to run again. |
+| `ERR ended` | `build` has ended, so its verdict can't change. |
+| `ERR mismatch` | `earlier` is of another suite or revision, so its pass says nothing of this code. |
+| `ERR quota` | The test already has 500 results in `build`. |
+| `OK` | The pass is on disk. |
+
+Like any command, it can also get `ERR long`, `ERR denied`, `ERR busy` or `ERR down`, which close the connection.
 
 ## Pull requests
 A revision's *line* is its parent, that one's parent, and so on, for **1,000 ancestors at most**. A revision with a parent is compared only with its line, and if nothing there ran the test, a failure is `new`. One with no parent is compared with all those opened before it. A revision *ran* a test if it passed or failed in any build of that suite and revision.
@@ -120,15 +158,15 @@ Links may come in any order, and neither revision need ever be built. But send t
 | `OK broken first=F` | the same, but it has passed nowhere in the line, so the whole line counts |
 
 ## Quotas
-A build has up to 1,000,000 tests and 10,000 workers, and a test up to 100 workers and 500 results. At once, 10,000 builds can be open and 100,000 workers at work. A test's name has up to 1,024 bytes, and any other name up to 128 of printable ASCII. A test's name can't have a space at either end, a control character such as a tab, or a mark that changes the direction of text. A timeout or a wait is 1 to 3,600 seconds.
+A build has up to 1,000,000 tests and 10,000 workers, and a test up to 100 workers and 500 results, counting a reused pass. At once, 10,000 builds can be open and 100,000 workers at work. A test's name has up to 1,024 bytes, and any other name up to 128 of printable ASCII. A test's name can't have a space at either end, a control character such as a tab, or a mark that changes the direction of text. A timeout or a wait is 1 to 3,600 seconds.
 
 The server takes a little under half as many connections as `ulimit -Hn` allows open files. Waiting readers may hold half of those connections, rounded down, which is 224 of 448 with 1,024 files. When that many are waiting, a `VERDICT` or `STATUS` that would have to wait gets `ERR busy` at once, and its connection is closed. **A refused reader can still ask without waiting,** by leaving out the seconds. Nor does one need a place if its build has ended or doesn't exist.
 
 A reader's place is free as soon as its wait is over. One that closes its sending side still gets its answer, and one that hangs up looks the same, so it keeps its place too. Connections that aren't waiting can still fill the server, such as idle ones, or ones that go on sending after a refusal.
 
-Builds are kept on disk for good. On a four-core machine, 100 workers reported 100,000 tests in about 6 seconds, and the verdict took 0.3. A chain of 100,000 links took about 3, in either order, and a line of 1,000 unbuilt revisions didn't slow a build. A failure does take a read for each built ancestor, up to the nearest that ran the test, which is 1 to 5 ms if none of 1,000 did.
+Builds are kept on disk for good. On a four-core machine, 100 workers reported 100,000 tests in about 6 seconds, and the verdict took 0.3. Reusing their passes took about 5, and a million about 40. A chain of 100,000 links took about 3, in either order, and a line of 1,000 unbuilt revisions didn't slow a build. A failure does take a read for each built ancestor, up to the nearest that ran the test, which is 1 to 5 ms if none of 1,000 did.
 
-Data from before `PARENT` was added still opens, and its builds count as runs. But a server from before then can't open this one's data, so take a backup if you may go back.
+Data from before `PARENT` or `REUSE` was added still opens. Its builds count as runs, and their passes can be reused. But a server from before then can't open this one's data, so take a backup if you may go back.
 
 ## What's proved
 The proofs assume that the library's store does what it claims. They cover calls that return, so they don't rule out a panic. Those about counters, history, links and endings hold for a store that began empty: every change is proved to keep them true, but data on disk isn't checked against them.
@@ -138,7 +176,7 @@ The proofs assume that the library's store does what it claims. They cover calls
 - What gets `OK` or `OK duplicate` is in the tables afterward, and a rejected command changes nothing.
 - A batch of commands is carried out once each and in order, and no reply is sent until the store has said that it's saved.
 - A resent result gets `OK duplicate`, and changes neither the results nor the history. A new one adds no result but itself, and counts once.
-- Only `RESULT` gives a test a result, and only `SEAL` seals a list. No other command does, and nor does giving up on a worker or a build.
+- Only `RESULT` gives a test a worker's result, only `REUSE` gives it a reused pass, and only `SEAL` seals a list. No other command does, and nor does giving up on a worker or a build.
 - No change removes a listed test, or alters or removes a result. None alters a build that has ended, its tests or its lost workers. These are also checked at run time, before each save.
 - If the environment lists a `TOKENS` variable, whatever its value, a connection can't read or change anything until the library has accepted its token.
 
@@ -153,13 +191,20 @@ These start from parsed commands. Parsing, gathering lines into a batch, the wor
 - Giving up on a worker changes nothing if it has had an `ASSIGN`, `RESULT` or `PING` confirmed since the watchdog looked, even a resend.
 - Giving up on a build changes nothing if, since the watchdog looked, it was still listing and had a `LIST` or `SEAL` confirmed, even a resent `LIST`. A resent `OPEN` or `CLOSE` changes nothing, and nor does a resent `LIST` or `SEAL` once the build is sealed or has ended.
 
-It's only tested that the watchdog ticks once a second, finds every open build, and gives up on the ones that it picked. So it's tested, and not proved, that a dead worker's build ends in the time given above. So is that a build waits a whole timeout after each `LIST` or its `SEAL`, and that every count starts again when the server can't save a command or has no room for a connection, and that the watchdog lets commands that are waiting for the store finish first.
+It's only tested that the watchdog ticks once a second, finds every open build, and gives up on the ones that it picked. So it's tested, and not proved, that a dead worker's build ends in the time given above. So is that a build waits a whole timeout after each `LIST`, each `REUSE` or its `SEAL`, and that every count starts again when the server can't save a command or has no room for a connection, and that the watchdog lets commands that are waiting for the store finish first.
 
 **Flaky, new and longstanding**
 - The history says that a test has passed or failed on a revision exactly if a build of that suite and revision has such a result. A new revision comes after the suite's others, and keeps its place.
 - A test is judged whenever it gets a result, against all the results that the server has by then. If it has passed or failed in this build, it's `flaky` exactly if its revision has both a pass and a failure for it. It's `new` or `longstanding` exactly if it has failed in this build and never passed on the revision.
 - Of those two, if its revision has a parent by then, it's `longstanding` exactly if it failed, and never passed, on the nearest of its first 1,000 ancestors that ran it. That covers the cache of lines, which is never out of date.
 - With no parent, it's `longstanding` exactly if it failed, and never passed, on the last earlier revision that ran it. This rests on one more assumption: that the store's `before` cuts the history at the right row. The prover doesn't know that for so long a key, so src/history.tests tests it.
+
+**Reused passes**
+- `REUSE` gets `OK` exactly if none of the replies above it in the table applies. So `earlier` has ended, and counts the test as `passed`.
+- It then gives that test exactly one more pass, and changes no other test. Once a test has a reused pass it keeps it, and a later `REUSE` of it changes neither the results nor the history.
+- It never makes a test count as having passed on a suite and revision where it hadn't.
+- It changes no worker, nor any worker's latest sign of life. It ends no build but its own, and that only if it's then complete.
+- Giving up on a build changes nothing if it has had a `REUSE` confirmed since the watchdog looked, even a resend.
 
 **Parents, and where a test broke**
 - No change alters or removes a parent, which is also checked before each save. No revision is its own ancestor, at any distance.
@@ -173,7 +218,7 @@ It's only tested that the watchdog ticks once a second, finds every open build, 
 
 Waiting for a build to end is only tested. So are the limit on waiting readers, and that they keep no worker out and no build from ending.
 
-The replies and verdicts are also tested against a plain model, in src/model.tests. src/main.tests runs the whole server, with faults and with clients that race. test/load.py runs large builds through the built one, test/crowd.py crowds it with clients while a worker tries to get through, and test/waits.py sends it more waiting readers than it has room for. test/lines.py times long chains of links and a build with a long line, and test/backlog.py keeps its store busy while a worker pings. test/tokens.py starts it with an empty `TOKENS`, and with none.
+The replies and verdicts are also tested against a plain model, in src/model.tests. src/main.tests runs the whole server, with faults and with clients that race. test/load.py runs large builds and a rerun through the built one, test/crowd.py crowds it with clients while a worker tries to get through, and test/waits.py sends it more waiting readers than it has room for. test/lines.py times long chains of links and a build with a long line, and test/backlog.py keeps its store busy while a worker pings. test/tokens.py starts it with an empty `TOKENS`, and with none.
 
 ## The code
 main.stet starts the server, talk.stet handles a connection, and protocol.stet parses its lines. commands.stet applies them to the tables in state.stet, whose rows are in builds.stet, entries.stet, history.stet and ancestry.stet. verdicts.stet answers readers. watchdog.stet notices silence, and backlog.stet tells it which commands are still waiting for the store.
@@ -191,6 +236,6 @@ These files are only for the proofs:
 | findings.stet | A test's finding follows from all the results. |
 | families.stet | The links have no cycle, and just those that would make one are refused for it. |
 | breakages.stet | What `SINCE` has to name. |
-| sources.stet | Only `RESULT` adds a result, and only `SEAL` seals a list. |
+| sources.stet | Only `RESULT` and `REUSE` add a result, and only `SEAL` seals a list. |
 | acceptance.stet | Which commands have to be accepted. |
 | verdict_text.stet | What a verdict has to say. |
