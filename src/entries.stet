@@ -73,6 +73,11 @@ pub spec fn Entry.times(self, outcome: Outcome) -> Int {
     + Int(outcome is :pass and @has_reused_pass)
 }
 
+// The code and the claims share `result_count`, so this checks it another way.
+pub proof fn result_count_adds_up_outcomes(entry: Entry) {
+  claim entry.result_count() == entry.times(:pass) + entry.times(:failure) + entry.times(:skip)
+}
+
 pub spec fn Entry.has_one_more_than(self, was: Entry, outcome: Outcome) -> Bool {
   opaque
   @result_count() == was.result_count() + 1
