@@ -169,54 +169,60 @@ Builds are kept on disk for good. On a four-core machine, 100 workers reported 1
 Data from before `PARENT` or `REUSE` was added still opens. Its builds count as runs, and their passes can be reused. But a server from before then can't open this one's data, so take a backup if you may go back.
 
 ## What's proved
-The proofs assume that the library's store does what it claims. They cover calls that return, so they don't rule out a panic. Those about counters, history, links and endings hold for a store that began empty: every change is proved to keep them true, but data on disk isn't checked against them.
+Every rule here has these limits:
+- It starts from a parsed request. Parsing, the word after `ERR`, and that a resent command other than `RESULT` gets `OK duplicate` are only tested.
+- It assumes that the store, Stet's library for data on disk, does what it claims. That what was saved survives a crash is only tested.
+- It says what's true when the server answers. It doesn't rule out a panic, a long wait or `ERR down`.
+- Rules about counts, history, parents and endings hold for data that began empty. Every change is proved to keep them true, but data on disk isn't checked against them.
 
 **Commands**
 - A command other than `OPEN` gets `OK` exactly if it's new, valid and within the quotas, as src/acceptance.stet spells out. That a valid `OPEN` is accepted, and its quota, are only tested.
-- What gets `OK` or `OK duplicate` is in the tables afterward, and a rejected command changes nothing.
-- A batch of commands is carried out once each and in order, and no reply is sent until the store has said that it's saved.
+- A command that gets `OK` or `OK duplicate` has been recorded, and a rejected one changes nothing.
+- Streamed commands are saved in batches. A batch's commands are carried out once each and in order, and get no reply until the store has said that they're saved. Gathering the lines into a batch is only tested.
 - A resent result gets `OK duplicate`, and changes neither the results nor the history. A new one adds no result but itself, and counts once.
-- Only `RESULT` gives a test a worker's result, only `REUSE` gives it a reused pass, and only `SEAL` seals a list. No other command does, and nor does giving up on a worker or a build.
+- Only `RESULT` gives a test a worker's result, only `REUSE` gives it a reused pass, and only `SEAL` seals a list. No other command does, and nor does a timeout.
 - No change removes a listed test, or alters or removes a result. None alters a build that has ended, its tests or its lost workers. These are also checked at run time, before each save.
-- If the environment lists a `TOKENS` variable, whatever its value, a connection can't read or change anything until the library has accepted its token.
-
-These start from parsed commands. Parsing, gathering lines into a batch, the word after `ERR`, parsing or refusing the value of `TOKENS`, and that what was saved survives a crash are only tested.
+- If `TOKENS` is set, whatever its value, a connection can't read or change any build until Stet's library has accepted its token. Reading that value, and refusing a bad one, are only tested.
 
 **When a build ends**
-- A build's counters are the numbers of its tests that are listed and that have a result.
+- A build's counts of its listed tests, and of those that have a result, are right.
 - A sealed build has ended as soon as every listed test has a result and no worker is at work. No build that has ended has a worker at work.
-- No command but `CLOSE` ends a build sooner than that, or stops a worker other than its sender. `CLOSE` counts as lost just the workers that were at work.
-- Of the workers and builds that the watchdog is shown, it picks exactly those whose count of silent ticks has reached `timeout`.
-- When it gives up on a worker, that one is lost and no other, and the build ends only if it's then complete. When it gives up on a build with no worker at work, the build ends.
-- Giving up on a worker changes nothing if it has had an `ASSIGN`, `RESULT` or `PING` confirmed since the watchdog looked, even a resend.
-- Giving up on a build changes nothing if, since the watchdog looked, it was still listing and had a `LIST` or `SEAL` confirmed, even a resent `LIST`. A resent `OPEN` or `CLOSE` changes nothing, and nor does a resent `LIST` or `SEAL` once the build is sealed or has ended.
+- No command but `CLOSE` ends a build sooner than that, or stops a worker other than its sender. `CLOSE` adds to the lost workers just those that were at work.
+- A resent `OPEN` or `CLOSE` changes nothing, and nor does a resent `LIST` or `SEAL` once the build is sealed or has ended.
 
-It's only tested that the watchdog ticks once a second, finds every open build, and gives up on the ones that it picked. So it's tested, and not proved, that a dead worker's build ends in the time given above. So is that a build waits a whole timeout after each `LIST`, each `REUSE` or its `SEAL`, and that every count starts again when the server can't save a command or has no room for a connection, and that the watchdog lets commands that are waiting for the store finish first.
+**Timeouts**
+
+A *watchdog* looks at the open builds once a second, and gives up on workers and builds that have gone silent.
+- Of those that it looks at, it picks exactly the ones that it has found silent `timeout` times in a row.
+- When it gives up on a worker, that one is lost, the others stay at work, and the build ends only if it's then complete. When it gives up on a build with no worker at work, the build ends.
+- It spares a worker that has had an `ASSIGN`, `RESULT` or `PING` confirmed since it looked, even a resend.
+- It spares a build that has had a `REUSE` confirmed since it looked, or a `LIST` or `SEAL` while it was still listing, even a resend.
+
+**How long any of this takes is only tested.** That includes that a dead worker's build ends in the time given above, that a build waits a whole timeout after each `LIST`, `REUSE` or `SEAL`, that timeouts start again when the server can't save or is full, and that a command that's waiting for the store counts as in time. It's also only tested that no other worker is marked as lost, and that one that comes back no longer is.
 
 **Flaky, new and longstanding**
-- The history says that a test has passed or failed on a revision exactly if a build of that suite and revision has such a result. A new revision comes after the suite's others, and keeps its place.
+- The history says that a test has passed or failed on a revision exactly if a build of that suite and revision has such a result. A newly opened revision comes after the suite's others, and keeps its place.
 - A test is judged whenever it gets a result, against all the results that the server has by then. If it has passed or failed in this build, it's `flaky` exactly if its revision has both a pass and a failure for it. It's `new` or `longstanding` exactly if it has failed in this build and never passed on the revision.
-- Of those two, if its revision has a parent by then, it's `longstanding` exactly if it failed, and never passed, on the nearest of its first 1,000 ancestors that ran it. That covers the cache of lines, which is never out of date.
-- With no parent, it's `longstanding` exactly if it failed, and never passed, on the last earlier revision that ran it. This rests on one more assumption: that the store's `before` cuts the history at the right row. The prover doesn't know that for so long a key, so src/history.tests tests it.
+- If its revision has a parent by then, such a failure is `longstanding` exactly if the test failed, and never passed, on the nearest of its first 1,000 ancestors that ran it.
+- With no parent, it's `longstanding` exactly if the test failed, and never passed, on the last earlier revision that ran it. That the store's search returns just the earlier revisions is only tested, in src/history.tests.
 
 **Reused passes**
-- `REUSE` gets `OK` exactly if none of the replies above it in the table applies. So `earlier` has ended, and counts the test as `passed`.
+- `REUSE` gets `OK` exactly if none of the other replies in its table applies. So `earlier` has ended, and its verdict counts the test as `passed`, though the test may have failed in another build since.
 - It then gives that test exactly one more pass, and changes no other test. Once a test has a reused pass it keeps it, and a later `REUSE` of it changes neither the results nor the history.
 - It never makes a test count as having passed on a suite and revision where it hadn't.
-- It changes no worker, nor any worker's latest sign of life. It ends no build but its own, and that only if it's then complete.
-- Giving up on a build changes nothing if it has had a `REUSE` confirmed since the watchdog looked, even a resend.
+- It changes no worker, and starts no worker's timeout again. It ends no build but its own, and that only if it's then complete.
 
 **Parents, and where a test broke**
 - No change alters or removes a parent, which is also checked before each save. No revision is its own ancestor, at any distance.
 - `PARENT` gets `OK` exactly if the revision has no parent, and wouldn't become its own ancestor. It adds just that link, and changes no build, worker or test, nor the order of opening. No other command adds a link.
-- The reply that's worked out for `SINCE` is as the table above gives it, going by the builds' own results. The test has failed, and never passed, on the revision that it names as `first`. Sending that reply is only tested.
+- The reply that's worked out for `SINCE` is as its table gives it, going by the builds' own results. The test has failed, and never passed, on the revision that it names as `first`. Sending that reply is only tested.
 
 **What a reader gets**
-- An ended build's status is `passed` exactly when it was sealed, every listed test has a result, and each one that failed in it also passed in it. The other statuses are as given above.
-- The bytes of a verdict that's sent in full are those of one snapshot: the status, the count of each finding, a line for each test that didn't simply pass, with its passes and failures, and a line for each lost worker. The lines come once each, in order of name, and the counts add up to `listed`.
+- An ended build's status is `passed` exactly when it was sealed, every listed test has a result, and each one that failed in it also passed in it. A skip counts as a result, and a reused pass as a pass in that build. The other statuses are as given above.
+- A verdict that reaches `END` shows the build at one moment: the status, the count of each finding, a line for each test that didn't simply pass, with its passes and failures, and a line for each lost worker. The lines come once each, in order of name, and the counts add up to `listed`.
 - Once a build has ended, no change alters a byte of its verdict.
 
-Waiting for a build to end is only tested. So are the limit on waiting readers, and that they keep no worker out and no build from ending.
+**It isn't proved that a verdict arrives whole, so check for `END`.** A large one that's read slowly can stop partway with `ERR down`, as REVIEWS.md shows. Waiting for a build to end is only tested. So are the limit on waiting readers, and that they keep no worker out and no build from ending.
 
 The replies and verdicts are also tested against a plain model, in src/model.tests. src/main.tests runs the whole server, with faults and with clients that race. test/load.py runs large builds and a rerun through the built one, test/crowd.py crowds it with clients while a worker tries to get through, and test/waits.py sends it more waiting readers than it has room for. test/lines.py times long chains of links and a build with a long line, and test/backlog.py keeps its store busy while a worker pings. test/tokens.py starts it with an empty `TOKENS`, and with none.
 
