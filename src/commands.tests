@@ -210,8 +210,29 @@ test "a reused pass counts once beside a worker's failure, and its build waits f
 
   send_all(edit state, ["DONE b2 w"])
   expect send(edit state, "VERDICT b2") == """
-    OK passed listed=1 passed=0 new=0 longstanding=0 flaky=1 missing=0 skipped=0 lost=0
+    OK failed listed=1 passed=0 new=0 longstanding=0 flaky=1 missing=0 skipped=0 lost=0
     flaky 1 1 a
+    END
+    """
+}
+
+test "only a worker's pass excuses a failure, and not a reused one" {
+  (retry, status, line) = each(("skip", "failed", "flaky 1 1 a"), ("pass", "passed", "flaky 2 1 a"))
+  var lines: List<Text> = [
+    "ASSIGN b2 w a",
+    "RESULT b2 w 1 fail a",
+    "RESULT b2 w 2 {retry} a",
+    "DONE b2 w",
+  ]
+  lines.insert(each(0..=3), "REUSE b2 b1 a")
+  var state = State.new()
+  run_build(edit state, "b1", "r", [("a", "pass")])
+  start_build(edit state, "b2", "r", ["a", "other"])
+  send_all(edit state, ["ASSIGN b2 w other", "RESULT b2 w 1 pass other"])
+  send_all(edit state, lines.map(it => it[..]))
+  expect send(edit state, "VERDICT b2") == """
+    OK {status} listed=2 passed=1 new=0 longstanding=0 flaky=1 missing=0 skipped=0 lost=0
+    {line}
     END
     """
 }
@@ -222,7 +243,11 @@ test "a reused pass is flaky if the test has since failed on its revision" {
   run_build(edit state, "b2", "r", [("a", "fail")])
   for build in ["b3", "b4"] { start_build(edit state, build, "r", ["a"]) }
   expect_replies(edit state, [("REUSE b3 b1 a", "OK"), ("REUSE b4 b3 a", "ERR nopass")])
-  expect send(edit state, "VERDICT b3").lines()[1] == "flaky 1 0 a"
+  expect send(edit state, "VERDICT b3") == """
+    OK passed listed=1 passed=0 new=0 longstanding=0 flaky=1 missing=0 skipped=0 lost=0
+    flaky 1 0 a
+    END
+    """
 }
 
 test "a reused pass is one of a test's 500 results" {
