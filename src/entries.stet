@@ -64,7 +64,11 @@ pub fn Entry.result_count(self) -> Int { @results.size + Int(@has_reused_pass) }
 pub fn Entry.judge(edit self, earlier: Earlier) { @earlier = earlier }
 
 pub spec fn Entry.has(self, outcome: Outcome) -> Bool {
-  (outcome is :pass and @has_reused_pass) or any _, known in @results { known == outcome }
+  (outcome is :pass and @has_reused_pass) or @has_from_worker(outcome)
+}
+
+pub spec fn Entry.has_from_worker(self, outcome: Outcome) -> Bool {
+  any _, known in @results { known == outcome }
 }
 
 // Each id counts once, however often its result was sent.

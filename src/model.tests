@@ -219,6 +219,10 @@ fn Model.count(self, id: Str, name: Str, outcome: Str) -> Int {
   @log.count(logged => logged.build == id and logged.name == name and logged.outcome == outcome)
 }
 
+fn Model.has_workers_pass(self, id: Str, name: Str) -> Bool {
+  @log.any(it => it.build == id and it.name == name and it.outcome == "pass" and it.worker != "")
+}
+
 fn Model.verdict(self, id: Str) -> Text {
   build = @builds.get(id) else return "ERR nobuild"
   names = build.tests.keys().sorted()
@@ -226,7 +230,7 @@ fn Model.verdict(self, id: Str) -> Text {
   lost = build.workers.keys().filter(worker => build.workers[worker] == "lost").sorted()
   status = if not build.has_ended {
     if build.is_sealed { "running" } else { "listing" }
-  } else if names.any(name => @count(id, name, "fail") > 0 and @count(id, name, "pass") == 0) {
+  } else if names.any(name => @count(id, name, "fail") > 0 and not @has_workers_pass(id, name)) {
     "failed"
   } else if findings.has("missing") or not build.is_sealed {
     "incomplete"
@@ -348,10 +352,15 @@ test "reruns agree with the model" {
       number = step / 12 + Sim.below(2)
       (id, name) = ("b{number}", pick(["t", "t", "t2", "t2", "u"]))
       open = "OPEN {id} {pick(["app r", "app r", "app r", "app r", "app r2", "app2 r"])} 60"
-      lines: List<Text> = match Sim.below(12) {
+      lines: List<Text> = match Sim.below(13) {
         0..=2 => [open, "LIST {id} t", "LIST {id} t2", "SEAL {id} 2"]
         3..=4 => ["ASSIGN {id} w {name}", "RESULT {id} w 1 pass {name}"]
         5..=6 => random_lines(id)
+        7 => [
+          "ASSIGN {id} w {name}",
+          "RESULT {id} w 2 fail {name}",
+          "REUSE {id} b{number - 1} {name}",
+        ]
         else => ["REUSE {id} b{number - Sim.below(3)} {name}"]
       }
 

@@ -63,6 +63,15 @@ pub fn summarize(state: State, id: Name) -> Summary fails Rejection {
         })
   }
 
+  // **No false pass.** Each failure that a worker reported is answered by a worker's pass.
+  claim if succeeds and result.status is :passed {
+    every name: TestName {
+      if state.entries.row((id, name)) is some(listed) and listed.has_from_worker(:failure) {
+        listed.has_from_worker(:pass)
+      }
+    }
+  }
+
   build = state.build(id)
   (tally, has_failure) = count_findings(state, id)
   proof findings_add_up(state, id)
