@@ -1,11 +1,10 @@
 # Notes
 
 ## Open questions about the spec
-- **May a pass be reused from another suite or revision?** Taken not to, though the ticket lists no such refusal, so it gets `ERR mismatch`. It would count as a pass on code that never ran the test, and a real breakage there would be called flaky, against rule 2.
-- **Does a reused pass excuse a failure in its new build?** Taken to, since it's a pass in that build. In whichever order they come, the test is `flaky` and the build can pass.
+None.
 
 ## Rules that must always hold
-1. A build never passes while a listed test has no result, or has failed in it without passing.
+1. A build never passes while a listed test has no result, or has failed in it and no worker has passed it there. A reused pass doesn't count for that, except in a build that an older server had already ended, by rule 5.
 2. A test is called flaky only if it has both passed and failed on the same revision.
 3. A worker's resent results are counted once.
 4. A result that got `OK` is never lost or changed, even by a crash.
@@ -17,12 +16,12 @@
 10. Once a revision has a parent, its later results are judged only by itself and its line, which is its nearest 1,000 ancestors.
 11. A parent that got `OK` is never lost or changed, and no revision is its own ancestor.
 12. `SINCE` never names as `first` a revision on which the test has passed, or has no failure.
-13. A pass is reused only from a build that has ended, and counts that test as `passed`.
+13. A pass is reused only from a build that has ended, and counts that test as `passed`. It's never reused from another suite or revision.
 14. However often `REUSE` is sent, it gives a test at most one pass in a build.
 
 ## Other rules
 - A failure is longstanding if the test was also broken on the nearest revision in its line that ran it, or with no parent, on the last earlier one that did. It still fails the build. Running a revision again doesn't make its own breakage longstanding.
-- A flaky test that passed in the build doesn't fail it. If every attempt there failed and it has no reused pass, the build fails, even though an earlier pass on that revision gets the test called flaky.
+- A flaky test doesn't fail a build if a worker passed it there, or it didn't fail there. If every attempt there failed, the build fails, even though an earlier or a reused pass gets the test called flaky.
 - A skip is a result. It doesn't fail the build, even if every test was skipped.
 - Builds are kept for good.
 - A suite's revisions are ordered by when each was first opened, and `PARENT` gives none a place. One with no parent is compared with all those opened before it, even those that have a parent, so a fresh breakage there can be called longstanding.

@@ -67,7 +67,7 @@ Anyone who can connect can do anything, unless you set `TOKENS` to pairs such as
 - If tests are missing and nobody is at work, the build waits another `timeout` for a worker, and then ends. A `REUSE` that gets `OK` or `OK duplicate` starts that wait again, but no worker's timeout.
 - Every timeout starts again when the server can't save, or has no room for a connection. This can delay a verdict: no dead worker is noticed while that happens at least once in each timeout.
 
-Its status is `listing` or `running` until then. After that it's `failed` if a test failed in it without ever passing in it, or else `incomplete` if a test has no result or the list was never sealed, or else `passed`.
+Its status is `listing` or `running` until then. After that it's `failed` if a test failed in it and no worker passed it there, or else `incomplete` if a test has no result or the list was never sealed, or else `passed`.
 
 A verdict has a line for each test that didn't simply pass, with its passes and failures in this build, and then one for each lost worker.
 
@@ -99,7 +99,7 @@ The second `REUSE` gets `ERR nopass`, the other commands get `OK`, and `STATUS` 
 
     OK passed listed=2 passed=2 new=0 longstanding=0 flaky=0 missing=0 skipped=0 lost=0
 
-A reused pass is a result that belongs to no worker, and can be reused in turn. If it was the last one missing, and no worker is at work, the build ends at once. It's judged like any other pass, so the test is `flaky` if it has failed on that revision since, or fails in this build.
+A reused pass is a result that belongs to no worker, and can be reused in turn. If it was the last one missing, and no worker is at work, the build ends at once. It's judged like any other pass, so the test is `flaky` if it has failed on that revision since, or fails in this build. But it excuses no failure in this build, which only a worker's pass does. A build that an older server ended as `passed` on such a pass keeps that verdict.
 
 The reply to `REUSE` is the first of these that applies. A refusal here changes nothing, and leaves the connection open.
 
@@ -166,7 +166,7 @@ A reader's place is free as soon as its wait is over. One that closes its sendin
 
 Builds are kept on disk for good. On a four-core machine, 100 workers reported 100,000 tests in about 6 seconds, and the verdict took 0.3. Reusing their passes took about 5, and a million about 40. A chain of 100,000 links took about 3, in either order, and a line of 1,000 unbuilt revisions didn't slow a build. A failure does take a read for each built ancestor, up to the nearest that ran the test, which is 1 to 5 ms if none of 1,000 did.
 
-Data from before `PARENT` or `REUSE` was added still opens. Its builds count as runs, and their passes can be reused. But a server from before then can't open this one's data, so take a backup if you may go back.
+Data from any older server still opens. Its builds count as runs, and their passes can be reused. But an older server can't open this one's data, so take a backup if you may go back.
 
 ## What's proved
 Every rule here has these limits:
@@ -218,7 +218,7 @@ A *watchdog* looks at the open builds once a second, and gives up on workers and
 - The reply that's worked out for `SINCE` is as its table gives it, going by the builds' own results. The test has failed, and never passed, on the revision that it names as `first`. Sending that reply is only tested.
 
 **What a reader gets**
-- An ended build's status is `passed` exactly when it was sealed, every listed test has a result, and each one that failed in it also passed in it. A skip counts as a result, and a reused pass as a pass in that build. The other statuses are as given above.
+- An ended build's status is `passed` exactly when it was sealed, every listed test has a result, and each one that failed in it was also passed in it by a worker. A skip and a reused pass count as results. Only in a build that an older server ended does a reused pass excuse a failure. The other statuses are as given above.
 - A verdict that reaches `END` shows the build at one moment: the status, the count of each finding, a line for each test that didn't simply pass, with its passes and failures, and a line for each lost worker. The lines come once each, in order of name, and the counts add up to `listed`.
 - Once a build has ended, no change alters a byte of its verdict.
 

@@ -12,6 +12,10 @@ pub data Build {
   listed: Size = 0,
   reported: Size = 0,  // How many of the listed tests have a result.
   activity: Size = 0,  // This goes up whenever the build is worked on.
+
+  // A reused pass excuses no failure in it. This is set as it ends, so it's only false of an ended
+  // build if a server from before that rule ended it, and then its verdict has to stay as it was.
+  is_strict: Bool = false,
 }
 
 // A result for every test isn't enough, since a worker that's still at work may retry one.

@@ -1,5 +1,6 @@
 // What a build knows about one of its listed tests: who has it, and what they reported.
 import server/store
+import ./builds { Build }
 import ./history { Earlier }
 import ./replies { Rejection }
 import ./words { Attempt, Name, Outcome }
@@ -130,5 +131,10 @@ pub fn Entry.finding(self) -> Finding {
   }
 }
 
-// A pass in an earlier build makes the test flaky, but doesn't excuse this one.
-pub fn Entry.fails_build(self) -> Bool { @count(:failure) > 0 and @count(:pass) == 0 }
+// A pass in an earlier build makes the test flaky, but doesn't excuse this one, even if it's
+// reused.
+pub fn Entry.fails_build(self, build: Build) -> Bool {
+  is_excused =
+    @results.any((_, known) => known is :pass) or (@has_reused_pass and not build.is_strict)
+  @count(:failure) > 0 and not is_excused
+}

@@ -4,6 +4,7 @@ part of state
 pub spec fn State.may_follow(self, before: State) -> Bool {
   @keeps_results_of(before)
     and @keeps_ended_builds_of(before)
+    and @ends_strictly_since(before)
     and @reuses_no_number_of(before)
     and @keeps_links_of(before)
     and (if before.is_truthful() { @is_truthful() })
@@ -34,6 +35,13 @@ pub spec fn State.keeps_ended_builds_of(self, before: State) -> Bool {
           @departed.row((id, worker)) == before.departed.row((id, worker))
         }
     }
+  }
+}
+
+// No build comes to end under the old rule, by which a reused pass excused a failure.
+spec fn State.ends_strictly_since(self, before: State) -> Bool {
+  every id: Name {
+    if @is_ended(id) and not before.is_ended(id) { @builds.row(id)?.is_strict == true }
   }
 }
 
@@ -94,6 +102,7 @@ pub spec fn State.is_step_from(self, before: State) -> Bool {
 spec fn State.keeps_records_of(self, before: State) -> Bool {
   @keeps_results_of(before)
     and @keeps_ended_builds_of(before)
+    and @ends_strictly_since(before)
     and @keeps_plans_of(before)
     and @adds_only_runs_to(before)
     and @copies_only_history_of(before)

@@ -489,15 +489,18 @@ fn State.lose_workers(edit self, id: Name) {
 }
 
 fn State.end(edit self, id: Name) {
-  _ = @builds.update(id, build => { build.has_ended = true })
+  _ = @builds.update(id, build => {
+    build.has_ended = true
+    build.is_strict = true
+  })
 }
 
 fn State.end_if_complete(edit self, id: Name) {
   claim identical(self, State { ..old self, builds: @builds })
   claim @builds.differs_only_at(old @builds, id)
-  claim @builds.row(id) == (old @builds).row(id).map(was => Build {
-    ..was,
-    has_ended: was.has_ended or (was.is_sealed and was.reported == was.listed and @is_idle(id)),
+  claim @builds.row(id) == (old @builds).row(id).map(was => {
+    is_complete = was.is_sealed and was.reported == was.listed and @is_idle(id)
+    if is_complete { Build { ..was, has_ended: true, is_strict: true } } else { was }
   })
 
   proof count_shows_idleness(self, id)

@@ -1,4 +1,5 @@
 // These tests break each rule in `State.rules` on purpose, which the commands never do.
+import ./helpers { run_build, send, send_all, start_build }
 
 // Returns a State whose build "b" is running. Its test "t" has failed, and "u" has no result.
 fn running_state() -> State {
@@ -73,6 +74,25 @@ test "a worker that speaks just before the watchdog acts isn't lost, and its bui
   _ = state.ping("b", "late")
   state.give_up(build_pulse)
   expect not state.has_ended("b")
+}
+
+// ## Older data
+
+test "a build that an older server passed on a reused pass stays so, but one still running fails" {
+  var state = State.new()
+  run_build(edit state, "b1", "r", [("a", "pass")])
+  for id in ["ended", "running"] {
+    start_build(edit state, id, "r", ["a"])
+    send_all(edit state, ["ASSIGN {id} w a", "RESULT {id} w 1 fail a", "REUSE {id} b1 a"])
+  }
+
+  state.depart("ended", "w", :done)
+  _ = state.builds.update("ended", build => { build.has_ended = true })
+
+  expect send(edit state, "CLOSE ended") == "OK duplicate"
+  expect send(edit state, "STATUS ended").starts_with("OK passed ")
+  send_all(edit state, ["DONE running w"])
+  expect send(edit state, "STATUS running").starts_with("OK failed ")
 }
 
 // ## Quotas

@@ -13,11 +13,15 @@ spec fn lost_in(state: State, id: Name) -> [Name] {
     .map(row => row.0.1)
 }
 
-spec fn is_broken(entry: Entry) -> Bool { entry.has(:failure) and not entry.has(:pass) }
+spec fn is_broken(entry: Entry, build: Build) -> Bool {
+  entry.has(:failure)
+    and not entry.has_from_worker(:pass)
+    and (build.is_strict or not entry.has_reused_pass)
+}
 
-spec fn has_broken_test(state: State, id: Name) -> Bool {
+spec fn has_broken_test(state: State, id: Name, build: Build) -> Bool {
   any name: TestName {
-    state.entries.row((id, name)) is some(entry) and is_broken(entry)
+    state.entries.row((id, name)) is some(entry) and is_broken(entry, build)
   }
 }
 
@@ -26,7 +30,7 @@ spec fn status_for(state: State, id: Name, build: Build) -> Status {
     return if build.is_sealed { :running } else { :listing }
   }
 
-  if has_broken_test(state, id) { return :failed }
+  if has_broken_test(state, id, build) { return :failed }
   if build.is_sealed and count_found(state, id, :missing) == 0 { :passed } else { :incomplete }
 }
 
@@ -210,7 +214,10 @@ proof fn same_tests_give_same_findings(a: State, b: State, id: Name) {
   }
 
   claim lines_after(a, id, none) == lines_after(b, id, none)
-  claim has_broken_test(a, id) == has_broken_test(b, id)
+  claim every build: Build {
+    has_broken_test(a, id, build) == has_broken_test(b, id, build)
+  }
+
   claim every finding: Finding { count_found(a, id, finding) == count_found(b, id, finding) }
 
   same_members_sorted(tests_after(a, id, none), tests_after(b, id, none), (x, y) => x.0 < y.0)

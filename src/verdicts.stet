@@ -38,9 +38,12 @@ fn Tally.add(edit self, finding: Finding) {
   }
 }
 
-// The test has a result, and if it failed in this build then it passed in it too.
-spec fn is_in_order(entry: Entry) -> Bool {
-  entry.result_count() > 0 and if entry.has(:failure) { entry.has(:pass) }
+// The test has a result, and if it failed in this build then a worker passed it there too.
+spec fn is_in_order(entry: Entry, build: Build) -> Bool {
+  entry.result_count() > 0
+    and if entry.has(:failure) {
+      if build.is_strict { entry.has_from_worker(:pass) } else { entry.has(:pass) }
+    }
 }
 
 // This reads every test and doesn't trust the build's counters, so that a slip in those can't make
@@ -59,12 +62,12 @@ pub fn summarize(state: State, id: Name) -> Summary fails Rejection {
         and ended.is_sealed
         and ended.has_ended
         and every name: TestName {
-          if state.entries.row((id, name)) is some(listed) { is_in_order(listed) }
+          if state.entries.row((id, name)) is some(listed) { is_in_order(listed, ended) }
         })
   }
 
   // **No false pass.** Each failure that a worker reported is answered by a worker's pass.
-  claim if succeeds and result.status is :passed {
+  claim if succeeds and result.status is :passed and state.builds.row(id)?.is_strict == true {
     every name: TestName {
       if state.entries.row((id, name)) is some(listed) and listed.has_from_worker(:failure) {
         listed.has_from_worker(:pass)
@@ -73,16 +76,16 @@ pub fn summarize(state: State, id: Name) -> Summary fails Rejection {
   }
 
   build = state.build(id)
-  (tally, has_failure) = count_findings(state, id)
+  (tally, has_failure) = count_findings(state, id, build)
   proof findings_add_up(state, id)
   status = status_of(build, has_failure, tally.missing > 0)
   Summary { status, listed: build.listed, tally, lost_workers: lost_workers(state, id) }
 }
 
 // Also returns whether any test fails the build.
-fn count_findings(state: State, id: Name) -> (Tally, Bool) {
+fn count_findings(state: State, id: Name, build: Build) -> (Tally, Bool) {
   claim every finding: Finding { result.0.of(finding) == count_found(state, id, finding) }
-  claim result.1 == has_broken_test(state, id)
+  claim result.1 == has_broken_test(state, id, build)
 
   var tally = Tally {}, has_failure = false
   spec var left = state.entries.contents()
@@ -94,14 +97,14 @@ fn count_findings(state: State, id: Name) -> (Tally, Bool) {
 
     invariant has_failure == any name: TestName {
       state.entries.row((id, name)) is some(listed)
-        and is_broken(listed)
+        and is_broken(listed, build)
         and not left.has((id, name))
     }
 
     entry = row.value()
     key = row.key()
     tally.add(entry.finding())
-    if entry.fails_build() { has_failure = true }
+    if entry.fails_build(build) { has_failure = true }
     proof one_more_is_counted(state, id, key.1, entry, left)
     spec left = left.without(key)
   }
