@@ -1,20 +1,26 @@
 #!/usr/bin/env python3
-"""Keeps the store busy with results that are slow to judge, while a worker's pings wait their turn.
+"""Keeps the store busy with results that are slow to judge, while signs of life wait their turn.
 
 Each of those tests is looked for on 1,000 ancestors that were built and didn't run it.
+
+usage: backlog.py [WORKERS [TESTS_EACH]]
 """
+import sys
 import time
 from concurrent.futures import ThreadPoolExecutor
 
-from harness import exchange, send_all, server
+from harness import connect, exchange, read_replies, send_all, server
 
-WORKERS, TESTS_EACH = 60, 150
+defaults = [60, 150]
+WORKERS, TESTS_EACH = [int(word) for word in sys.argv[1:]] + defaults[len(sys.argv) - 1:]
+
+
+def start_list(build, revision, timeout):
+    return [f"OPEN {build} app {revision} {timeout}", f"LIST {build} t"]
 
 
 def start_build(build, revision, timeout):
-    return [
-        f"OPEN {build} app {revision} {timeout}",
-        f"LIST {build} t",
+    return start_list(build, revision, timeout) + [
         f"SEAL {build} 1",
         f"ASSIGN {build} w t",
         f"RESULT {build} w 1 fail t",
@@ -25,7 +31,22 @@ def for_shard(worker, prefix):
     return [f"{prefix} u{worker}-{n}" for n in range(TESTS_EACH)]
 
 
-with server("data", 1_024), ThreadPoolExecutor(WORKERS) as pool:
+def share_connection(lines, reply, is_over):
+    """Sends the lines in turn on one connection, without waiting for their replies."""
+    with connect([]) as connection:
+        sent = 0
+        while not is_over():
+            connection.sendall(f"{lines[sent % len(lines)]}\n".encode())
+            sent += 1
+            time.sleep(0.25)
+        assert set(read_replies(connection, sent)) == {reply}, lines
+
+
+def retry(build):
+    return [f"RESULT {build} w 2 pass t", f"DONE {build} w"]
+
+
+with server("data", 1_024), ThreadPoolExecutor(WORKERS + 2) as pool:
     send_all([f"PARENT app r{n + 1} r{n}" for n in range(1_000)])
     send_all([line for n in range(1_000) for line in start_build(f"b{n}", f"r{n}", 600)])
     send_all(["OPEN slow app r1000 600"])
@@ -35,17 +56,29 @@ with server("data", 1_024), ThreadPoolExecutor(WORKERS) as pool:
     for n in range(WORKERS):
         send_all(for_shard(n, f"ASSIGN slow w{n}"))
 
-    send_all(start_build("live", "x", 2) + start_build("dead", "y", 2))
+    send_all([
+        *(line for build in ["live", "dead", "x", "y"] for line in start_build(build, build, 2)),
+        *(line for build in ["p", "q"] for line in start_list(build, build, 2)),
+    ])
     shards = [
         pool.submit(send_all, for_shard(n, f"RESULT slow w{n} 1 fail")) for n in range(WORKERS)
     ]
-    while not all(shard.done() for shard in shards):
+
+    def is_over():
+        return all(shard.done() for shard in shards)
+
+    sharers = [
+        pool.submit(share_connection, ["PING x w", "PING y w"], "OK", is_over),
+        pool.submit(share_connection, ["LIST p t", "LIST q t"], "OK duplicate", is_over),
+    ]
+    while not is_over():
         time.sleep(0.2)
         send_all(["PING live w"])
-    send_all(["RESULT live w 2 pass t", "DONE live w"])
+    send_all(retry("live") + retry("x") + retry("y") + ["SEAL p 1", "SEAL q 1"])
 
-    for shard in shards:
-        shard.result()
-    live, dead = exchange(["STATUS live", "STATUS dead 60"])
-    assert live.startswith("OK passed ") and live.endswith(" lost=0"), live
+    for client in shards + sharers:
+        client.result()
+    *alive, dead = exchange(["STATUS live", "STATUS x", "STATUS y", "STATUS dead 60"])
+    for status in alive:
+        assert status.startswith("OK passed ") and status.endswith(" lost=0"), status
     assert dead.startswith("OK failed ") and dead.endswith(" lost=1"), dead
