@@ -1,0 +1,65 @@
+#!/usr/bin/env python3
+"""Has clients stream faster than the built server can save, so that real sockets fill up."""
+import threading
+import time
+from contextlib import ExitStack, suppress
+
+from harness import connect, exchange, read_replies, send_all, server
+
+
+def start_build(build, timeout):
+    return [f"OPEN {build} {build} r {timeout}", f"LIST {build} t", f"SEAL {build} 1",
+            f"ASSIGN {build} w t"]
+
+
+def in_background(work):
+    def run():
+        with suppress(OSError):  # The server is killed in the end.
+            work()
+
+    threading.Thread(target=run, daemon=True).start()
+
+
+def flood(connection, line, reads):
+    def write():
+        while True:
+            connection.sendall(f"{line}\n".encode() * 1_000)
+
+    def read():
+        while connection.recv(1 << 16):
+            pass
+
+    in_background(write)
+    if reads:
+        in_background(read)
+
+
+def try_result_behind_burst():
+    """The burst is more than the server's socket holds, so the result waits in the sender's."""
+    burst = ["PING busy w"] * 250_000
+    with connect([*start_build("live", 1), "RESULT live w 1 fail t"]) as shared:
+        assert read_replies(shared, 5) == ["OK"] * 5
+        lines = [*burst, "RESULT live w 2 pass t", "DONE live w", "STATUS live"]
+        in_background(lambda: shared.sendall("".join(line + "\n" for line in lines).encode()))
+        *replies, status = read_replies(shared, len(lines))
+    assert set(replies) == {"OK"}, set(replies)
+    assert status.startswith("OK passed ") and status.endswith(" lost=0"), status
+
+
+def try_dead_worker(connection):
+    """It died on a connection that goes on streaming."""
+    assert read_replies(connection, 4) == ["OK"] * 4
+    flood(connection, "PING busy w", reads=True)
+    began = time.monotonic()
+    [status] = exchange(["STATUS dead 120"])
+    assert status.startswith("OK incomplete ") and status.endswith(" lost=1"), status
+    print(f"a dead worker's build ended after {time.monotonic() - began:.1f} s")
+
+
+with server("data", 1_024), ExitStack() as stack:
+    send_all(start_build("busy", 600))
+    flood(stack.enter_context(connect([])), "STATUS busy", reads=False)
+    for _ in range(16):
+        flood(stack.enter_context(connect([])), "PING busy w", reads=True)
+    try_result_behind_burst()
+    try_dead_worker(stack.enter_context(connect(start_build("dead", 1))))
