@@ -18,6 +18,7 @@ None.
 12. `SINCE` never names as `first` a revision on which the test has passed, or has no failure.
 13. A pass is reused only from a build that has ended, and counts that test as `passed`. It's never reused from another suite or revision.
 14. However often `REUSE` is sent, it gives a test at most one pass in a build.
+15. However busy the server is, a worker or a list whose lines arrive in time isn't taken for silent, even on a shared connection. README.md gives the lines that needn't count.
 
 ## Other rules
 - A failure is longstanding if the test was also broken on the nearest revision in its line that ran it, or with no parent, on the last earlier one that did. It still fails the build. Running a revision again doesn't make its own breakage longstanding.
@@ -34,7 +35,7 @@ None.
 - A result is refused unless the test is listed and that worker announced it. A refused result has no effect on the verdict.
 - Only silence makes a worker lost, and a dropped connection doesn't. Any command of its own that gets `OK` or `OK duplicate` shows that it's alive.
 - Silence is counted only while the server runs. Everyone's starts again after a restart, and whenever the server fails to save a command or has no room for a connection.
-- A command that's waiting for a busy store when a timeout runs out still counts as in time, so a backlog delays giving up on anyone.
+- When a timeout runs out, the server first carries out the commands for that build that have arrived, and whatever is ahead of them. So a backlog delays giving up on anyone.
 - `CLOSE` counts the workers that are still at work as lost. A lost worker doesn't fail a build by itself.
 - A build that's never sealed ends as `incomplete` after a timeout with no `LIST`, new or resent. A resent `OPEN`, a rejected command and a reader's request don't start its timeout again.
 - Once a list is sealed, a resent `LIST` or `SEAL` starts no timeout again, and once the build has ended, they change nothing.

@@ -65,6 +65,8 @@ Anyone who can connect can do anything, unless you set `TOKENS` to pairs such as
 - A worker that's silent for `timeout` seconds is *lost*. Another can announce its tests, and it can come back itself until the build ends.
 - Until its list is sealed, it ends after `timeout` seconds with no `LIST`. One that gets `OK duplicate` counts too.
 - If tests are missing and nobody is at work, the build waits another `timeout` for a worker, and then ends. A `REUSE` that gets `OK` or `OK duplicate` starts that wait again, but no worker's timeout.
+- A line that reached the server in time counts as in time, however long the server takes to get to it, and whoever shares its connection. So does one that's still in its sender's socket behind up to 4 MB of other lines, if that worker or CI has used the connection before.
+- **But a line needn't count while it's held up behind its own connection's `VERDICT` or `STATUS`, or behind replies that its client isn't reading.** So wait for a verdict on a connection of its own.
 - Every timeout starts again when the server can't save, or has no room for a connection. This can delay a verdict: no dead worker is noticed while that happens at least once in each timeout.
 
 Its status is `listing` or `running` until then. After that it's `failed` if a test failed in it and no worker passed it there, or else `incomplete` if a test has no result or the list was never sealed, or else `passed`.
@@ -198,7 +200,7 @@ A *watchdog* looks at the open builds once a second, and gives up on workers and
 - It spares a worker that has had an `ASSIGN`, `RESULT` or `PING` confirmed since it looked, even a resend.
 - It spares a build that has had a `REUSE` confirmed since it looked, or a `LIST` or `SEAL` while it was still listing, even a resend.
 
-**How long any of this takes is only tested.** That includes that a dead worker's build ends in the time given above, that a build waits a whole timeout after each `LIST`, `REUSE` or `SEAL`, that timeouts start again when the server can't save or is full, and that a command that's waiting for the store counts as in time. It's also only tested that no other worker is marked as lost, and that one that comes back no longer is.
+**How long any of this takes is only tested.** That includes that a dead worker's build ends in the time given above, that a build waits a whole timeout after each `LIST`, `REUSE` or `SEAL`, that timeouts start again when the server can't save or is full, and that a line that has arrived counts as in time. It's also only tested that no other worker is marked as lost, and that one that comes back no longer is.
 
 **Flaky, new and longstanding**
 - The history says that a test has passed or failed on a revision exactly if a build of that suite and revision has such a result. A newly opened revision comes after the suite's others, and keeps its place.
@@ -224,10 +226,10 @@ A *watchdog* looks at the open builds once a second, and gives up on workers and
 
 **It isn't proved that a verdict arrives whole, so check for `END`.** A large one that's read slowly can stop partway with `ERR down`, as REVIEWS.md shows. Waiting for a build to end is only tested. So are the limit on waiting readers, and that they keep no worker out and no build from ending.
 
-The replies and verdicts are also tested against a plain model, in src/model.tests. src/main.tests runs the whole server, with faults and with clients that race. test/load.py runs large builds and a rerun through the built one, test/crowd.py crowds it with clients while a worker tries to get through, and test/waits.py sends it more waiting readers than it has room for. test/lines.py times long chains of links and a build with a long line, and test/backlog.py keeps its store busy while a worker pings. test/tokens.py starts it with an empty `TOKENS`, and with none.
+The replies and verdicts are also tested against a plain model, in src/model.tests. src/main.tests runs the whole server, with faults and with clients that race. test/load.py runs large builds and a rerun through the built one, test/crowd.py crowds it with clients while a worker tries to get through, and test/waits.py sends it more waiting readers than it has room for. test/lines.py times long chains of links and a build with a long line, test/backlog.py keeps its store busy while workers ping, and test/streams.py fills its sockets. test/tokens.py starts it with an empty `TOKENS`, and with none.
 
 ## The code
-main.stet starts the server, talk.stet handles a connection, and protocol.stet parses its lines. commands.stet applies them to the tables in state.stet, whose rows are in builds.stet, entries.stet, history.stet and ancestry.stet. verdicts.stet answers readers. watchdog.stet notices silence, and backlog.stet tells it which commands are still waiting for the store.
+main.stet starts the server, talk.stet handles a connection, inbox.stet reads its lines, and protocol.stet parses them. commands.stet applies them to the tables in state.stet, whose rows are in builds.stet, entries.stet, history.stet and ancestry.stet. verdicts.stet answers readers. watchdog.stet notices silence, and backlog.stet has it wait for the lines that have arrived.
 
 These files are only for the proofs:
 

@@ -1,6 +1,6 @@
 fn hold_ticket(delay: Duration, length: Duration) {
   _ = tasks.sleep(delay)
-  _ticket = Backlog.enter()
+  _ticket = Backlog.enter(Backlog.round())
   _ = tasks.sleep(length)
 }
 
@@ -13,8 +13,8 @@ test "a wait lasts until the earlier batches are done, and not the later ones"
     () => hold_ticket(3s, 60s),
     () => {
       _ = tasks.sleep(2s)
-      wait_for_earlier_batches()
-      expect 5s <= Clock.monotonic() - began < 5.1s
+      wait_for_arrived_lines([])
+      expect 5.09s <= Clock.monotonic() - began < 5.19s  // It takes 0.1 s to settle.
     },
   )
 }

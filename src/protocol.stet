@@ -25,6 +25,25 @@ pub type Command =
   | link(suite: Name, revision: Name, parent: Name)
   | reuse(build: Name, earlier: Name, test_name: TestName)
 
+// One of a build's workers, or with none, its CI.
+pub data Sender { build: Name, worker: Name? }
+
+pub fn Command.sender(self) -> Sender? {
+  match self {
+    :assign(build, worker, _) | :ping(build, worker) | :finish(build, worker) => Sender {
+      build,
+      worker,
+    }
+    :record(build, id, _, _) => Sender { build, worker: id.worker }
+    :open(build, _)
+      | :list(build, _)
+      | :seal(build, _)
+      | :reuse(build, _, _)
+      | :close(build) => Sender { build, worker: none }
+    :link(..) => none
+  }
+}
+
 pub fn parse(line: [u8]) -> Request fails Rejection {
   (first_word, arguments) = line.cut(' ')
   verb = first_word.utf8() else fail Rejection.unknown

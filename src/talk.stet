@@ -9,17 +9,14 @@ import server/listener
 import server/rules
 import server/saved_state
 import server/store
-import ./backlog { Backlog }
 import ./commands
-import ./protocol { Command, Query }
+import ./inbox { Inbox, max_line_size }
+import ./protocol { Command, Query, Since }
 import ./replies { Rejection }
 import ./state { database, State }
 import ./verdicts
 import ./watchdog { Trouble }
 import ./words { Name, TestName }
-
-const max_line_size = 2_048
-const max_batch_size = 500
 
 pub const options: listener.Options = listener.Options {
   // A worker may be silent for as long as its build allows.
@@ -74,10 +71,11 @@ fn sign_in(edit connection: listener.Connection, tokens: config.Tokens) -> Bool 
 }
 
 fn answer_requests(edit connection: listener.Connection) {
+  var inbox = Inbox.new()
   loop {
     connection.mark_idle()  // A shutdown doesn't wait for a connection that is between requests.
-    line = connection.read_line(max_line_size)
-    respond(edit connection, line) catch e {
+    line = inbox.read_line(edit connection)
+    respond(edit connection, edit inbox, line) catch e {
       match e {
         // The client may be speaking another protocol, so its later lines mustn't run as commands.
         Rejection(:unknown) => return connection.send("ERR unknown\n")
@@ -94,7 +92,7 @@ fn answer_requests(edit connection: listener.Connection) {
   }
 }
 
-fn respond(edit connection: listener.Connection, line: [u8]) {
+fn respond(edit connection: listener.Connection, edit inbox: Inbox, line: [u8]) {
   match protocol.parse(line) {
     :query(query) => {
       if query.patience is some(seconds) {
@@ -103,49 +101,36 @@ fn respond(edit connection: listener.Connection, line: [u8]) {
 
       _ = send_verdict(edit connection, database.state(), query)
     }
-    :since(since) => {
-      reply = store.read_state(database.state(), state => verdicts.where_broken(state, since))
-      connection.send(reply)
-    }
+    :since(since) => connection.send(look_up(inbox, since))
     :command(command) => {
-      // Commands that are streamed together are saved together, and so share one sync of the disk.
-      var batch: List<Command> = [command]
-      while batch.size < max_batch_size {
-        batch.push(take_ready_command(edit connection) else break)
-      }
-
-      run_commands(edit connection, batch)
+      batch = inbox.take_batch(edit connection, command)
+      run_commands(edit connection, inbox, batch)
     }
   }
 }
 
-fn run_commands(edit connection: listener.Connection, batch: [Command]) {
+fn look_up(inbox: Inbox, since: Since) -> Text {
+  _ticket = inbox.ticket()
+  store.read_state(database.state(), state => verdicts.where_broken(state, since))
+}
+
+fn run_commands(edit connection: listener.Connection, inbox: Inbox, batch: [Command]) {
   // Nothing is confirmed until the store has said that it's on disk.
   claim before listener.Connection.send(_, bytes) {
     last saved_state.Database<State>.change<Text>(_, _) returned saved and bytes == saved.bytes
   }
 
-  connection.send(save(batch))
+  connection.send(save(inbox, batch))
+  connection.flush()  // The lines that have been read ahead may take long.
 }
 
-// Returns the replies. The ticket isn't held while they're sent, or a client that doesn't read them
-// would hold up the watchdog.
-fn save(batch: [Command]) -> Text {
-  _ticket = Backlog.enter()
+// Returns the replies.
+fn save(inbox: Inbox, batch: [Command]) -> Text {
+  _ticket = inbox.ticket()
   database.change(rules.no_caller(), (state, _) => commands.run(edit state, batch)) catch e {
     Trouble.raise()
     fail e
   }
-}
-
-// Takes the next line if it has fully arrived and is a command. Anything else is left to be read.
-fn take_ready_command(edit connection: listener.Connection) -> Command? {
-  end = try connection.buffered().first_items(max_line_size).find('\n')
-  line = connection.buffered()[..end]
-  request = protocol.parse(line.strip_suffix("\r") else line) catch _ { return none }
-  :command(command) = request else return none
-  connection.skip(end + 1)
-  command
 }
 
 // Returns when the build has ended, the time is up or the server is stopping. Fails with `:busy` if

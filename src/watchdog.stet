@@ -7,6 +7,7 @@ import tasks
 import server/rules
 import server/store
 import ./backlog
+import ./protocol { Sender }
 import ./state { database, Pulse, State, step_may_follow }
 
 const pulses_per_change = 1_000
@@ -42,8 +43,12 @@ fn tick(edit silent_seconds: Map<Pulse, Int>) {
   overdue = count_second(edit silent_seconds, pulses)
   if overdue.is_empty() { return }
 
-  // A sign of life may still be waiting for the store, which may yet fail to save it.
-  backlog.wait_for_earlier_batches()
+  // A sign of life may still be on its way to the store, which may yet fail to save it.
+  backlog.wait_for_arrived_lines(overdue.map(pulse => Sender {
+    build: pulse.build,
+    worker: pulse.worker,
+  }))
+
   if Trouble.lower() { return silent_seconds.clear() }
   for batch in overdue.chunks(pulses_per_change) {
     database.change(rules.no_caller(), (state, _) => give_up_all(edit state, batch))

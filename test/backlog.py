@@ -5,6 +5,7 @@ Each of those tests is looked for on 1,000 ancestors that were built and didn't 
 
 usage: backlog.py [WORKERS [TESTS_EACH]]
 """
+import socket
 import sys
 import time
 from concurrent.futures import ThreadPoolExecutor
@@ -29,6 +30,13 @@ def start_build(build, revision, timeout):
 
 def for_shard(worker, prefix):
     return [f"{prefix} u{worker}-{n}" for n in range(TESTS_EACH)]
+
+
+def report(worker):
+    """It closes its sending side, which the server meets as it reads ahead."""
+    with connect(for_shard(worker, f"RESULT slow w{worker} 1 fail")) as connection:
+        connection.shutdown(socket.SHUT_WR)
+        assert read_replies(connection, TESTS_EACH) == ["OK"] * TESTS_EACH
 
 
 def share_connection(lines, reply, is_over):
@@ -60,9 +68,7 @@ with server("data", 1_024), ThreadPoolExecutor(WORKERS + 2) as pool:
         *(line for build in ["live", "dead", "x", "y"] for line in start_build(build, build, 2)),
         *(line for build in ["p", "q"] for line in start_list(build, build, 2)),
     ])
-    shards = [
-        pool.submit(send_all, for_shard(n, f"RESULT slow w{n} 1 fail")) for n in range(WORKERS)
-    ]
+    shards = [pool.submit(report, n) for n in range(WORKERS)]
 
     def is_over():
         return all(shard.done() for shard in shards)
