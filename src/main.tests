@@ -618,6 +618,42 @@ test "whatever readers do, they wait in just half of the connections, and builds
   }))
 }
 
+// ## Large verdicts
+
+// These take three pages, and far more than a connection holds.
+fn many_names() -> List<Text> { List.filled_by(2_100, n => "{n.zero_pad(110)}") }
+
+fn start_large_build() {
+  names = many_names()
+  send_all("ci", ["OPEN b s r 3600"])
+  for some_names in names.chunks(300) { send_all("ci", some_names.map(name => "LIST b {name}")) }
+  send_all("ci", ["SEAL b {names.size}"])
+}
+
+test "a reader gets the whole verdict on one moment, however it stalls and whatever is saved" {
+  set_time_limit(120s)
+  (has_ended, stall) = (each(true, false), each(5s, 90s, 50m))
+  with_server(() => {
+    start_large_build()
+    expect send("reader", ["VERDICT b 2"]) == []
+    if has_ended { send_all("ci", ["CLOSE b"]) } else { wait(2s) }
+
+    last = 2_099.zero_pad(110)
+    _ = send("w", ["OPEN other s r 60", "ASSIGN b w {last}", "RESULT b w 1 pass {last}"])
+    wait(stall, jumps: 5)
+
+    status = if has_ended { "incomplete" } else { "running" }
+    lines = send("reader", [])
+    expect lines.last() == "END"
+    expect lines
+      == [
+        "OK {status} listed=2100 passed=0 new=0 longstanding=0 flaky=0 missing=2100 skipped=0 lost=0",
+      ]
+        + many_names().map(name => "missing 0 0 {name}")
+        + ["END"]
+  })
+}
+
 // ## Streams, races and crashes
 
 test "streamed lines are answered in order, and a rejected one doesn't affect its neighbors" {
