@@ -19,6 +19,7 @@ None.
 13. A pass is reused only from a build that has ended, and counts that test as `passed`. It's never reused from another suite or revision.
 14. However often `REUSE` is sent, it gives a test at most one pass in a build.
 15. However busy the server is, a worker or a list whose lines arrive in time isn't taken for silent, even on a shared connection. README.md gives the lines that needn't count.
+16. On a healthy server, a reader that keeps reading gets an ended build's whole verdict.
 
 ## Other rules
 - A failure is longstanding if the test was also broken on the nearest revision in its line that ran it, or with no parent, on the last earlier one that did. It still fails the build. Running a revision again doesn't make its own breakage longstanding.

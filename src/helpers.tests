@@ -3,7 +3,6 @@ import ./commands
 import ./protocol { Query }
 import ./state { State }
 import ./verdicts
-import ./words { TestName }
 
 // Handles a line as talk.stet does, and returns the reply.
 pub fn send(edit state: State, line: Str) -> Text {
@@ -19,16 +18,17 @@ fn respond(edit state: State, line: Str) -> Text {
   }
 }
 
-// Its pages are tiny, so that most verdicts have several.
+// Its draft and its pages are tiny, so that most verdicts have several pages, and many outgrow it.
 fn verdict(state: State, query: Query) -> Text {
-  summary = verdicts.summarize(state, query.build)
-  var reply = summary.first_line(), after: TestName? = none
-  if not query.names_tests { return reply }
-  loop {
-    page = verdicts.page(state, query.build, after, size: 2)
-    reply.add(page.lines)
-    after = page.last else return reply + summary.last_lines()
+  draft = verdicts.Draft.new(state, query, max_size: 100, page_size: 2)
+  var reply = copy draft.text, rest = copy draft.rest
+  while rest is some(left) {
+    (lines, later) = verdicts.read_on(state, query.build, left, page_size: 2)
+    reply.add(lines)
+    rest = later
   }
+
+  reply
 }
 
 pub fn send_all(edit state: State, lines: [Str]) {

@@ -10,6 +10,7 @@ import server/rules
 import server/saved_state
 import server/store
 import ./commands
+import ./drafts { Reading }
 import ./inbox { Inbox, max_line_size }
 import ./protocol { Command, Query, Since }
 import ./replies { Rejection }
@@ -99,7 +100,9 @@ fn respond(edit connection: listener.Connection, edit inbox: Inbox, line: [u8]) 
         wait_for_end(edit connection, query.build, Duration.from_seconds(seconds))
       }
 
-      _ = send_verdict(edit connection, database.state(), query)
+      // A slow reader's progress only shows every 360 KB or so, and until then it seems stalled.
+      connection.write_timeout = options.idle_timeout
+      _ = send_verdict(edit connection, drafts.read(query, drafts.max_draft_size))
     }
     :since(since) => connection.send(look_up(inbox, since))
     :command(command) => {
@@ -158,42 +161,35 @@ fn has_to_wait(id: Name, deadline: MonotonicTime) -> Bool {
     and not store.read_state(database.state(), state => state.build(id).has_ended)
 }
 
-// A verdict can be large, so it's sent in pages. They all come from one snapshot, and so add up.
 // The result is all that was sent, which only proofs can read.
-fn send_verdict(
-  edit connection: listener.Connection,
-  snapshot: Frozen<State>,
-  query: Query,
-) -> Sent {
-  claim if succeeds { result == verdicts.reply_for(snapshot, query) }
+fn send_verdict(edit connection: listener.Connection, reading: Reading) -> Sent {
+  // It all shows the draft's moment, so long as the store's states come in order.
+  spec source = reading.draft.source
+  claim if succeeds
+      and every saved_state.Database<State>.state(_) returned later { later.may_follow(source) } {
+    result == verdicts.reply_for(source, reading.draft.id, reading.draft.names_tests)
+  }
+
   claim never uses listener.Connection.send except [send_more]
 
-  var sent: Sent = proof_only([])
-  summary = store.read_state(copy snapshot, state => verdicts.summarize(state, query.build))
-  proof verdicts.summary_gives_text(summary, snapshot, query.build)
-  send_more(edit connection, edit sent, summary.first_line())
-  if not query.names_tests { return sent }
-
-  var after: TestName? = none
-  loop {
-    invariant sent
-        + verdicts.lines_after(snapshot, query.build, after)
-        + verdicts.ending(snapshot, query.build)
-      == verdicts.reply_for(snapshot, query)
-
-    page = read_page(snapshot, query.build, after)
-    send_more(edit connection, edit sent, page.lines)
-    after = page.last else {
-      send_more(edit connection, edit sent, summary.last_lines())
-      return sent
+  id = reading.draft.id
+  var sent: Sent = proof_only([]), rest = copy reading.draft.rest
+  send_more(edit connection, edit sent, reading.draft.text)
+  while rest is some(left) {
+    invariant rest is none or reading.draft.rest is not none
+    invariant if every saved_state.Database<State>.state(_) returned later {
+      later.may_follow(source)
+    } {
+      sent + verdicts.rest_of(source, id, rest)
+        == verdicts.reply_for(source, id, reading.draft.names_tests)
     }
+
+    (lines, later) = reading.read_on(left)
+    send_more(edit connection, edit sent, lines)
+    rest = later
   }
-}
 
-fn read_page(snapshot: Frozen<State>, id: Name, after: TestName?) -> verdicts.Page {
-  claim if succeeds { result.goes_on_from(snapshot, id, after) }
-
-  store.read_state(copy snapshot, state => verdicts.page(state, id, after))
+  sent
 }
 
 type Sent = ProofOnly<List<u8>>

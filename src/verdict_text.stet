@@ -96,10 +96,14 @@ proof fn findings_add_up(state: State, id: Name) {
 // ## The reply
 
 // All that a reader gets for a query.
-pub spec fn reply_for(state: State, query: Query) -> [u8] {
-  id = query.build
-  if not query.names_tests { return heading(state, id) }
+pub spec fn reply_for(state: State, id: Name, names_tests: Bool) -> [u8] {
+  if not names_tests { return heading(state, id) }
   heading(state, id) + lines_after(state, id, none) + ending(state, id)
+}
+
+pub spec fn rest_of(state: State, id: Name, rest: Rest?) -> [u8] {
+  left = rest else return []
+  lines_after(state, id, left.after) + left.last_lines.bytes
 }
 
 pub spec fn heading(state: State, id: Name) -> [u8] {
@@ -197,15 +201,33 @@ proof fn no_test_has_no_line(state: State, id: Name, after: TestName?) {
 // ## Ended builds
 
 // **Final.** Once a build has ended, no change alters a byte of what its readers get.
-pub proof fn ended_verdict_never_changes(before: State, after: State, query: Query) {
-  require after.may_follow(before), before.is_ended(query.build)
+pub proof fn ended_verdict_never_changes(before: State, after: State, id: Name, names_tests: Bool) {
+  require after.may_follow(before), before.is_ended(id)
 
-  claim after.is_ended(query.build) and reply_for(after, query) == reply_for(before, query)
+  claim after.is_ended(id)
+    and reply_for(after, id, names_tests) == reply_for(before, id, names_tests)
 
-  spec id = query.build
   prove after.keeps_ended_builds_of(before)
+
   same_tests_give_same_findings(before, after, id)
   same_departures_give_same_lost(before, after, id)
+}
+
+// So its pages needn't all be read from one snapshot.
+pub proof fn ended_rest_never_changes(before: State, after: State, id: Name, rest: Rest?) {
+  require after.may_follow(before), before.is_ended(id)
+
+  claim rest_of(after, id, rest) == rest_of(before, id, rest)
+
+  prove after.keeps_ended_builds_of(before)
+
+  if rest is some(left) {
+    same_members_sorted(
+      tests_after(before, id, left.after),
+      tests_after(after, id, left.after),
+      (x, y) => x.0 < y.0,
+    )
+  }
 }
 
 proof fn same_tests_give_same_findings(a: State, b: State, id: Name) {

@@ -152,7 +152,7 @@ pub fn Summary.last_lines(self) -> Text {
 pub data Page { lines: Text, last: TestName? }
 
 // Looks at the next `size` tests, and returns a line for each one that didn't simply pass.
-pub fn page(state: State, id: Name, after: TestName?, size: Int = tests_per_page) -> Page {
+fn page(state: State, id: Name, after: TestName?, size: Int) -> Page {
   require size > 0
   claim result.goes_on_from(state, id, after)
 
@@ -188,6 +188,72 @@ fn line(name: TestName, entry: Entry) -> Text {
   finding = entry.finding()
   if finding is :passed { return "" }
   "{finding.name} {entry.count(:pass)} {entry.count(:failure)} {name}\n"
+}
+
+// The reply to a query, as far as it has been read.
+pub type Draft {
+  pub readonly id: Name,
+  pub readonly names_tests: Bool,
+  pub readonly build: Build,
+  pub readonly text: Text,
+  pub readonly rest: Rest?,
+  pub readonly source: ProofOnly<State>,  // What it was read from.
+}
+  claim @source.builds.row(@id) == @build
+  claim @text.bytes + rest_of(@source, @id, @rest) == reply_for(@source, @id, @names_tests)
+
+// The tests that come after that name are still to be read.
+pub data Rest { after: TestName?, last_lines: Text }
+
+// Stops at the first page that takes it over `max_size` bytes.
+pub fn Draft.new(
+  state: State,
+  query: Query,
+  max_size: Size,
+  page_size: Int = tests_per_page,
+) -> Draft fails Rejection {
+  require page_size > 0
+  claim succeeds == (state.builds.row(query.build) is not none)
+  claim if succeeds { result.answers(query) and identical(result.source, state) }
+
+  Query { build: id, names_tests, .. } = query
+  summary = summarize(state, id)
+  proof summary_gives_text(summary, state, id)
+  var text = summary.first_line()
+  var rest: Rest? = if names_tests {
+    Rest { after: none, last_lines: summary.last_lines() }
+  } else {
+    none
+  }
+
+  while rest is some(left) and text.size <= max_size {
+    invariant text.bytes + rest_of(state, id, rest) == reply_for(state, id, names_tests)
+
+    (lines, later) = read_on(state, id, left, page_size)
+    text.add(lines)
+    rest = later
+  }
+
+  Draft { id, names_tests, build: state.build(id), text, rest, source: proof_only(state) }
+}
+
+pub fn Draft.answers(self, query: Query) -> Bool {
+  @id == query.build and @names_tests == query.names_tests
+}
+
+// Returns the next part of a verdict, and what's left after that.
+pub fn read_on(
+  state: State,
+  id: Name,
+  rest: Rest,
+  page_size: Int = tests_per_page,
+) -> (Text, Rest?) {
+  require page_size > 0
+  claim result.0.bytes + rest_of(state, id, result.1) == rest_of(state, id, rest)
+
+  next = page(state, id, rest.after, page_size)
+  if next.last is none { return (rest.last_lines, none) }
+  (next.lines, Rest { ..rest, after: next.last })
 }
 
 pub fn where_broken(state: State, since: Since) -> Text fails Rejection {
