@@ -654,6 +654,25 @@ test "a reader gets the whole verdict on one moment, however it stalls and whate
   })
 }
 
+test "readers who ask at the same time each see what was confirmed before they asked" {
+  verb = each("STATUS", "VERDICT")
+  with_server(() => {
+    set_up("b", ["t"])
+    send_all("ci", ["PING b w0", "PING b w1", "PING b w2"])
+    expect verdict()[0] == "running"
+    replies = simulate(only: [], () => tasks.map_index(3, i => match i {
+      0 => send("c-0", ["ASSIGN b w0 t", "RESULT b w0 1 skip t", "{verb} b"])
+      1 => send("c-1", ["{verb} b", "OPEN other s r 60", "{verb} other"])
+      else => send("c-2", ["{verb} b", "{verb} b"])
+    }))
+
+    expect replies[0][2].contains(" skipped=1 ")
+    expect replies[1].any(line => line.starts_with("OK listing listed=0 "))
+    expect verdict() == ["running", "skipped 0 0 t", "END"]
+    expect send("ci", ["CLOSE b", "{verb} b"])[1].ends_with(" lost=3")
+  })
+}
+
 // ## Streams, races and crashes
 
 test "streamed lines are answered in order, and a rejected one doesn't affect its neighbors" {

@@ -4,33 +4,55 @@
 usage: outcome.py [TESTS [READERS]]
 """
 import sys
+import threading
 import time
-from contextlib import ExitStack
+from concurrent.futures import ThreadPoolExecutor
+from contextlib import ExitStack, contextmanager
 
 from harness import connect, read_replies, send_all, server
 
 defaults = [300_000, 200]
 TESTS, READERS = [int(word) for word in sys.argv[1:]] + defaults[len(sys.argv) - 1:]
+NAMES = [f"t{n:07}" for n in range(TESTS)]
+LAST_NAMES = NAMES[::1_000]  # These are the last to be reported.
 
 
-def for_each_test(line):
-    for first in range(0, TESTS, 2_000):
-        send_all([line(n, f"t{n:07}") for n in range(first, min(first + 2_000, TESTS))])
+def send_for(names, prefix):
+    lines = [f"{prefix} {name}" for name in sorted(names)]
+    for first in range(0, len(lines), 2_000):
+        send_all(lines[first:first + 2_000])
 
 
-def status(word):
-    return (f"OK {word} listed={TESTS} passed={TESTS} new=0 longstanding=0 flaky=0 missing=0 "
-            "skipped=0 lost=0")
+def status(word, missing):
+    return (f"OK {word} listed={TESTS} passed={TESTS - missing} new=0 longstanding=0 flaky=0 "
+            f"missing={missing} skipped=0 lost=0")
 
 
-def expect_answers(label, answers, event):
+@contextmanager
+def pinging():
+    is_over = threading.Event()
+
+    def ping():
+        while not is_over.wait(0.01):
+            send_all(["PING big w"])
+
+    with ThreadPoolExecutor() as pool:
+        worker = pool.submit(ping)
+        try:
+            yield
+        finally:
+            is_over.set()
+        worker.result()
+
+
+def expect_answers(label, answers, event=()):
     """`answers` has the lines that each request should get, within 10 seconds of the event."""
     with ExitStack() as stack:
         readers = [(stack.enter_context(connect([request])), answer)
                    for request, answer in answers.items() for _ in range(READERS)]
         time.sleep(1)
         began = time.monotonic()
-        event()
+        send_all(event)
         for reader, answer in readers:
             lines = read_replies(reader, len(answer))
             assert lines == answer, (label, lines[:3])
@@ -40,12 +62,25 @@ def expect_answers(label, answers, event):
 
 with server("data", 4_096):
     send_all(["OPEN big s r 600"])
-    for_each_test(lambda _, name: f"LIST big {name}")
+    send_for(NAMES, "LIST big")
     send_all([f"SEAL big {TESTS}"])
-    for_each_test(lambda _, name: f"ASSIGN big w {name}")
-    for_each_test(lambda _, name: f"RESULT big w 1 pass {name}")
+    send_for(NAMES, "ASSIGN big w")
+    send_for(set(NAMES) - set(LAST_NAMES), "RESULT big w 1 pass")
+
+    # Their waits run out while the build keeps changing, and its few lines are far apart.
+    running = status("running", missing=len(LAST_NAMES))
+    lines = [f"missing 0 0 {name}" for name in LAST_NAMES]
+    with pinging():
+        expect_answers(
+            "their time is up",
+            {"STATUS big 1": [running], "VERDICT big 1": [running, *lines, "END"]},
+        )
+
+    send_for(LAST_NAMES, "RESULT big w 1 pass")
+    passed = status("passed", missing=0)
     expect_answers(
         "the build passes",
-        {"STATUS big 600": [status("passed")], "VERDICT big 600": [status("passed"), "END"]},
-        lambda: send_all(["DONE big w"]),
+        {"STATUS big 600": [passed], "VERDICT big 600": [passed, "END"]},
+        event=["DONE big w"],
     )
+    expect_answers("they come later", {"STATUS big": [passed], "VERDICT big": [passed, "END"]})
