@@ -86,7 +86,9 @@ A test is judged when its latest result arrives. What another build reports afte
 ## Large verdicts
 **A reader that keeps reading gets an ended build's whole verdict,** however large it is. It may stall for up to an hour, and then its connection is reset. The server only sees progress every 360 KB or so, so the slowest that it can read is that much in an hour.
 
-A verdict on a build that hasn't ended shows one moment. If it has up to 32 MB, which is 250,000 lines with names of 110 bytes, it can be read just as slowly. **A longer one has to be read within a minute, and while other builds stream in, within about a second.** So does any of over 1,000 tests while the server is short of memory. If it's not, it can stop partway with `ERR down`, so check for `END`.
+A verdict on a build that hasn't ended shows one moment. If it has up to 32 MB, which is 250,000 lines with names of 110 bytes, it can be read just as slowly. **A longer one has to be read within a minute, and while other builds stream in, within about a second.** While the server is short of memory, that goes for any over 64 KB. If it's not, it can stop partway with `ERR down`, so check for `END`.
+
+Readers who ask about the same build share the work. 200 who were waiting for a build of a million tests all had its verdict within a second of its end.
 
 ## Reruns
 Say that build b7 of revision 9d31e0 ended `incomplete`: `cart` passed, and its worker died before `login`. The CI opens and seals a new build of the same suite and revision, sends a `REUSE` for each test, and hands the refused ones to workers:
@@ -228,13 +230,14 @@ A *watchdog* looks at the open builds once a second, and gives up on workers and
 - An ended build's status is `passed` exactly when it was sealed, every listed test has a result, and each one that failed in it was also passed in it by a worker. A skip and a reused pass count as results. Only in a build that an older server ended does a reused pass excuse a failure. The other statuses are as given above.
 - A verdict that reaches `END` shows the build at one moment: the status, the count of each finding, a line for each test that didn't simply pass, with its passes and failures, and a line for each lost worker. The lines come once each, in order of name, and the counts add up to `listed`. An ended build's pages may be read at different times, so this assumes that the store never goes back to an older state.
 - Once a build has ended, no change alters a byte of its verdict.
+- Readers share verdicts. An older one that passes the check for being up to date says just what a new one would. That the check is made before each use is only tested.
 
 **That a verdict arrives whole is only tested.** Waiting for a build to end is only tested. So are the limit on waiting readers, and that they keep no worker out and no build from ending.
 
-The replies and verdicts are also tested against a plain model, in src/model.tests. src/main.tests runs the whole server, with faults and with clients that race. test/load.py runs large builds and a rerun through the built one, test/crowd.py crowds it with clients while a worker tries to get through, and test/waits.py sends it more waiting readers than it has room for. test/lines.py times long chains of links and a build with a long line, test/backlog.py keeps its store busy while workers ping, and test/streams.py fills its sockets. test/tokens.py starts it with an empty `TOKENS`, and with none. slow/readers.py, which is run by hand, reads large verdicts slowly.
+The replies and verdicts are also tested against a plain model, in src/model.tests. src/main.tests runs the whole server, with faults and with clients that race. test/load.py runs large builds and a rerun through the built one, test/crowd.py crowds it with clients while a worker tries to get through, test/waits.py sends it more waiting readers than it has room for, and test/outcome.py has many wait for a large build. test/lines.py times long chains of links and a build with a long line, test/backlog.py keeps its store busy while workers ping, and test/streams.py fills its sockets. test/tokens.py starts it with an empty `TOKENS`, and with none. slow/readers.py, which is run by hand, reads large verdicts slowly.
 
 ## The code
-main.stet starts the server, talk.stet handles a connection, inbox.stet reads its lines, and protocol.stet parses them. commands.stet applies them to the tables in state.stet, whose rows are in builds.stet, entries.stet, history.stet and ancestry.stet. verdicts.stet works out what readers are told, and drafts.stet reads that ahead of them. watchdog.stet notices silence, and backlog.stet has it wait for the lines that have arrived.
+main.stet starts the server, talk.stet handles a connection, inbox.stet reads its lines, and protocol.stet parses them. commands.stet applies them to the tables in state.stet, whose rows are in builds.stet, entries.stet, history.stet and ancestry.stet. verdicts.stet works out what readers are told, and drafts.stet reads that ahead and shares it among them. watchdog.stet notices silence, and backlog.stet has it wait for the lines that have arrived.
 
 These files are only for the proofs:
 

@@ -1,31 +1,77 @@
 // Reads a verdict ahead of its reader, who may be slow. The store lets go of a snapshot after a
 // minute, or within seconds while it's busy, so none can be kept until the reader has caught up.
+//
+// That takes a read of every test, so readers share their drafts.
+import lru
 import server/config
 import server/saved_state
+import server/slots
 import server/store
 import ./protocol { Query }
+import ./replies { Rejection }
 import ./state { database, State }
 import ./verdicts { Draft, Rest, rest_of }
 import ./words { Name }
 
 pub const max_draft_size = 32 << 20
+const size_when_memory_is_short = 64 << 10
+const max_shared_drafts = 1_000
 
-// If the draft isn't whole, the rest of a running build's verdict can only come from its snapshot.
+pub shared port Drafts = Shelf { max_size, get, put }
+
+// The latest drafts, by what was asked. It has room for two of the largest.
+pub type Shelf { max_size: Size, drafts: lru.Lru<Text, Frozen<Draft>> }
+
+pub fn Shelf.new(max_size: Size) -> Shelf {
+  Shelf { max_size, drafts: lru.Lru.new(max_shared_drafts, 3 * max_draft_size) }
+}
+
+pub fn Shelf.max_size(self) -> Size { @max_size }
+
+pub fn Shelf.get(edit self, key: Str) -> Frozen<Draft>? { @drafts.get(key) }
+
+pub fn Shelf.put(edit self, key: Str, draft: Frozen<Draft>) {
+  _ = @drafts.put(key, draft, draft.text.size)
+}
+
+// A draft, and what's needed to finish it.
 pub type Reading { pub readonly draft: Frozen<Draft>, snapshot: Frozen<State>? }
   claim if @snapshot is some(kept) {
     identical(kept.value, @draft.source)
   } else {
-    @draft.rest is none or @draft.build.has_ended
+    not @draft.needs_snapshot()
   }
 
-pub fn read(query: Query, max_size: Size) -> Reading {
+// Fails with `:down` if the server stops first.
+pub fn read(query: Query) -> Reading {
   claim if succeeds { result.draft.answers(query) }
 
-  size = if config.has_memory_for_growth(3 * max_size) { max_size } else { 0 }
+  asked_about = store.read_state(database.state(), state => state.build(query.build))
+
+  // Those who ask the same thing take turns, so that one draft serves all who were waiting for it.
+  key = "{query.names_tests} {query.build}"
+  slots.run_when_free(key, () => 1, forever, () => {
+    if Drafts.get(key) is some(draft)
+        and draft.answers(query)
+        and draft.is_as_new_as(asked_about)
+        and not draft.needs_snapshot() {
+      return Reading { draft, snapshot: none }
+    }
+
+    reading = read_afresh(query)
+    if not reading.draft.needs_snapshot() { Drafts.put(key, reading.draft) }
+    reading
+  }) else fail Rejection.down
+}
+
+fn read_afresh(query: Query) -> Reading {
+  claim if succeeds { result.draft.answers(query) }
+
+  var size = Drafts.max_size()
+  if not config.has_memory_for_growth(3 * size) { size = min(size, size_when_memory_is_short) }
   snapshot = database.state()
-  draft = store.read_state(copy snapshot, state => Draft.new(state, query, size))
-  needs_snapshot = draft.rest is not none and not draft.build.has_ended
-  Reading { draft: Frozen.of(draft), snapshot: if needs_snapshot { snapshot } else { none } }
+  draft = Frozen.of(store.read_state(copy snapshot, state => Draft.new(state, query, size)))
+  Reading { draft, snapshot: if draft.needs_snapshot() { snapshot } else { none } }
 }
 
 // Returns the next part of the verdict, and what's left after that.

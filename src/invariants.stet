@@ -6,6 +6,7 @@ pub spec fn State.may_follow(self, before: State) -> Bool {
     and @keeps_ended_builds_of(before)
     and @ends_strictly_since(before)
     and @reuses_no_number_of(before)
+    and @keeps_quiet_builds_of(before)
     and @keeps_links_of(before)
     and (if before.is_truthful() { @is_truthful() })
     and (if before.has_whole_history() { @has_whole_history() })
@@ -33,6 +34,24 @@ pub spec fn State.keeps_ended_builds_of(self, before: State) -> Bool {
         }
         and every worker: Name {
           @departed.row((id, worker)) == before.departed.row((id, worker))
+        }
+    }
+  }
+}
+
+// Whatever changes a build's verdict ends it or adds to its `activity`.
+pub spec fn State.keeps_quiet_builds_of(self, before: State) -> Bool {
+  every id: Name {
+    if before.builds.row(id) is some(was) {
+      @builds.row(id) is some(now)
+        and if now.activity == was.activity and not now.has_ended {
+          now == was
+            and every name: TestName {
+              identical(@entries.row((id, name)), before.entries.row((id, name)))
+            }
+            and every worker: Name {
+              @departed.row((id, worker)) == before.departed.row((id, worker))
+            }
         }
     }
   }
@@ -95,7 +114,10 @@ spec fn State.has_truthful_entries(self) -> Bool {
 
 // What each of State's methods claims. Unlike `may_follow`, it only compares the rows.
 pub spec fn State.is_step_from(self, before: State) -> Bool {
-  @keeps_records_of(before) and @keeps_time_of(before) and @reuses_no_number_of(before)
+  @keeps_records_of(before)
+    and @keeps_time_of(before)
+    and @reuses_no_number_of(before)
+    and @keeps_quiet_builds_of(before)
 }
 
 // The part of a step that isn't about when builds end or workers are lost.

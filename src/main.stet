@@ -12,6 +12,7 @@ import server/listener
 import server/saved_state
 import server/saved_state_disk
 import ./backlog { Backlog, Batches }
+import ./drafts { Drafts, Shelf }
 import ./state { database }
 import ./talk { WaitingPlaces }
 import ./watchdog { Trouble, TroubleFlag }
@@ -54,13 +55,14 @@ fn read_tokens() -> config.Tokens? {
 
 fn main() { run(talk.options) }
 
-fn run(listening: listener.Options) {
+fn run(listening: listener.Options, max_draft_size: Size = drafts.max_draft_size) {
   system.private_file_modes()
   options = cli.read<Options>("collector")
   tokens = read_tokens()
   data: Path = options.data?.path() else "data"
   with saved_state.Store = saved_state_disk.open_in(database, data),
       Backlog = Batches.new(),
+      Drafts = Shelf.new(max_draft_size),
       Trouble = TroubleFlag.new(),
       WaitingPlaces = talk.waiting_places(listening) {
     database.upkeep().run(() => serve(options.listen, listening, tokens))

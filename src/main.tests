@@ -514,9 +514,13 @@ test "a waiting reader is told that the build is running, when its time is up or
 
 fn with_room_for(connections: Int, scenario: fn()) {
   listening = listener.Options { ..talk.options, max_connections: connections }
+  with_limits(listening, drafts.max_draft_size, scenario)
+}
+
+fn with_limits(listening: listener.Options, max_draft_size: Size, scenario: fn()) {
   scenarios.run(
     () => {
-      run(listening) catch _ { return 1 }
+      run(listening, max_draft_size) catch _ { return 1 }
       0
     },
     settings: ["--listen", "127.0.0.1:8090"],
@@ -623,6 +627,14 @@ test "whatever readers do, they wait in just half of the connections, and builds
 // These take three pages, and far more than a connection holds.
 fn many_names() -> List<Text> { List.filled_by(2_100, n => "{n.zero_pad(110)}") }
 
+fn last_name() -> Text { 2_099.zero_pad(110) }
+
+fn all_missing(status: Str) -> List<Text> {
+  ["OK {status} listed=2100 passed=0 new=0 longstanding=0 flaky=0 missing=2100 skipped=0 lost=0"]
+    + many_names().map(name => "missing 0 0 {name}")
+    + ["END"]
+}
+
 fn start_large_build() {
   names = many_names()
   send_all("ci", ["OPEN b s r 3600"])
@@ -632,25 +644,34 @@ fn start_large_build() {
 
 test "a reader gets the whole verdict on one moment, however it stalls and whatever is saved" {
   set_time_limit(120s)
-  (has_ended, stall) = (each(true, false), each(5s, 90s, 50m))
-  with_server(() => {
+  stall = each(5s, 90s, 50m)
+  (has_ended, max_draft_size) =
+    each((true, drafts.max_draft_size), (true, 1_000), (false, drafts.max_draft_size))
+  with_limits(talk.options, max_draft_size, () => {
     start_large_build()
     expect send("reader", ["VERDICT b 2"]) == []
     if has_ended { send_all("ci", ["CLOSE b"]) } else { wait(2s) }
 
-    last = 2_099.zero_pad(110)
-    _ = send("w", ["OPEN other s r 60", "ASSIGN b w {last}", "RESULT b w 1 pass {last}"])
+    _ = send("w", [
+      "OPEN other s r 60",
+      "ASSIGN b w {last_name()}",
+      "RESULT b w 1 pass {last_name()}",
+    ])
     wait(stall, jumps: 5)
 
-    status = if has_ended { "incomplete" } else { "running" }
     lines = send("reader", [])
     expect lines.last() == "END"
-    expect lines
-      == [
-        "OK {status} listed=2100 passed=0 new=0 longstanding=0 flaky=0 missing=2100 skipped=0 lost=0",
-      ]
-        + many_names().map(name => "missing 0 0 {name}")
-        + ["END"]
+    expect lines == all_missing(if has_ended { "incomplete" } else { "running" })
+  })
+}
+
+test "a running build's verdict that outgrows its draft still shows one moment" {
+  with_limits(talk.options, 1_000, () => {
+    start_large_build()
+    for reader in ["first", "second"] { expect send(reader, ["VERDICT b 3"]) == [] }
+    wait(3s)
+    send_all("w", ["ASSIGN b w {last_name()}", "RESULT b w 1 pass {last_name()}"])
+    for reader in ["first", "second"] { expect send(reader, []) == all_missing("running") }
   })
 }
 

@@ -22,3 +22,4 @@ pub type Rejection =
   | nopass      // The earlier build hasn't ended, or its verdict doesn't count the test as passed.
   | mismatch    // The earlier build is of another suite or revision.
   | busy        // The reader would have to wait, and too many are waiting already.
+  | down        // The server is stopping, and the reader's answer isn't ready.

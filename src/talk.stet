@@ -82,6 +82,7 @@ fn answer_requests(edit connection: listener.Connection) {
         Rejection(:unknown) => return connection.send("ERR unknown\n")
         // Its connection is closed, so that refused readers don't fill the server either.
         Rejection(:busy) => return connection.send("ERR busy\n")
+        Rejection(:down) => return connection.send("ERR down\n")
         Rejection(reason) => connection.send("ERR {reason.name}\n")
         listener.EndReason(reason) => fail reason
         error.Error(failure) => {
@@ -102,7 +103,7 @@ fn respond(edit connection: listener.Connection, edit inbox: Inbox, line: [u8]) 
 
       // A slow reader's progress only shows every 360 KB or so, and until then it seems stalled.
       connection.write_timeout = options.idle_timeout
-      _ = send_verdict(edit connection, drafts.read(query, drafts.max_draft_size))
+      _ = send_verdict(edit connection, drafts.read(query))
     }
     :since(since) => connection.send(look_up(inbox, since))
     :command(command) => {

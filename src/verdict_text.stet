@@ -230,6 +230,20 @@ pub proof fn ended_rest_never_changes(before: State, after: State, id: Name, res
   }
 }
 
+// **Fresh.** If an older draft is taken to be as new as a later state, it gives that state's reply.
+pub proof fn shared_draft_is_up_to_date(draft: Draft, later: State, build: Build) {
+  require later.may_follow(draft.source), later.builds.row(draft.id) == build
+  require draft.is_as_new_as(build)
+
+  claim reply_for(later, draft.id, draft.names_tests)
+    == reply_for(draft.source, draft.id, draft.names_tests)
+
+  prove later.keeps_ended_builds_of(draft.source) and later.keeps_quiet_builds_of(draft.source)
+
+  same_tests_give_same_findings(draft.source, later, draft.id)
+  same_departures_give_same_lost(draft.source, later, draft.id)
+}
+
 proof fn same_tests_give_same_findings(a: State, b: State, id: Name) {
   require every name: TestName {
     identical(a.entries.row((id, name)), b.entries.row((id, name)))

@@ -241,6 +241,14 @@ pub fn Draft.answers(self, query: Query) -> Bool {
   @id == query.build and @names_tests == query.names_tests
 }
 
+// The rest of a running build's verdict can only come from the same snapshot.
+pub fn Draft.needs_snapshot(self) -> Bool { @rest is not none and not @build.has_ended }
+
+// Returns whether the draft has all that had happened to the build by the time of that row.
+pub fn Draft.is_as_new_as(self, build: Build) -> Bool {
+  @build.has_ended or (not build.has_ended and @build.activity >= build.activity)
+}
+
 // Returns the next part of a verdict, and what's left after that.
 pub fn read_on(
   state: State,

@@ -40,25 +40,31 @@ def try_full_server():
 
 
 def try_busy_server():
-    """Readers ask for three timeouts' work at once, and the worker connects for each ping."""
+    """Readers ask for three timeouts' work at once, and the worker connects for each ping.
+
+    Each has a build of its own, and changes it before it asks again, so no work can be shared.
+    """
     with server("busy", max_files=4096), ExitStack() as stack:
-        tests = 200_000
-        send_all(["OPEN big app r1 3600"])
-        for first in range(0, tests, 1_000):
-            send_all([f"LIST big t{n}" for n in range(first, first + 1_000)])
+        builds, tests = [f"big{n}" for n in range(40)], 10_000
+        for build in builds:
+            send_all([f"OPEN {build} app r1 3600"])
+            for first in range(0, tests, 1_000):
+                send_all([f"LIST {build} t{n}" for n in range(first, first + 1_000)])
         began = time.monotonic()
-        exchange(["STATUS big"])
-        reader_count = min(int(3 * TIMEOUT / (time.monotonic() - began)) + 1, 1_000)
+        exchange([f"STATUS {build}" for build in builds])
+        turns = int(3 * TIMEOUT / (time.monotonic() - began)) + 1
 
         start_worker()
-        readers = [stack.enter_context(connect(["STATUS big"])) for _ in range(reader_count)]
+        readers = [stack.enter_context(connect([f"LIST {build} t0", f"STATUS {build}"] * turns))
+                   for build in builds]
         for _ in range(2 * TIMEOUT):
             send_all(["PING b w"])
             time.sleep(1)
 
         finish_worker()
         for reader in readers:
-            assert read_replies(reader, 1)[0].startswith(f"OK listing listed={tests} ")
+            for status in read_replies(reader, 2 * turns)[1::2]:
+                assert status.startswith(f"OK listing listed={tests} "), status
 
 
 try_full_server()
