@@ -500,15 +500,34 @@ test "a waiting reader gets the verdict as soon as the build ends" {
   })
 }
 
-test "a waiting reader is told that the build is running, when its time is up or the server stops" {
-  stops = each(false, true)
+test "a waiting reader is told that the build is running, when its time is up" {
   with_server(() => {
     start_build(["t"])
     expect send("reader", ["STATUS b 10"]) == []
     wait(7s)
     expect send("reader", []) == []
-    if stops { send_sigterm() } else { wait(1s) }
-    expect send("reader", [])[0].starts_with("OK running ")
+    wait(1s)
+    expect send("reader", []) == [running_status]
+  })
+}
+
+const running_status =
+  "OK running listed=1 passed=0 new=0 longstanding=0 flaky=0 missing=1 skipped=0 lost=0"
+
+test "a reader whose wait is cut short by a stop gets only ERR down, and can ask again" {
+  with_server(() => {
+    set_up("b", ["a"])
+    for verb in ["VERDICT", "STATUS"] { expect send(verb, ["{verb} b 600"]) == [] }
+    since = checkpoint()
+    send_sigterm()
+    expect since.exit_codes() == [0] and checkpoint().at - since.at < 1_500
+    for verb in ["VERDICT", "STATUS"] {
+      reply = write_bytes(verb, "", 1s)
+      expect reply.bytes().utf8_lossy() == "ERR down\n" and reply.is_closed()
+    }
+
+    start([])
+    expect write_bytes("again", "STATUS b 1\n", 2s).bytes() == "{running_status}\n"
   })
 }
 
