@@ -531,6 +531,38 @@ test "a reader whose wait is cut short by a stop gets only ERR down, and can ask
   })
 }
 
+test "whenever the server stops, a reader gets an answer only if its build or its time has ended" {
+  set_time_limit(120s)
+  (verb, seconds, is_closed) = (each("STATUS", "VERDICT"), each(2, 600), each(false, true))
+  delay = each(0ms, 500ms, 1_900ms, 3s)
+  with_server(() => {
+    set_up("b", ["a"])
+
+    // Its second request only comes up once the first is answered.
+    expect write_bytes("reader", "{verb} b {seconds}\nSTATUS b 600\n", 1ms).bytes() == ""
+    wait(delay)
+    if is_closed { send_all("ci", ["CLOSE b"]) }
+    send_sigterm()
+
+    reply = write_bytes("reader", "", 1s)
+    text = reply.bytes().utf8_lossy()
+    statuses =
+      text.lines().filter(line => line.starts_with("OK ")).map(line => line.cut_text(" listed").0)
+    has_timed_out = seconds == 2 and delay >= 1_900ms
+    expect statuses
+      == if is_closed {
+        [if has_timed_out { "OK running" } else { "OK incomplete" }, "OK incomplete"]
+      } else if has_timed_out {
+        ["OK running"]
+      } else {
+        []
+      }
+
+    expect text.ends_with("ERR down\n") == not is_closed
+    expect reply.is_closed()
+  })
+}
+
 fn with_room_for(connections: Int, scenario: fn()) {
   listening = listener.Options { ..talk.options, max_connections: connections }
   with_limits(listening, drafts.max_draft_size, scenario)
