@@ -56,7 +56,7 @@ A request is a line of UTF-8, with one space between its fields. A test's name c
 
 A command's reply is `OK` once it's on disk, `OK duplicate` if the server already had it, or `ERR word`. src/replies.stet explains the words of a rejected command, which changes nothing. **If a connection drops, connect again and resend whatever you're unsure of.** A result is identified by its build, test, worker and attempt, so a worker that starts over needs a new name or new attempt numbers.
 
-These replies close the connection: `ERR unknown` (not a command), `ERR long` (over 2,048 bytes), `ERR denied` (no good token), `ERR busy` (overloaded, or too many readers are waiting) and `ERR down` (the store failed). After the last two, wait a moment and resend.
+These replies close the connection: `ERR unknown` (not a command), `ERR long` (over 2,048 bytes), `ERR denied` (no good token), `ERR busy` (overloaded, or too many readers are waiting) and `ERR down` (the store failed, or the server is stopping). After the last two, wait a moment and resend. A `VERDICT` or `STATUS` whose wait is cut short by a stop gets only `ERR down`, so `running` after a wait means that its seconds were up.
 
 Anyone who can connect can do anything, unless you set `TOKENS` to pairs such as `ci:SECRET,farm:SECRET2`. If `TOKENS` is set and empty, the server says so and exits with 2. With tokens, a connection has to begin with `AUTH SECRET`. All tokens have the same rights, and there's no TLS, so keep the server on a private network.
 
@@ -232,7 +232,7 @@ A *watchdog* looks at the open builds once a second, and gives up on workers and
 - Once a build has ended, no change alters a byte of its verdict.
 - Readers share verdicts. An older one that passes the check for being up to date says just what a new one would. That the check is made before each use is only tested.
 
-**That a verdict arrives whole is only tested.** Waiting for a build to end is only tested. So are the limit on waiting readers, and that they keep no worker out and no build from ending.
+**That a verdict arrives whole is only tested.** So is waiting for a build to end, and what a stop does to that. So are the limit on waiting readers, and that they keep no worker out and no build from ending.
 
 The replies and verdicts are also tested against a plain model, in src/model.tests. src/main.tests runs the whole server, with faults and with clients that race. test/load.py runs large builds and a rerun through the built one, test/crowd.py crowds it with clients while a worker tries to get through, test/waits.py sends it more waiting readers than it has room for, and test/outcome.py has many wait for a large build. test/lines.py times long chains of links and a build with a long line, test/backlog.py keeps its store busy while workers ping, and test/streams.py fills its sockets. test/tokens.py starts it with an empty `TOKENS`, and with none. slow/readers.py, which is run by hand, reads large verdicts slowly.
 

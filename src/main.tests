@@ -548,7 +548,9 @@ test "whenever the server stops, a reader gets an answer only if its build or it
     text = reply.bytes().utf8_lossy()
     statuses =
       text.lines().filter(line => line.starts_with("OK ")).map(line => line.cut_text(" listed").0)
-    has_timed_out = seconds == 2 and delay >= 1_900ms
+
+    // A wait notices a stop within a second, so one that's nearly over runs out first.
+    has_timed_out = seconds == 2 and (delay == 3s or (delay == 1_900ms and not is_closed))
     expect statuses
       == if is_closed {
         [if has_timed_out { "OK running" } else { "OK incomplete" }, "OK incomplete"]

@@ -82,6 +82,7 @@ fn answer_requests(edit connection: listener.Connection) {
         Rejection(:unknown) => return connection.send("ERR unknown\n")
         // Its connection is closed, so that refused readers don't fill the server either.
         Rejection(:busy) => return connection.send("ERR busy\n")
+        // The client has to resend this line, so the later ones mustn't run before it.
         Rejection(:down) => return connection.send("ERR down\n")
         Rejection(reason) => connection.send("ERR {reason.name}\n")
         listener.EndReason(reason) => fail reason
@@ -137,8 +138,8 @@ fn save(inbox: Inbox, batch: [Command]) -> Text {
   }
 }
 
-// Returns when the build has ended, the time is up or the server is stopping. Fails with `:busy` if
-// it would have to wait, and there's no place for that.
+// Returns only when the build has ended or the time is up. Until then, it fails with `:busy` if
+// there's no place to wait, and with `:down` if the server is stopping.
 fn wait_for_end(edit connection: listener.Connection, id: Name, patience: Duration) {
   connection.flush()
   deadline = Clock.monotonic() + patience
@@ -157,9 +158,10 @@ fn wait_for_end(edit connection: listener.Connection, id: Name, patience: Durati
 }
 
 fn has_to_wait(id: Name, deadline: MonotonicTime) -> Bool {
-  Clock.monotonic() < deadline
-    and not listener.is_draining()
-    and not store.read_state(database.state(), state => state.build(id).has_ended)
+  is_over = Clock.monotonic() >= deadline
+    or store.read_state(database.state(), state => state.build(id).has_ended)
+  if not is_over and listener.is_draining() { fail Rejection.down }
+  not is_over
 }
 
 // The result is all that was sent, which only proofs can read.
