@@ -728,6 +728,24 @@ test "a running build's verdict that outgrows its draft still shows one moment" 
   })
 }
 
+test "a stop that a stalled reader draws out gets nobody taken for silent" {
+  (has_worker, silence) = (each(true, false), each(0ms, 500ms, 1_500ms))
+  with_server(() => {
+    start_large_build()
+    expect send("reader", ["VERDICT b 2"]) == []
+    wait(2s)
+    send_all("ci", ["OPEN x s r 2", "LIST x t"])
+    if has_worker {
+      send_all("ci", ["SEAL x 1", "ASSIGN x w t", "RESULT x w 1 fail t"])
+    }
+
+    wait(silence)
+    send_sigterm()
+    start([])
+    send_all("again", [if has_worker { "RESULT x w 2 pass t" } else { "SEAL x 1" }])
+  })
+}
+
 test "readers who ask at the same time each see what was confirmed before they asked" {
   verb = each("STATUS", "VERDICT")
   with_server(() => {
