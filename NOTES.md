@@ -35,7 +35,7 @@ None.
 - A second outcome for the same attempt is refused, and the first stands.
 - A result is refused unless the test is listed and that worker announced it. A refused result has no effect on the verdict.
 - Only silence makes a worker lost, and a dropped connection doesn't. Any command of its own that gets `OK` or `OK duplicate` shows that it's alive.
-- Silence is counted only while the server runs. Everyone's starts again after a restart, and whenever the server fails to save a command or has no room for a connection.
+- Silence is counted only while the server runs, and not once it's stopping. Everyone's starts again after a restart, and whenever the server fails to save a command or has no room for a connection.
 - When a timeout runs out, the server first carries out the commands for that build that have arrived, and whatever is ahead of them. So a backlog delays giving up on anyone.
 - `CLOSE` counts the workers that are still at work as lost. A lost worker doesn't fail a build by itself.
 - A build that's never sealed ends as `incomplete` after a timeout with no `LIST`, new or resent. A resent `OPEN`, a rejected command and a reader's request don't start its timeout again.

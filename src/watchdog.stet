@@ -4,6 +4,7 @@
 // down or paused, or because the date was changed. Nor is anyone while the server turns clients
 // away, since a worker that can't get through may well be alive.
 import tasks
+import server/listener
 import server/rules
 import server/store
 import ./backlog
@@ -39,7 +40,7 @@ fn tick(edit silent_seconds: Map<Pulse, Int>) {
   pulses = store.read_state(database.state(), state => state.pulses())
 
   // There's no telling who else was trying to get through, so they all get a fresh start.
-  if Trouble.lower() { silent_seconds.clear() }
+  if has_turned_anyone_away() { silent_seconds.clear() }
   overdue = count_second(edit silent_seconds, pulses)
   if overdue.is_empty() { return }
 
@@ -49,11 +50,14 @@ fn tick(edit silent_seconds: Map<Pulse, Int>) {
     worker: pulse.worker,
   }))
 
-  if Trouble.lower() { return silent_seconds.clear() }
+  if has_turned_anyone_away() { return silent_seconds.clear() }
   for batch in overdue.chunks(pulses_per_change) {
     database.change(rules.no_caller(), (state, _) => give_up_all(edit state, batch))
   }
 }
+
+// A server that's stopping takes no more lines, though it may go on answering for some seconds.
+fn has_turned_anyone_away() -> Bool { Trouble.lower() or listener.is_draining() }
 
 // Returns the pulses that have now stayed the same for their timeout.
 fn count_second(edit silent_seconds: Map<Pulse, Int>, pulses: [Pulse]) -> List<Pulse> {
