@@ -86,7 +86,7 @@ A test is judged when its latest result arrives. What another build reports afte
 ## Large verdicts
 **A reader that keeps reading gets an ended build's whole verdict,** however large it is. It may stall for up to an hour, and then its connection is reset. The server only sees progress every 360 KB or so, so the slowest that it can read is that much in an hour.
 
-A verdict on a build that hasn't ended shows one moment. If it has up to 32 MB, which is 250,000 lines with names of 110 bytes, it can be read just as slowly. **A longer one has to be read within a minute, and while other builds stream in, within about a second.** While the server is short of memory, that goes for any over 64 KB. If it's not, it can stop partway with `ERR down`, so check for `END`.
+A verdict on a build that hasn't ended shows one moment. If it has up to 32 MB, which is 250,000 lines with names of 110 bytes, it can be read just as slowly. **A longer one can stop partway with `ERR down`** if it takes over a minute to read. While other builds stream in, 10 seconds can be too long, and so can a stall of one second. While the server is short of memory, that goes for any over 64 KB. So check for `END`, and ask again once the build has ended.
 
 Readers who ask about the same build share the work. 200 who were waiting for a build of a million tests all had its verdict within a second of its end.
 
