@@ -89,10 +89,7 @@ pub fn Reading.read_on(self, rest: Rest) -> (Text, Rest?) {
   // An ended build is the same in every later state.
   latest = database.state()
   page = read_page(latest, id, rest)
-  proof if latest.may_follow(source) {
-    verdicts.ended_rest_never_changes(source, latest, id, rest)
-    verdicts.ended_rest_never_changes(source, latest, id, page.1)
-  }
+  proof if latest.may_follow(source) { verdicts.ended_rest_never_changes(source, latest, id, rest) }
 
   page
 }

@@ -515,7 +515,6 @@ fn State.leave(edit self, id: Name, worker: Name, departure: Departure) {
   claim not @is_at_work(id, worker) and @departed.row((id, worker)) == departure
 
   @depart(id, worker, departure)
-  proof if (old self).is_counted() { counters_show_completion(self, id) }
   @end_if_complete(id)
 
   // The whole claim is slow to prove at once, so these are its larger parts.

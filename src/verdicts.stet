@@ -227,6 +227,7 @@ pub fn Draft.new(
   }
 
   while rest is some(left) and text.size <= max_size {
+    // What's been read, and what's left, make up the whole reply.
     invariant text.bytes + rest_of(state, id, rest) == reply_for(state, id, names_tests)
 
     (lines, later) = read_on(state, id, left, page_size)
