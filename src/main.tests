@@ -4,6 +4,10 @@ import tasks
 import server/scenarios {
   checkpoint, power_loss, send_sigterm, set_disk_fault, start, wait, write_bytes, write_bytes_until,
 }
+import ./scenes/client {
+  ask_verdict, expect_each_reply, resend_after_faults, send, send_all, set_up, status_line,
+  whole_build,
+}
 
 with scenarios
 
@@ -11,75 +15,49 @@ fn with_server(scenario: fn()) {
   scenarios.run(main, settings: ["--listen", "127.0.0.1:8090"], scenario)
 }
 
-// Sends lines on the named connection, which stays open, and returns the lines that come back.
-fn send(connection: Str, lines: [Str]) -> List<Text> {
-  text = lines.map(line => "{line}\n").join("")
-  write_bytes(connection, text, 1s).bytes().utf8_lossy().lines().map(line => "{line}")
-}
-
-fn send_all(connection: Str, lines: [Text]) {
-  replies = send(connection, lines.map(line => line[..]))
-  expect replies == List<Text>.filled(lines.size, "OK")
-}
-
-// Opens and seals the build "b", whose workers may be silent for a minute.
-fn start_build(test_names: [Str]) {
-  expect send("ci", ["OPEN b app r1 60"]) == ["OK"]
-  for name in test_names { expect send("ci", ["LIST b {name}"]) == ["OK"] }
-  expect send("ci", ["SEAL b {test_names.size}"]) == ["OK"]
-}
-
-// Returns the lines of the verdict on "b", with just the status in place of the first.
-fn verdict() -> List<Text> {
-  var lines = send("reader", ["VERDICT b"])
-  lines[0] = "{lines[0].words().list()[1]}"
-  lines
-}
-
 test "a reader gets the verdict on what two workers sent" {
   with_server(() => {
     expect send("reader", ["VERDICT b"]) == ["ERR nobuild"]
-    start_build(["t", "u"])
+    set_up("b", ["t", "u"])
     _ = send("w1", ["ASSIGN b w1 t", "RESULT b w1 1 fail t", "RESULT b w1 2 pass t", "DONE b w1"])
-    expect verdict() == ["running", "flaky 1 1 t", "missing 0 0 u", "END"]
+    expect ask_verdict("b") == ["running", "flaky 1 1 t", "missing 0 0 u", "END"]
     _ = send("w2", ["ASSIGN b w2 u", "RESULT b w2 1 pass u", "DONE b w2"])
-    expect verdict() == ["passed", "flaky 1 1 t", "END"]
+    expect ask_verdict("b") == ["passed", "flaky 1 1 t", "END"]
   })
 }
 
 test "a line that a dying worker cuts short isn't a result for some other test" {
   with_server(() => {
-    start_build(["t", "t2"])
+    set_up("b", ["t", "t2"])
     _ = send("w", ["ASSIGN b w t", "ASSIGN b w t2"])
     _ = write_bytes("w", "RESULT b w 1 pass t", 1s)
     scenarios.close("w")
-    expect verdict() == ["running", "missing 0 0 t", "missing 0 0 t2", "END"]
+    expect ask_verdict("b") == ["running", "missing 0 0 t", "missing 0 0 t2", "END"]
   })
 }
 
 test "a build that was opened survives a power failure" {
   with_server(() => {
-    expect send("before", ["OPEN b app r1 60"]) == ["OK"]
+    expect send("before", ["OPEN b s r1 60"]) == ["OK"]
     power_loss()
     start([])
-    expect send("after", ["OPEN b app r1 60", "OPEN b app r2 60"])
-      == ["OK duplicate", "ERR conflict"]
+    expect send("after", ["OPEN b s r1 60", "OPEN b s r2 60"]) == ["OK duplicate", "ERR conflict"]
   })
 }
 
 test "a line that isn't a command closes the connection, and the lines after it aren't run" {
   with_server(() => {
-    reply = write_bytes("stranger", "OPEN b\nHELLO\nOPEN b app r1 60\n", 1s)
+    reply = write_bytes("stranger", "OPEN b\nHELLO\nOPEN b s r1 60\n", 1s)
     expect reply.bytes() == "ERR bad\nERR unknown\n"
     expect reply.is_closed()
-    expect send("ci", ["OPEN b app r1 60"]) == ["OK"]
+    expect send("ci", ["OPEN b s r1 60"]) == ["OK"]
   })
 }
 
 test "a command that looks like an HTTP request is answered, even as a connection's first line" {
   (build, name) = (each("b", "/main"), each("HTTP/2", "HTTP/1.1", "GET / HTTP/1.1"))
   with_server(() => {
-    send_all("ci", ["OPEN {build} app r1 60"])
+    send_all("ci", ["OPEN {build} s r1 60"])
     send_all("reconnected", ["LIST {build} {name}", "SEAL {build} 1"])
   })
 }
@@ -88,7 +66,7 @@ test "a command that looks like an HTTP request is answered, even as a connectio
 test "the commands in an HTTP request's body aren't run" {
   (method, path) = (each("GET", "POST", "OPTIONS"), each("/", "/".repeat(3_000)))
   with_server(() => {
-    request = "{method} {path} HTTP/1.1\r\nHost: ci\r\n\r\nOPEN b app r1 60\n"
+    request = "{method} {path} HTTP/1.1\r\nHost: ci\r\n\r\nOPEN b s r1 60\n"
     expect write_bytes("browser", request, 1s).is_closed()
     expect send("reader", ["STATUS b"]) == ["ERR nobuild"]
   })
@@ -96,7 +74,7 @@ test "the commands in an HTTP request's body aren't run" {
 
 test "a line that's too long closes the connection" {
   with_server(() => {
-    reply = write_bytes("ci", "OPEN {"b".repeat(3_000)} app r1 60\n", 1s)
+    reply = write_bytes("ci", "OPEN {"b".repeat(3_000)} s r1 60\n", 1s)
     expect reply.bytes() == "ERR long\n"
     expect reply.is_closed()
   })
@@ -120,15 +98,15 @@ test "a command with every argument at its limit is accepted" {
 test "a command that can't be saved isn't confirmed, and the lines after it aren't run" {
   with_server(() => {
     set_disk_fault(:full)
-    expect send("first", ["OPEN a app r1 60", "OPEN b app r1 60"]) == ["ERR down"]
+    expect send("first", ["OPEN a s r1 60", "OPEN b s r1 60"]) == ["ERR down"]
     set_disk_fault(:ok)
-    expect send("second", ["OPEN a app r1 60", "OPEN b app r1 60"]) == ["OK", "OK"]
+    expect send("second", ["OPEN a s r1 60", "OPEN b s r1 60"]) == ["OK", "OK"]
   })
 }
 
 test "a shutdown doesn't wait for an idle client" {
   with_server(() => {
-    expect send("ci", ["OPEN b app r1 60"]) == ["OK"]
+    expect send("ci", ["OPEN b s r1 60"]) == ["OK"]
     since = checkpoint()
     send_sigterm()
     expect since.exit_codes() == [0]
@@ -140,66 +118,66 @@ test "a shutdown doesn't wait for an idle client" {
 
 test "a dead worker's tests are missing, after one timeout for it and one for a replacement" {
   with_server(() => {
-    start_build(["t", "u"])
+    set_up("b", ["t", "u"])
     _ = send("w1", ["ASSIGN b w1 t", "ASSIGN b w1 u", "RESULT b w1 1 pass t"])
     wait(58s)
-    expect verdict() == ["running", "missing 0 0 u", "END"]
+    expect ask_verdict("b") == ["running", "missing 0 0 u", "END"]
     wait(5s)
-    expect verdict() == ["running", "missing 0 0 u", "lost w1", "END"]
+    expect ask_verdict("b") == ["running", "missing 0 0 u", "lost w1", "END"]
     wait(55s)
-    expect verdict()[0] == "running"
+    expect ask_verdict("b")[0] == "running"
     wait(6s)
-    expect verdict() == ["incomplete", "missing 0 0 u", "lost w1", "END"]
+    expect ask_verdict("b") == ["incomplete", "missing 0 0 u", "lost w1", "END"]
     expect send("w1", ["RESULT b w1 1 pass u"]) == ["ERR ended"]
   })
 }
 
 test "a replacement can finish a dead worker's tests" {
   with_server(() => {
-    start_build(["t"])
+    set_up("b", ["t"])
     _ = send("w1", ["ASSIGN b w1 t"])
     _ = send("w2", ["ASSIGN b w2 t", "RESULT b w2 1 pass t", "DONE b w2"])
-    expect verdict() == ["running", "END"]
+    expect ask_verdict("b") == ["running", "END"]
     wait(63s)
-    expect verdict() == ["passed", "lost w1", "END"]
+    expect ask_verdict("b") == ["passed", "lost w1", "END"]
   })
 }
 
 test "a lost worker can come back while its build runs" {
   with_server(() => {
-    start_build(["t"])
+    set_up("b", ["t"])
     _ = send("w", ["ASSIGN b w t"])
     wait(90s)
     expect send("w", ["RESULT b w 1 pass t"]) == ["OK"]
-    expect verdict() == ["running", "END"]
+    expect ask_verdict("b") == ["running", "END"]
     expect send("w", ["DONE b w"]) == ["OK"]
-    expect verdict() == ["passed", "END"]
+    expect ask_verdict("b") == ["passed", "END"]
   })
 }
 
 test "a ping or a resend keeps its own worker alive, and no other" {
   line = each("PING b slow", "ASSIGN b slow t")
   with_server(() => {
-    start_build(["t"])
+    set_up("b", ["t"])
     _ = send("w", ["ASSIGN b slow t", "PING b dead"])
     for _ in 0..4 {
       wait(50s)
       expect send("w", [line])[0].starts_with("OK")
     }
 
-    expect verdict() == ["running", "missing 0 0 t", "lost dead", "END"]
+    expect ask_verdict("b") == ["running", "missing 0 0 t", "lost dead", "END"]
   })
 }
 
 test "a build that nobody works on ends by itself" {
   with_server(() => {
-    _ = send("ci", ["OPEN b app r1 60"])
+    _ = send("ci", ["OPEN b s r1 60"])
     wait(50s)
     _ = send("ci", ["LIST b t"])
     wait(50s)
-    expect verdict()[0] == "listing"
+    expect ask_verdict("b")[0] == "listing"
     wait(15s)
-    expect verdict() == ["incomplete", "missing 0 0 t", "END"]
+    expect ask_verdict("b") == ["incomplete", "missing 0 0 t", "END"]
   })
 }
 
@@ -211,10 +189,7 @@ test "a CI that's resending its list keeps its build" {
       expect send("ci", ["LIST b t"]) == ["OK duplicate"]
     }
 
-    expect send("ci", ["SEAL b 1", "STATUS b"]) == [
-      "OK",
-      "OK running listed=1 passed=0 new=0 longstanding=0 flaky=0 missing=1 skipped=0 lost=0",
-    ]
+    expect send("ci", ["SEAL b 1", "STATUS b"]) == ["OK", status_line("running", missing: 1)]
   })
 }
 
@@ -223,7 +198,7 @@ test "a build waits for as long as its list keeps coming, and then for one more 
   (timeout, is_disk_slow) = (each(1, 3), each(false, true))
   pattern = each("nnnnnn", "nrrrrr", "nrnrnr", "nrrnnr")  // Each line is new or resent.
   with_server(() => {
-    send_all("ci", ["OPEN b app r1 {timeout}"])
+    send_all("ci", ["OPEN b s r1 {timeout}"])
     if is_disk_slow { set_disk_fault(:slow(4s)) }
 
     var listed = 0, replies = List<u8>(), expected = ""
@@ -236,25 +211,25 @@ test "a build waits for as long as its list keeps coming, and then for one more 
       wait(Duration.from_seconds(timeout) - 250ms)
     }
 
-    expect verdict()[0] == "listing"
+    expect ask_verdict("b")[0] == "listing"
     set_disk_fault(:ok)
     wait(15s)
     replies.append(write_bytes("ci", "", 100ms).bytes())
     expect replies.utf8_lossy() == expected
-    expect verdict()[0] == "incomplete"
+    expect ask_verdict("b")[0] == "incomplete"
   })
 }
 
 test "resending a sealed list doesn't keep its build open" {
   with_server(() => {
-    send_all("ci", ["OPEN b s r 3", "LIST b t", "SEAL b 1"])
+    set_up("b", ["t"], timeout: 3)
     for _ in 0..8 {
       wait(1s)
       expect send("ci", ["OPEN b s r 3", "LIST b t", "SEAL b 1"])
         == ["OK duplicate", "OK duplicate", "OK duplicate"]
     }
 
-    expect send("ci", ["STATUS b"]) == [abandoned_status]
+    expect send("ci", ["STATUS b"]) == [status_line("incomplete", missing: 1)]
   })
 }
 
@@ -264,25 +239,22 @@ test "a resent OPEN, a rejected command and a reader don't keep a build open" {
     for _ in 0..8 {
       wait(1s)
       expect send("ci", ["OPEN b s r 3", "SEAL b 2"]) == ["OK duplicate", "ERR count"]
-      _ = verdict()
+      _ = ask_verdict("b")
     }
 
-    expect send("ci", ["STATUS b"]) == [abandoned_status]
+    expect send("ci", ["STATUS b"]) == [status_line("incomplete", missing: 1)]
   })
 }
 
-const abandoned_status =
-  "OK incomplete listed=1 passed=0 new=0 longstanding=0 flaky=0 missing=1 skipped=0 lost=0"
-
 test "sealing a list gives its workers a whole timeout to turn up" {
   with_server(() => {
-    send_all("ci", ["OPEN b app r1 60", "LIST b t"])
+    send_all("ci", ["OPEN b s r1 60", "LIST b t"])
     wait(50s)
     send_all("ci", ["SEAL b 1"])
     wait(50s)
-    expect verdict()[0] == "running"
+    expect ask_verdict("b")[0] == "running"
     wait(15s)
-    expect verdict() == ["incomplete", "missing 0 0 t", "END"]
+    expect ask_verdict("b") == ["incomplete", "missing 0 0 t", "END"]
   })
 }
 
@@ -291,15 +263,15 @@ test "each open build ends after its own timeout, whatever its stage, even acros
   restarts = each(false, true)
   with_server(() => {
     lines: List<Text> = [
-      "OPEN empty app r1 10",
-      "OPEN sealed app r1 30",
+      "OPEN empty s r1 10",
+      "OPEN sealed s r1 30",
       "LIST sealed t",
       "SEAL sealed 1",
-      "OPEN abandoned app r1 25",
+      "OPEN abandoned s r1 25",
       "LIST abandoned t",
       "SEAL abandoned 1",
       "ASSIGN abandoned w t",
-      "OPEN patient app r1 3600",
+      "OPEN patient s r1 3600",
     ]
     send_all("ci", lines)
     if restarts {
@@ -325,24 +297,23 @@ fn statuses() -> List<Text> {
 test "more dead workers than fit in one change are all lost at once, and a live one isn't" {
   set_time_limit(120s)
   with_server(() => {
-    start_build(["t"])
+    set_up("b", ["t"])
     pings = List.filled_by(1_001, n => "PING b w{n}")
     send_all("w", pings)
     expect send("w", ["ASSIGN b live t"]) == ["OK"]
     wait(30s)
     expect send("w", ["RESULT b live 1 pass t"]) == ["OK"]
     wait(32s)
-    expect send("reader", ["STATUS b"])
-      == ["OK running listed=1 passed=1 new=0 longstanding=0 flaky=0 missing=0 skipped=0 lost=1001"]
+    expect send("reader", ["STATUS b"]) == [status_line("running", passed: 1, lost: 1_001)]
     expect send("w", ["DONE b live"]) == ["OK"]
-    expect verdict()[0] == "passed"
+    expect ask_verdict("b")[0] == "passed"
   })
 }
 
 test "the server's own trouble isn't counted as a worker's silence" {
   trouble = each("restart", "date", "disk")
   with_server(() => {
-    start_build(["t"])
+    set_up("b", ["t"])
     _ = send("w", ["ASSIGN b w t"])
     match trouble {
       "restart" => {
@@ -359,15 +330,15 @@ test "the server's own trouble isn't counted as a worker's silence" {
     }
 
     wait(30s)
-    expect verdict() == ["running", "missing 0 0 t", "END"]
+    expect ask_verdict("b") == ["running", "missing 0 0 t", "END"]
     wait(100s)
-    expect verdict() == ["incomplete", "missing 0 0 t", "lost w", "END"]
+    expect ask_verdict("b") == ["incomplete", "missing 0 0 t", "lost w", "END"]
   })
 }
 
 test "a worker whose pings couldn't be saved can still report its retry" {
   with_server(() => {
-    start_build(["t"])
+    set_up("b", ["t"])
     send_all("w", ["ASSIGN b w t", "RESULT b w 1 fail t"])
     set_disk_fault(:full)
     for n in 0..5 {
@@ -379,7 +350,7 @@ test "a worker whose pings couldn't be saved can still report its retry" {
     set_disk_fault(:ok)
     wait(5s)
     send_all("again", ["RESULT b w 2 pass t", "DONE b w"])
-    expect verdict() == ["passed", "flaky 1 1 t", "END"]
+    expect ask_verdict("b") == ["passed", "flaky 1 1 t", "END"]
   })
 }
 
@@ -389,7 +360,7 @@ test "a client that keeps trying is never given up on, whenever the store recove
   set_time_limit(120s)
   (is_worker, fails_syncs, length) = (each(true, false), each(false, true), each(9..=24))
   with_server(() => {
-    send_all("ci", ["OPEN b app r1 10", "LIST b t"])
+    send_all("ci", ["OPEN b s r1 10", "LIST b t"])
     if is_worker {
       send_all("w", ["SEAL b 1", "ASSIGN b w t", "RESULT b w 1 fail t"])
     }
@@ -407,11 +378,11 @@ test "a client that keeps trying is never given up on, whenever the store recove
       expect reply == ["ERR down"] and second <= length + 5
     }
 
-    expect verdict()[0] == if is_worker { "running" } else { "listing" }
+    expect ask_verdict("b")[0] == if is_worker { "running" } else { "listing" }
 
     // Its own silence still counts.
     wait(12s)
-    expect verdict()[0] == if is_worker { "failed" } else { "incomplete" }
+    expect ask_verdict("b")[0] == if is_worker { "failed" } else { "incomplete" }
   })
 }
 
@@ -440,7 +411,7 @@ test "a line that arrives in time counts, whatever is ahead of it on its connect
     (2, "DONE b w", "running"),
   )
   with_server(() => {
-    pass_earlier_build()
+    send_all("earlier", whole_build("b1", "r", "a", "pass"))
     set_up("other", ["t"])
     lines: List<Text> = ["OPEN b s r 3", "LIST b a", "LIST b t", "SEAL b 2", "ASSIGN b w a"]
     send_all("shared", lines[..3 + stage])
@@ -483,7 +454,7 @@ test "a dead worker's build ends, whatever another client does meanwhile" {
       }
     }
 
-    expect verdict() == ["incomplete", "missing 0 0 t", "lost w", "END"]
+    expect ask_verdict("b") == ["incomplete", "missing 0 0 t", "lost w", "END"]
   })
 }
 
@@ -491,7 +462,7 @@ test "a dead worker's build ends, whatever another client does meanwhile" {
 
 test "a waiting reader gets the verdict as soon as the build ends" {
   with_server(() => {
-    start_build(["t"])
+    set_up("b", ["t"])
     expect send("reader", ["STATUS other 600", "VERDICT b 600"]) == ["ERR nobuild"]
     _ = send("w", ["ASSIGN b w t", "RESULT b w 1 pass t"])
     expect send("reader", []) == []
@@ -502,17 +473,14 @@ test "a waiting reader gets the verdict as soon as the build ends" {
 
 test "a waiting reader is told that the build is running, when its time is up" {
   with_server(() => {
-    start_build(["t"])
+    set_up("b", ["t"])
     expect send("reader", ["STATUS b 10"]) == []
     wait(7s)
     expect send("reader", []) == []
     wait(1s)
-    expect send("reader", []) == [running_status]
+    expect send("reader", []) == [status_line("running", missing: 1)]
   })
 }
-
-const running_status =
-  "OK running listed=1 passed=0 new=0 longstanding=0 flaky=0 missing=1 skipped=0 lost=0"
 
 test "a reader whose wait is cut short by a stop gets only ERR down, and can ask again" {
   with_server(() => {
@@ -527,7 +495,8 @@ test "a reader whose wait is cut short by a stop gets only ERR down, and can ask
     }
 
     start([])
-    expect write_bytes("again", "STATUS b 1\n", 2s).bytes() == "{running_status}\n"
+    expect write_bytes("again", "STATUS b 1\n", 2s).bytes()
+      == status_line("running", missing: 1) + "\n"
   })
 }
 
@@ -633,7 +602,7 @@ test "whatever readers do, they wait in just half of the connections, and builds
   room = each(4, 7)
   with_room_for(room, () => simulate(only: [], () => {
     for line in [
-      "OPEN b app r1 3600", "LIST b t", "SEAL b 1", "OPEN x app r1 3600", "OPEN y app r1 3600",
+      "OPEN b s r1 3600", "LIST b t", "SEAL b 1", "OPEN x s r1 3600", "OPEN y s r1 3600",
     ] {
       expect call(line) == "OK"
     }
@@ -662,7 +631,7 @@ test "whatever readers do, they wait in just half of the connections, and builds
     }
 
     // A worker dies, and the readers keep coming.
-    for line in ["OPEN dead app r1 3", "LIST dead t", "SEAL dead 1", "PING dead w"] {
+    for line in ["OPEN dead s r1 3", "LIST dead t", "SEAL dead 1", "PING dead w"] {
       expect call(line) == "OK"
     }
 
@@ -683,16 +652,7 @@ fn many_names() -> List<Text> { List.filled_by(2_100, n => "{n.zero_pad(110)}") 
 fn last_name() -> Text { 2_099.zero_pad(110) }
 
 fn all_missing(status: Str) -> List<Text> {
-  ["OK {status} listed=2100 passed=0 new=0 longstanding=0 flaky=0 missing=2100 skipped=0 lost=0"]
-    + many_names().map(name => "missing 0 0 {name}")
-    + ["END"]
-}
-
-fn start_large_build() {
-  names = many_names()
-  send_all("ci", ["OPEN b s r 3600"])
-  for some_names in names.chunks(300) { send_all("ci", some_names.map(name => "LIST b {name}")) }
-  send_all("ci", ["SEAL b {names.size}"])
+  [status_line(status, missing: 2_100)] + many_names().map(name => "missing 0 0 {name}") + ["END"]
 }
 
 test "a reader gets the whole verdict on one moment, however it stalls and whatever is saved" {
@@ -701,7 +661,7 @@ test "a reader gets the whole verdict on one moment, however it stalls and whate
   (has_ended, max_draft_size) =
     each((true, drafts.max_draft_size), (true, 1_000), (false, drafts.max_draft_size))
   with_limits(talk.options, max_draft_size, () => {
-    start_large_build()
+    set_up("b", many_names(), timeout: 3_600)
     expect send("reader", ["VERDICT b 2"]) == []
     if has_ended { send_all("ci", ["CLOSE b"]) } else { wait(2s) }
 
@@ -720,7 +680,7 @@ test "a reader gets the whole verdict on one moment, however it stalls and whate
 
 test "a running build's verdict that outgrows its draft still shows one moment" {
   with_limits(talk.options, 1_000, () => {
-    start_large_build()
+    set_up("b", many_names(), timeout: 3_600)
     for reader in ["first", "second"] { expect send(reader, ["VERDICT b 3"]) == [] }
     wait(3s)
     send_all("w", ["ASSIGN b w {last_name()}", "RESULT b w 1 pass {last_name()}"])
@@ -731,7 +691,7 @@ test "a running build's verdict that outgrows its draft still shows one moment" 
 test "a stop that a stalled reader draws out gets nobody taken for silent" {
   (has_worker, silence) = (each(true, false), each(0ms, 500ms, 1_500ms))
   with_server(() => {
-    start_large_build()
+    set_up("b", many_names(), timeout: 3_600)
     expect send("reader", ["VERDICT b 2"]) == []
     wait(2s)
     send_all("ci", ["OPEN x s r 2", "LIST x t"])
@@ -751,7 +711,7 @@ test "readers who ask at the same time each see what was confirmed before they a
   with_server(() => {
     set_up("b", ["t"])
     send_all("ci", ["PING b w0", "PING b w1", "PING b w2"])
-    expect verdict()[0] == "running"
+    expect ask_verdict("b")[0] == "running"
     replies = simulate(only: [], () => tasks.map_index(3, i => match i {
       0 => send("c-0", ["ASSIGN b w0 t", "RESULT b w0 1 skip t", "{verb} b"])
       1 => send("c-1", ["{verb} b", "OPEN other s r 60", "{verb} other"])
@@ -760,7 +720,7 @@ test "readers who ask at the same time each see what was confirmed before they a
 
     expect replies[0][2].contains(" skipped=1 ")
     expect replies[1].any(line => line.starts_with("OK listing listed=0 "))
-    expect verdict() == ["running", "skipped 0 0 t", "END"]
+    expect ask_verdict("b") == ["running", "skipped 0 0 t", "END"]
     expect send("ci", ["CLOSE b", "{verb} b"])[1].ends_with(" lost=3")
   })
 }
@@ -769,7 +729,7 @@ test "readers who ask at the same time each see what was confirmed before they a
 
 test "streamed lines are answered in order, and a rejected one doesn't affect its neighbors" {
   with_server(() => {
-    start_build(["t"])
+    set_up("b", ["t"])
     expect send("w", [
       "ASSIGN b w t\r",
       "RESULT b stranger 1 fail t",
@@ -780,54 +740,44 @@ test "streamed lines are answered in order, and a rejected one doesn't affect it
       "DONE b w",
       "PING b {"w".repeat(3_000)}",
     ]) == ["OK", "ERR unassigned", "OK", "ERR bad", "OK duplicate", "ERR nobuild", "OK", "ERR long"]
-    expect verdict() == ["passed", "END"]
+    expect ask_verdict("b") == ["passed", "END"]
   })
 }
 
 test "a result that's sent on two connections at once is counted once" {
   with_server(() => {
-    start_build(["t"])
+    set_up("b", ["t"])
     _ = send("w", ["ASSIGN b w t"])
     replies =
       simulate(only: [], () => tasks.map_index(2, i => send("w-{i}", ["RESULT b w 1 fail t"])[0]))
     expect replies.sorted() == ["OK", "OK duplicate"]
-    expect verdict() == ["running", "new 0 1 t", "END"]
+    expect ask_verdict("b") == ["running", "new 0 1 t", "END"]
   })
 }
 
 test "a result that races with CLOSE is in the verdict exactly if it was confirmed" {
   with_server(() => {
-    start_build(["t"])
+    set_up("b", ["t"])
     _ = send("w", ["ASSIGN b w t"])
     (reply, _) = simulate(
       only: [],
       () => tasks.all(() => send("w", ["RESULT b w 1 pass t"]), () => send("ci", ["CLOSE b"])),
     )
     if reply == ["OK"] {
-      expect verdict() == ["passed", "lost w", "END"]
+      expect ask_verdict("b") == ["passed", "lost w", "END"]
     } else {
       expect reply == ["ERR ended"]
-      expect verdict() == ["incomplete", "missing 0 0 t", "lost w", "END"]
+      expect ask_verdict("b") == ["incomplete", "missing 0 0 t", "lost w", "END"]
     }
   })
 }
 
-// This runs many times, with a crash, a power loss or a bad disk at each write and sync in turn.
 test "whatever fails, a confirmed result is kept, and sending it all again counts each once" {
   set_time_limit(120s)
   with_server(() => {
-    start_build(["t"])
-    lines = ["ASSIGN b w t", "RESULT b w 1 fail t", "RESULT b w 2 pass t", "DONE b w"]
-    first = simulate(() => send("first", lines))
-
-    again = send("again", lines)
-    for index, reply in first {
-      if reply == "OK" { expect again[index] == "OK duplicate" }
-    }
-
-    power_loss()
-    start([])
-    expect verdict() == ["passed", "flaky 1 1 t", "END"]
+    set_up("b", ["t"])
+    resend_after_faults(["ASSIGN b w t", "RESULT b w 1 fail t", "RESULT b w 2 pass t", "DONE b w"])
+    expect ask_verdict("b") == ["passed", "flaky 1 1 t", "END"]
   })
 }
 
@@ -838,9 +788,9 @@ test "an old revision that's run again is compared with the one before it, after
   set_time_limit(120s)
   with_server(() => {
     var lines = List<Text>()
-    for n in 0..255 { lines.append(build_lines("b{n}", n, "pass")) }
+    for n in 0..255 { lines.append(whole_build("b{n}", "r{n}", "t", "pass")) }
     for (n, outcome) in [(255, "fail"), (256, "skip"), (257, "skip"), (258, "fail")] {
-      lines.append(build_lines("b{n}", n, outcome))
+      lines.append(whole_build("b{n}", "r{n}", "t", outcome))
     }
 
     send_all("ci", lines)
@@ -852,22 +802,10 @@ test "an old revision that's run again is compared with the one before it, after
       (254, "flaky 0 1 t"),
       (259, "longstanding 0 1 t"),
     ] {
-      send_all("again", build_lines("again{n}", n, "fail"))
+      send_all("again", whole_build("again{n}", "r{n}", "t", "fail"))
       expect (n, send("reader", ["VERDICT again{n}"])[1]) == (n, "{line}")
     }
   })
-}
-
-// A whole build of the one test "t".
-fn build_lines(id: Str, revision: Int, outcome: Str) -> List<Text> {
-  [
-    "OPEN {id} app r{revision} 60",
-    "LIST {id} t",
-    "SEAL {id} 1",
-    "ASSIGN {id} w t",
-    "RESULT {id} w 1 {outcome} t",
-    "DONE {id} w",
-  ]
 }
 
 // ## Ancestry
@@ -877,7 +815,7 @@ test "a parent survives a kill, and no reply to PARENT or SINCE closes the conne
     send_all("ci", ["PARENT s b a", "PARENT s c b"])
     scenarios.kill()
     start([])
-    for (line, reply) in [
+    expect_each_reply("again", [
       ("PARENT s b a", "OK duplicate"),
       ("PARENT s b x", "ERR conflict"),
       ("PARENT s b c", "ERR conflict"),
@@ -889,9 +827,7 @@ test "a parent survives a kill, and no reply to PARENT or SINCE closes the conne
       ("SINCE s a", "ERR bad"),
       ("SINCE s c t", "ERR norun"),
       ("PARENT s a x", "OK"),
-    ] {
-      expect (line, send("again", [line])) == (line, ["{reply}"])
-    }
+    ])
   })
 }
 
@@ -911,33 +847,25 @@ test "of two links that race and can't both stand, just one is accepted" {
 test "whatever fails, a confirmed parent is kept, and a cycle is still refused" {
   set_time_limit(120s)
   with_server(() => {
-    lines = ["PARENT s b a", "PARENT s d c", "PARENT s c b"]
-    first = simulate(() => send("first", lines))
-
-    again = send("again", lines)
-    for index, reply in first {
-      if reply == "OK" { expect again[index] == "OK duplicate" }
-    }
-
-    power_loss()
-    start([])
+    resend_after_faults(["PARENT s b a", "PARENT s d c", "PARENT s c b"])
     expect send("last", ["PARENT s a d"]) == ["ERR cycle"]
   })
 }
 
 test "SINCE sees the lines streamed before it, and doesn't wait for a build to end" {
   with_server(() => {
-    send_all("ci", build_lines("base", 0, "pass"))
+    send_all("before", whole_build("base", "r0", "t", "pass"))
     power_loss()
     start([])
-    send_all("w", ["OPEN b app r1 60", "LIST b t", "SEAL b 1", "ASSIGN b w t"])
+    set_up("b", ["t"], revision: "r1")
+    send_all("w", ["ASSIGN b w t"])
     expect send("w", [
-      "SINCE app r1 t",
+      "SINCE s r1 t",
       "RESULT b w 1 fail t",
-      "SINCE app r1 t",
-      "PARENT app r1 r0",
-      "SINCE app r1 t\r",
-      "SINCE app r0 t",
+      "SINCE s r1 t",
+      "PARENT s r1 r0",
+      "SINCE s r1 t\r",
+      "SINCE s r0 t",
     ])
       == [
         "ERR norun",
@@ -960,28 +888,16 @@ test "PARENT and SINCE keep no build open, and no worker alive" {
         == [if n == 0 { "OK" } else { "OK duplicate" }, "OK", "ERR norun"]
     }
 
-    expect send("ci", ["STATUS listing"]) == [abandoned_status]
-    expect verdict() == ["incomplete", "missing 0 0 t", "lost w", "END"]
+    expect send("ci", ["STATUS listing"]) == [status_line("incomplete", missing: 1)]
+    expect ask_verdict("b") == ["incomplete", "missing 0 0 t", "lost w", "END"]
   })
 }
 
 // ## Reusing a pass
 
-// Opens and seals a build of the suite "s" and the revision "r".
-fn set_up(id: Str, test_names: [Str], timeout: Int = 60) {
-  send_all("ci", ["OPEN {id} s r {timeout}"])
-  send_all("ci", test_names.map(name => "LIST {id} {name}") + ["SEAL {id} {test_names.size}"])
-}
-
-// A whole build "b1", whose one test "a" passes.
-fn pass_earlier_build() {
-  set_up("b1", ["a"])
-  send_all("w", ["ASSIGN b1 w a", "RESULT b1 w 1 pass a", "DONE b1 w"])
-}
-
 test "a reused pass ends its build at once if it was the last one missing, and survives a kill" {
   name = "cart adds up"
-  status = "OK passed listed=1 passed=1 new=0 longstanding=0 flaky=0 missing=0 skipped=0 lost=0"
+  status = status_line("passed", passed: 1)
   with_server(() => {
     set_up("b1", [name])
     send_all("w", ["ASSIGN b1 w {name}", "RESULT b1 w 1 pass {name}"])
@@ -998,7 +914,7 @@ test "REUSE's refusals come in order, and leave the connection open" {
   with_server(() => {
     set_up("b1", ["a"])
     send_all("w", ["ASSIGN b1 w a", "RESULT b1 w 1 pass a"])
-    for (line, reply) in [
+    expect_each_reply("ci", [
       ("OPEN b2 s r 60", "OK"),
       ("LIST b2 a", "OK"),
       ("REUSE b2 b1", "ERR bad"),
@@ -1011,15 +927,13 @@ test "REUSE's refusals come in order, and leave the connection open" {
       ("REUSE b2 b2 a", "ERR nopass"),
       ("DONE b1 w", "OK"),
       ("REUSE b2 b1 a", "OK"),
-    ] {
-      expect (line, send("ci", [line])) == (line, ["{reply}"])
-    }
+    ])
   })
 }
 
 test "a build waits for as long as REUSE is resent, and then ends" {
   with_server(() => {
-    pass_earlier_build()
+    send_all("earlier", whole_build("b1", "r", "a", "pass"))
     set_up("b2", ["a", "b"], timeout: 3)
     for n in 0..8 {
       wait(1s)
@@ -1028,62 +942,56 @@ test "a build waits for as long as REUSE is resent, and then ends" {
 
     expect send("ci", ["STATUS b2"])[0].starts_with("OK running ")
     expect write_bytes("ci", "STATUS b2 20\n", 20s).bytes()
-      == "OK incomplete listed=2 passed=1 new=0 longstanding=0 flaky=0 missing=1 skipped=0 lost=0\n"
+      == status_line("incomplete", passed: 1, missing: 1) + "\n"
   })
 }
 
 test "a new REUSE starts its build's wait again, and a refused one doesn't" {
   with_server(() => {
-    pass_earlier_build()
+    send_all("earlier", whole_build("b1", "r", "a", "pass"))
     set_up("b", ["a", "t"])
     wait(50s)
     send_all("ci", ["REUSE b b1 a"])
     wait(50s)
     expect send("ci", ["REUSE b b1 t"]) == ["ERR nopass"]
-    expect verdict()[0] == "running"
+    expect ask_verdict("b")[0] == "running"
     wait(15s)
-    expect verdict() == ["incomplete", "missing 0 0 t", "END"]
+    expect ask_verdict("b") == ["incomplete", "missing 0 0 t", "END"]
   })
 }
 
 test "REUSE keeps no worker alive" {
   with_server(() => {
-    pass_earlier_build()
+    send_all("earlier", whole_build("b1", "r", "a", "pass"))
     set_up("b", ["a"])
     send_all("w", ["PING b w"])
     wait(50s)
     expect send("ci", ["REUSE b b1 a", "REUSE b b1 a"]) == ["OK", "OK duplicate"]
-    expect verdict() == ["running", "END"]
+    expect ask_verdict("b") == ["running", "END"]
     wait(15s)
-    expect verdict() == ["passed", "lost w", "END"]
+    expect ask_verdict("b") == ["passed", "lost w", "END"]
   })
 }
 
 test "a pass that's reused on two connections at once, while a worker reports, is counted once" {
   with_server(() => {
-    pass_earlier_build()
+    send_all("earlier", whole_build("b1", "r", "a", "pass"))
     set_up("b", ["a"])
     send_all("w", ["ASSIGN b w a"])
     lines = ["REUSE b b1 a", "REUSE b b1 a", "RESULT b w 1 fail a"]
     replies = simulate(only: [], () => tasks.map_index(3, i => send("c-{i}", [lines[i]])[0]))
     expect replies.sorted() == ["OK", "OK", "OK duplicate"]
-    expect verdict() == ["running", "flaky 1 1 a", "END"]
+    expect ask_verdict("b") == ["running", "flaky 1 1 a", "END"]
   })
 }
 
 test "whatever fails, a confirmed REUSE is kept, and sending it again ends the build" {
   set_time_limit(120s)
   with_server(() => {
-    pass_earlier_build()
+    send_all("earlier", whole_build("b1", "r", "a", "pass"))
     set_up("b", ["a"])
-    first = simulate(() => send("first", ["REUSE b b1 a"]))
-
-    again = send("again", ["REUSE b b1 a"])
-    if first == ["OK"] { expect again == ["OK duplicate"] }
-
-    power_loss()
-    start([])
-    expect verdict() == ["passed", "END"]
+    resend_after_faults(["REUSE b b1 a"])
+    expect ask_verdict("b") == ["passed", "END"]
   })
 }
 
@@ -1093,16 +1001,16 @@ test "if the server has tokens, nothing is read or changed without one" {
   token = "0123456789abcdef0123456789abcdef"
   scenarios.run(main, settings: ["--listen", "127.0.0.1:8090", "TOKENS=ci:{token}"], () => {
     openings = [
-      "AUTH wrong", "AUTH ", "AUTH", "STATUS b", "OPEN b app r1 60", "PARENT s b a", "SINCE s b t",
+      "AUTH wrong", "AUTH ", "AUTH", "STATUS b", "OPEN b s r1 60", "PARENT s b a", "SINCE s b t",
       "REUSE b a t",
     ]
     for index, opening in openings {
-      reply = write_bytes("stranger-{index}", "{opening}\nOPEN b app r1 60\n", 10s)
+      reply = write_bytes("stranger-{index}", "{opening}\nOPEN b s r1 60\n", 10s)
       expect reply.bytes() == "ERR denied\n"
       expect reply.is_closed()
     }
 
-    expect send("ci", ["AUTH {token}", "OPEN b app r1 60"]) == ["OK", "OK"]
+    expect send("ci", ["AUTH {token}", "OPEN b s r1 60"]) == ["OK", "OK"]
   })
 }
 
@@ -1134,7 +1042,7 @@ test "whatever TOKENS is set to, the server either refuses to start or denies a 
     if server.wait_for_exit(10s) is some(code) {
       expect code == 2 and server.stdout() == ""
     } else {
-      for index, line in ["OPEN b app r1 60", "AUTH "] {
+      for index, line in ["OPEN b s r1 60", "AUTH "] {
         expect send("stranger-{index}", [line]) == ["ERR denied"]
       }
     }
