@@ -1,5 +1,28 @@
 import ./helpers { expect_replies, run_build, send, send_all, start_build }
 
+test "OPEN is a duplicate only if its plan is the same, and doesn't open an ended build again" {
+  var state = State.new()
+  expect_replies(edit state, [
+    ("OPEN b s r 60", "OK"),
+    ("OPEN b s r 61", "ERR conflict"),
+    ("OPEN b s r 060", "OK duplicate"),
+    ("CLOSE b", "OK"),
+    ("OPEN b s r 60", "OK duplicate"),
+  ])
+  expect send(edit state, "STATUS b")
+    == "OK incomplete listed=0 passed=0 new=0 longstanding=0 flaky=0 missing=0 skipped=0 lost=0"
+}
+
+test "a test's name is taken just as it's written, unless it's unsafe to print" {
+  var state = State.new()
+  expect_replies(edit state, [
+    ("OPEN b s r 60", "OK"),
+    ("LIST b a\tb", "ERR bad"),
+    ("LIST b a\u{202e}b", "ERR bad"),
+  ])
+  send_all(edit state, ["LIST b a b", "LIST b A b", "LIST b a  b", "SEAL b 3"])
+}
+
 test "a list is sealed only with its exact count, and then can't grow" {
   var state = State.new()
   expect_replies(edit state, [
@@ -49,6 +72,22 @@ test "a resent result is a duplicate, but a retry or another worker's result is 
     ("RESULT b w2 2 pass t", "OK"),
     ("RESULT b w1 2 fail t", "OK duplicate"),
   ])
+}
+
+test "an attempt is the same with leading zeros, and can't have a sign" {
+  var state = State.new()
+  start_build(edit state, "b", "r", ["t"])
+  send_all(edit state, ["ASSIGN b w t", "RESULT b w 1 fail t"])
+  expect_replies(edit state, [
+    ("RESULT b w 01 fail t", "OK duplicate"),
+    ("RESULT b w 001 pass t", "ERR conflict"),
+    ("RESULT b w +2 pass t", "ERR bad"),
+  ])
+  expect send(edit state, "VERDICT b") == """
+    OK running listed=1 passed=0 new=1 longstanding=0 flaky=0 missing=0 skipped=0 lost=0
+    new 0 1 t
+    END
+    """
 }
 
 test "a test has at most 100 workers and 500 results, and a resend still works then" {

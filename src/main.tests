@@ -73,6 +73,23 @@ test "if the server has tokens, nothing is read or changed without one" {
   })
 }
 
+test "any token may do anything, but a second AUTH isn't a command" {
+  (ci, farm) = ("a".repeat(32), "b".repeat(32))
+  with_tokens("ci:{ci},farm:{farm}", () => {
+    expect send("ci", ["AUTH {ci}", "OPEN b s r 60"]) == ["OK", "OK"]
+    reply = write_bytes("farm", "AUTH {farm}\nCLOSE b\nAUTH {farm}\nOPEN c s r 60\n", 1s)
+    expect reply.bytes() == "OK\nOK\nERR unknown\n" and reply.is_closed()
+    expect send("ci", ["STATUS c"]) == ["ERR nobuild"]
+  })
+}
+
+test "AUTH isn't a command if the server has no tokens" {
+  with_server(() => {
+    reply = write_bytes("ci", "AUTH {"a".repeat(32)}\n", 1s)
+    expect reply.bytes() == "ERR unknown\n" and reply.is_closed()
+  })
+}
+
 test "the server refuses to start if TOKENS is set and empty" {
   scenarios.run(main, autostart: false, () => {
     server = scenarios.start_command("TOKENS= --listen {address}")

@@ -31,6 +31,25 @@ test "a verdict counts every test, and names each one that didn't simply pass" {
   expect send(edit state, "VERDICT other") == "ERR nobuild"
 }
 
+test "a verdict's tests, and then its lost workers, come in the order of their names' bytes" {
+  var state = State.new()
+  start_build(edit state, "b", "r", ["é", "t2", "t10", "lost w", "END", "a"])
+  send_all(edit state, ["PING b w2", "PING b w10", "PING b W", "CLOSE b"])
+  expect send(edit state, "VERDICT b") == """
+    OK incomplete listed=6 passed=0 new=0 longstanding=0 flaky=0 missing=6 skipped=0 lost=3
+    missing 0 0 END
+    missing 0 0 a
+    missing 0 0 lost w
+    missing 0 0 t10
+    missing 0 0 t2
+    missing 0 0 é
+    lost W
+    lost w10
+    lost w2
+    END
+    """
+}
+
 test "a build's status follows from its worst test" {
   (outcomes, status) = each(
     ("pass", "passed"),

@@ -52,15 +52,9 @@ pub fn ask_verdict(id: Str) -> List<Text> {
   lines
 }
 
-// The first line of a verdict on a build whose tests have just those findings.
-pub fn status_line(
-  status: Str,
-  passed: Int = 0,
-  new: Int = 0,
-  missing: Int = 0,
-  lost: Int = 0,
-) -> Text {
-  "OK {status} listed={passed + new + missing} passed={passed} new={new} longstanding=0 flaky=0 "
+// The first line of a verdict on a build whose tests have all passed or are missing.
+pub fn status_line(status: Str, passed: Int = 0, missing: Int = 0, lost: Int = 0) -> Text {
+  "OK {status} listed={passed + missing} passed={passed} new=0 longstanding=0 flaky=0 "
     + "missing={missing} skipped=0 lost={lost}"
 }
 

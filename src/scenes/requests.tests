@@ -1,7 +1,7 @@
 // How a connection's lines are read and answered.
-import server/scenarios { write_bytes }
+import server/scenarios { checkpoint, set_disk_fault, wait, write_bytes }
 import ../main { with_server }
-import ./client { ask_verdict, send, send_all, set_up }
+import ./client { ask_verdict, send, send_all, set_up, status_line }
 
 with scenarios
 
@@ -12,6 +12,23 @@ test "a line that a dying worker cuts short isn't a result for some other test" 
     _ = write_bytes("w", "RESULT b w 1 pass t", 1s)
     scenarios.close("w")
     expect ask_verdict("b") == ["running", "missing 0 0 t", "missing 0 0 t2", "END"]
+  })
+}
+
+test "a pause of a minute closes a connection in the middle of a line, but not between lines" {
+  with_server(() => {
+    set_up("b", ["t"], timeout: 600)
+    send_all("first", ["ASSIGN b w t"])
+    send_all("second", ["PING b w"])
+
+    began = checkpoint().at
+    reply = write_bytes("first", "RESULT b w 1 pass t", 70s)
+    expect reply.bytes() == "" and reply.is_closed()
+    expect 60_000 <= checkpoint().at - began < 60_500
+
+    wait(5s)
+    expect send("second", ["VERDICT b"])
+      == [status_line("running", missing: 1), "missing 0 0 t", "END"]
   })
 }
 
@@ -50,6 +67,18 @@ test "a line that's too long closes the connection" {
   })
 }
 
+test "a line may have 2,048 bytes, besides its line ending" {
+  ending = each("\n", "\r\n")
+  (size, replies, is_closed) =
+    each((2_048, "OK\nERR bad\nERR nobuild\n", false), (2_049, "OK\nERR long\n", true))
+  with_server(() => {
+    long_line = "LIST b ".pad_end(size, 'x')
+    reply = write_bytes("ci", "OPEN b s r 60{ending}{long_line}{ending}STATUS nope{ending}", 1s)
+    expect reply.bytes() == replies
+    expect reply.is_closed() == is_closed
+  })
+}
+
 test "a command with every argument at its limit is accepted" {
   (name, test_name) = ("~".repeat(128), "é".repeat(512))
   lines: List<Text> = [
@@ -79,5 +108,21 @@ test "streamed lines are answered in order, and a rejected one doesn't affect it
       "PING b {"w".repeat(3_000)}",
     ]) == ["OK", "ERR unassigned", "OK", "ERR bad", "OK duplicate", "ERR nobuild", "OK", "ERR long"]
     expect ask_verdict("b") == ["passed", "END"]
+  })
+}
+
+test "a client may leave its replies unread for over a minute only once it has asked for a verdict" {
+  has_asked = each(false, true)
+  with_server(() => {
+    if has_asked { expect send("client", ["STATUS b"]) == ["ERR nobuild"] }
+
+    // The replies only come once the client has stopped reading, and overfill its connection.
+    set_disk_fault(:slow(2s))
+    expect write_bytes("client", "OPEN b s r 600\n" + "PING c w\n".repeat(7_000), 1s).bytes() == ""
+    wait(90s)
+
+    reply = write_bytes("client", "", 10s)
+    expect reply.is_closed() == not has_asked
+    expect (reply.bytes() == "OK\n" + "ERR nobuild\n".repeat(7_000)) == has_asked
   })
 }
