@@ -10,30 +10,22 @@ from concurrent.futures import ThreadPoolExecutor
 from pathlib import Path
 
 sys.path.append(str(Path(__file__).parent.parent / "test"))
-from harness import connect, send_all, server
+from harness import connect, send_all, server, set_up_lines, status_line
 
 TESTS = 100_000
 
 
-def name(number, size):
-    return f"{number:0{size}}"
-
-
-def start_build(build, size):
-    send_all([f"OPEN {build} s r 600"])
-    for first in range(0, TESTS, 1_000):
-        send_all([f"LIST {build} {name(n, size)}" for n in range(first, first + 1_000)])
-    send_all([f"SEAL {build} {TESTS}"])
+def names(size):
+    return [f"{number:0{size}}" for number in range(TESTS)]
 
 
 def read_slowly(build, size, status, pause):
     with connect([f"VERDICT {build}"]) as reader, reader.makefile() as lines:
-        assert next(lines) == (f"OK {status} listed={TESTS} passed=0 new=0 longstanding=0 flaky=0 "
-                               f"missing={TESTS} skipped=0 lost=0\n")
+        assert next(lines) == status_line(status, missing=TESTS) + "\n"
         time.sleep(pause)
-        for n in range(TESTS):
+        for n, name in enumerate(names(size)):
             line = next(lines)
-            assert line == f"missing 0 0 {name(n, size)}\n", (build, n, line)
+            assert line == f"missing 0 0 {name}\n", (build, n, line)
             if n % 100 == 0:
                 time.sleep(0.1)
         assert next(lines) == "END\n"
@@ -42,15 +34,15 @@ def read_slowly(build, size, status, pause):
 with server("data", 1_024), ThreadPoolExecutor() as pool:
     builds = [("b", 110, "incomplete"), ("wide", 1_024, "incomplete"), ("open", 110, "running")]
     for build, size, _ in builds:
-        start_build(build, size)
+        send_all(set_up_lines(build, names(size)))
     send_all(["CLOSE b", "CLOSE wide"])
     readers = [pool.submit(read_slowly, *build, pause) for build in builds for pause in [0, 10]]
 
     time.sleep(5)
-    last = name(TESTS - 1, 110)
+    last = names(110)[-1]
     send_all([f"ASSIGN open w {last}", f"RESULT open w 1 pass {last}"])
     for n in range(5):
-        start_build(f"other{n}", 1_024)
+        send_all(set_up_lines(f"other{n}", names(1_024)))
 
     for reader in readers:
         reader.result()

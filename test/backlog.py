@@ -6,30 +6,23 @@ Each of those tests is looked for on 1,000 ancestors that were built and didn't 
 usage: backlog.py [WORKERS [TESTS_EACH]]
 """
 import socket
-import sys
 import time
 from concurrent.futures import ThreadPoolExecutor
 
-from harness import connect, exchange, read_replies, send_all, server
+from harness import (
+    awaiting_retry_lines, connect, exchange, read_replies, retry_lines, send, send_all, server,
+    set_up_lines, sizes,
+)
 
-defaults = [60, 150]
-WORKERS, TESTS_EACH = [int(word) for word in sys.argv[1:]] + defaults[len(sys.argv) - 1:]
-
-
-def start_list(build, revision, timeout):
-    return [f"OPEN {build} app {revision} {timeout}", f"LIST {build} t"]
+WORKERS, TESTS_EACH = sizes(60, 150)
 
 
-def start_build(build, revision, timeout):
-    return start_list(build, revision, timeout) + [
-        f"SEAL {build} 1",
-        f"ASSIGN {build} w t",
-        f"RESULT {build} w 1 fail t",
-    ]
+def tests_of(worker):
+    return [f"u{worker}-{n}" for n in range(TESTS_EACH)]
 
 
 def for_shard(worker, prefix):
-    return [f"{prefix} u{worker}-{n}" for n in range(TESTS_EACH)]
+    return [f"{prefix} {test}" for test in tests_of(worker)]
 
 
 def report(worker):
@@ -44,30 +37,25 @@ def share_connection(lines, reply, is_over):
     with connect([]) as connection:
         sent = 0
         while not is_over():
-            connection.sendall(f"{lines[sent % len(lines)]}\n".encode())
+            send(connection, [lines[sent % len(lines)]])
             sent += 1
             time.sleep(0.25)
         assert set(read_replies(connection, sent)) == {reply}, lines
 
 
-def retry(build):
-    return [f"RESULT {build} w 2 pass t", f"DONE {build} w"]
-
-
 with server("data", 1_024), ThreadPoolExecutor(WORKERS + 2) as pool:
-    send_all([f"PARENT app r{n + 1} r{n}" for n in range(1_000)])
-    send_all([line for n in range(1_000) for line in start_build(f"b{n}", f"r{n}", 600)])
-    send_all(["OPEN slow app r1000 600"])
-    for n in range(WORKERS):
-        send_all(for_shard(n, "LIST slow"))
-    send_all([f"SEAL slow {WORKERS * TESTS_EACH}"])
+    send_all([f"PARENT s r{n + 1} r{n}" for n in range(1_000)])
+    ancestors = [awaiting_retry_lines(f"b{n}", revision=f"r{n}") for n in range(1_000)]
+    send_all([line for lines in ancestors for line in lines])
+    tests = [test for n in range(WORKERS) for test in tests_of(n)]
+    send_all(set_up_lines("slow", tests, revision="r1000"))
     for n in range(WORKERS):
         send_all(for_shard(n, f"ASSIGN slow w{n}"))
 
-    send_all([
-        *(line for build in ["live", "dead", "x", "y"] for line in start_build(build, build, 2)),
-        *(line for build in ["p", "q"] for line in start_list(build, build, 2)),
-    ])
+    for build in ["live", "dead", "x", "y"]:
+        send_all(awaiting_retry_lines(build, revision=build, timeout=2))
+    for build in ["p", "q"]:
+        send_all([f"OPEN {build} s {build} 2", f"LIST {build} t"])
     shards = [pool.submit(report, n) for n in range(WORKERS)]
 
     def is_over():
@@ -80,7 +68,7 @@ with server("data", 1_024), ThreadPoolExecutor(WORKERS + 2) as pool:
     while not is_over():
         time.sleep(0.2)
         send_all(["PING live w"])
-    send_all(retry("live") + retry("x") + retry("y") + ["SEAL p 1", "SEAL q 1"])
+    send_all(retry_lines("live") + retry_lines("x") + retry_lines("y") + ["SEAL p 1", "SEAL q 1"])
 
     for client in shards + sharers:
         client.result()

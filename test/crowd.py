@@ -3,19 +3,15 @@
 import time
 from contextlib import ExitStack
 
-from harness import connect, exchange, read_replies, send_all, server
+from harness import (
+    awaiting_retry_lines, connect, exchange, read_replies, retry_lines, send_all, server,
+)
 
 TIMEOUT = 5
 
 
-def start_worker():
-    """Its one test has failed, so the build fails if the worker is lost before its retry."""
-    send_all([f"OPEN b app r1 {TIMEOUT}", "LIST b t", "SEAL b 1", "ASSIGN b w t",
-              "RESULT b w 1 fail t"])
-
-
 def finish_worker():
-    send_all(["RESULT b w 2 pass t", "DONE b w"])
+    send_all(retry_lines("b"))
     status = exchange(["STATUS b"])
     assert status[0].startswith("OK passed "), status
 
@@ -23,8 +19,8 @@ def finish_worker():
 def try_full_server():
     """Idle clients take every connection, so the worker is turned away for two timeouts."""
     with server("full", max_files=256), ExitStack() as readers:
-        send_all(["OPEN slow app r1 3600"])
-        start_worker()
+        send_all(["OPEN slow s r 3600"])
+        send_all(awaiting_retry_lines("b", timeout=TIMEOUT))
         for _ in range(150):
             readers.enter_context(connect(["STATUS slow"]))
             time.sleep(0.005)
@@ -47,14 +43,12 @@ def try_busy_server():
     with server("busy", max_files=4096), ExitStack() as stack:
         builds, tests = [f"big{n}" for n in range(40)], 10_000
         for build in builds:
-            send_all([f"OPEN {build} app r1 3600"])
-            for first in range(0, tests, 1_000):
-                send_all([f"LIST {build} t{n}" for n in range(first, first + 1_000)])
+            send_all([f"OPEN {build} s r 3600", *(f"LIST {build} t{n}" for n in range(tests))])
         began = time.monotonic()
         exchange([f"STATUS {build}" for build in builds])
         turns = int(3 * TIMEOUT / (time.monotonic() - began)) + 1
 
-        start_worker()
+        send_all(awaiting_retry_lines("b", timeout=TIMEOUT))
         readers = [stack.enter_context(connect([f"LIST {build} t0", f"STATUS {build}"] * turns))
                    for build in builds]
         for _ in range(2 * TIMEOUT):

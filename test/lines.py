@@ -4,14 +4,12 @@
 usage: lines.py [LINKS [TESTS [FAILING]]]
 """
 import hashlib
-import sys
 import time
 
-from harness import exchange, server
+from harness import exchange, send_all, server, set_up_lines, sizes, status_line
 
-defaults = [100_000, 100_000, 1_000]
-LINKS, TESTS, FAILING = [int(word) for word in sys.argv[1:]] + defaults[len(sys.argv) - 1:]
-CHUNK = 2_000
+LINKS, TESTS, FAILING = sizes(100_000, 100_000, 1_000)
+LINES_PER_TURN = 2_000
 
 
 def revision(number):
@@ -21,9 +19,7 @@ def revision(number):
 def time_all(reply, lines):
     """Expects that reply to each line, and returns the seconds that they took."""
     began = time.monotonic()
-    for start in range(0, len(lines), CHUNK):
-        replies = exchange(lines[start:start + CHUNK])
-        assert set(replies) == {reply}, set(replies)
+    send_all(lines, reply)
     return time.monotonic() - began
 
 
@@ -38,9 +34,7 @@ def send_chain(suite, numbers):
 def build_lines(build, name):
     outcomes = ["pass" if n % (TESTS // FAILING) else "fail" for n in range(TESTS)]
     return [
-        f"OPEN {build} oldest-first {name} 600",
-        *(f"LIST {build} t{n}" for n in range(TESTS)),
-        f"SEAL {build} {TESTS}",
+        *set_up_lines(build, [f"t{n}" for n in range(TESTS)], "oldest-first", name),
         *(f"ASSIGN {build} w t{n}" for n in range(TESTS)),
         *(f"RESULT {build} w 1 {outcomes[n]} t{n}" for n in range(TESTS)),
         f"DONE {build} w",
@@ -51,9 +45,9 @@ def compare_builds():
     """The builds take turns, so that a busy machine slows both alike."""
     orphan, child = build_lines("orphan", "no-parent"), build_lines("child", revision(LINKS))
     without_line = with_line = 0
-    for start in range(0, len(orphan), CHUNK):
-        without_line += time_all("OK", orphan[start:start + CHUNK])
-        with_line += time_all("OK", child[start:start + CHUNK])
+    for start in range(0, len(orphan), LINES_PER_TURN):
+        without_line += time_all("OK", orphan[start:start + LINES_PER_TURN])
+        with_line += time_all("OK", child[start:start + LINES_PER_TURN])
     print(f"a build with no parent: {without_line:.1f} s, and with a line: {with_line:.1f} s")
     assert with_line <= 2 * without_line
 
@@ -65,10 +59,7 @@ with server("data", 1_024):
 
 with server("data", 1_024):
     compare_builds()
-    status = (
-        f"OK failed listed={TESTS} passed={TESTS - FAILING} new={FAILING} longstanding=0 "
-        "flaky=0 missing=0 skipped=0 lost=0"
-    )
+    status = status_line("failed", passed=TESTS - FAILING, new=FAILING)
     assert exchange([
         "STATUS orphan",
         "STATUS child",

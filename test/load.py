@@ -3,57 +3,26 @@
 
 usage: load.py [TESTS [NAME_SIZE [WORKERS]]]
 """
-import os
-import socket
-import subprocess
-import sys
-import threading
 import time
 from concurrent.futures import ThreadPoolExecutor
-from contextlib import suppress
 
-defaults = [20_000, 60, 100]
-TESTS, NAME_SIZE, WORKERS = [int(word) for word in sys.argv[1:]] + defaults[len(sys.argv) - 1:]
-PORT = int(os.environ["PORT"])
+from harness import exchange, server, set_up_lines, sizes, status_line
 
-
-def start_server():
-    command = [os.environ["PROGRAM"], "--listen", f"127.0.0.1:{PORT}", "--data", "data"]
-    server = subprocess.Popen(command, stdout=subprocess.PIPE)
-    assert server.stdout.readline().startswith(b"listening on"), "the server didn't start"
-    return server
+TESTS, NAME_SIZE, WORKERS = sizes(20_000, 60, 100)
 
 
-def exchange(lines):
-    """Streams the lines on a new connection, and returns all the lines that come back."""
+def exchange_when_free(lines):
+    """Returns all that comes back. A saturated server turns new connections away, so it retries."""
     for _ in range(120):
-        replies = try_exchange(lines)
-        if replies != ["ERR busy"]:  # A saturated server turns new connections away.
+        replies = exchange(lines, to_end=True)
+        if replies != ["ERR busy"]:
             return replies
         time.sleep(1)
     raise AssertionError("the server stayed busy")
 
 
-def try_exchange(lines):
-    with socket.create_connection(("127.0.0.1", PORT), timeout=300) as connection:
-        def write():
-            with suppress(OSError):  # If the server hangs up, the replies will show it.
-                with connection.makefile("w") as stream:
-                    stream.writelines(line + "\n" for line in lines)
-                connection.shutdown(socket.SHUT_WR)
-
-        writer = threading.Thread(target=write)
-        writer.start()
-        replies = []
-        with suppress(ConnectionResetError):
-            for line in connection.makefile():
-                replies.append(line.rstrip("\n"))
-        writer.join()
-        return replies
-
-
 def expect_all(reply, lines):
-    replies = exchange(lines)
+    replies = exchange_when_free(lines)
     assert replies == [reply] * len(lines), (len(replies), len(lines), set(replies))
 
 
@@ -84,21 +53,22 @@ def timed(label, work):
 
 
 def run_workers(build, revision, reply):
+    def run(worker):
+        expect_all(reply, worker_lines(build, revision, worker))
+
     with ThreadPoolExecutor(min(WORKERS, 100)) as pool:
-        list(pool.map(lambda n: expect_all(reply, worker_lines(build, revision, n)), range(WORKERS)))
+        list(pool.map(run, range(WORKERS)))
 
 
 def open_build(build, revision):
-    listing = [f"LIST {build} {name(number)}" for number in range(TESTS)]
-    expect_all("OK", [f"OPEN {build} app {revision} 600", *listing, f"SEAL {build} {TESTS}"])
+    expect_all("OK", set_up_lines(build, [name(n) for n in range(TESTS)], revision=revision))
 
 
 def expected_verdict():
     kinds = ["longstanding 0 1", "flaky 1 1", "new 0 1"]
     each = TESTS // 100
     return [
-        f"OK failed listed={TESTS} passed={TESTS - 3 * each} new={each} longstanding={each} "
-        f"flaky={each} missing=0 skipped=0 lost=0",
+        status_line("failed", passed=TESTS - 3 * each, new=each, longstanding=each, flaky=each),
         *(f"{kinds[n % 100]} {name(n)}" for n in range(TESTS) if n % 100 < 3),
         "END",
     ]
@@ -109,8 +79,9 @@ def rerun():
     open_build("b3", "r2")
     reuses = [f"REUSE b3 b2 {name(number)}" for number in range(TESTS)]
     for label, reply in [("reuse", "OK"), ("resend the reuses", "OK duplicate")]:
-        replies = timed(label, lambda: exchange(reuses))
-        assert replies == ["ERR nopass" if n % 100 < 3 else reply for n in range(TESTS)], set(replies)
+        replies = timed(label, lambda: exchange_when_free(reuses))
+        expected = ["ERR nopass" if n % 100 < 3 else reply for n in range(TESTS)]
+        assert replies == expected, set(replies)
 
     refused = [name(n) for n in range(TESTS) if n % 100 < 3]
     expect_all("OK", [
@@ -118,27 +89,23 @@ def rerun():
         *(f"RESULT b3 w 1 pass {test}" for test in refused),
         "DONE b3 w",
     ])
-    assert exchange(["STATUS b3"]) == [
-        f"OK passed listed={TESTS} passed={TESTS - len(refused)} new=0 longstanding=0 "
-        f"flaky={len(refused)} missing=0 skipped=0 lost=0"
-    ]
+    status = status_line("passed", passed=TESTS - len(refused), flaky=len(refused))
+    assert exchange_when_free(["STATUS b3"]) == [status]
 
 
-server = start_server()
-try:
+with server("data"):
     for build, revision in [("b1", "r1"), ("b2", "r2")]:
         timed(f"list {build}", lambda: open_build(build, revision))
-        assert len(timed("name all as missing", lambda: exchange([f"VERDICT {build}"]))) == TESTS + 2
+        verdict = timed("name all as missing", lambda: exchange_when_free([f"VERDICT {build}"]))
+        assert len(verdict) == TESTS + 2
         timed(f"run {build}", lambda: run_workers(build, revision, "OK"))
 
-    server.kill()
-    server.wait()
-    server = timed("restart", start_server)
+killed_at = time.monotonic()
+with server("data") as process:
+    print(f"restart: {time.monotonic() - killed_at:.1f} s", flush=True)
     timed("resend b2", lambda: run_workers("b2", "r2", "OK duplicate"))
-    assert timed("verdict", lambda: exchange(["VERDICT b2 60"])) == expected_verdict()
+    assert timed("verdict", lambda: exchange_when_free(["VERDICT b2 60"])) == expected_verdict()
     rerun()
 
-    server.terminate()
-    assert server.wait(30) == 0, "the server didn't stop cleanly"
-finally:
-    server.kill()
+    process.terminate()
+    assert process.wait(30) == 0, "the server didn't stop cleanly"

@@ -3,29 +3,20 @@
 
 usage: outcome.py [TESTS [READERS]]
 """
-import sys
 import threading
 import time
 from concurrent.futures import ThreadPoolExecutor
 from contextlib import ExitStack, contextmanager
 
-from harness import connect, read_replies, send_all, server
+from harness import connect, read_replies, send_all, server, set_up_lines, sizes, status_line
 
-defaults = [300_000, 200]
-TESTS, READERS = [int(word) for word in sys.argv[1:]] + defaults[len(sys.argv) - 1:]
+TESTS, READERS = sizes(300_000, 200)
 NAMES = [f"t{n:07}" for n in range(TESTS)]
 LAST_NAMES = NAMES[::1_000]  # These are the last to be reported.
 
 
 def send_for(names, prefix):
-    lines = [f"{prefix} {name}" for name in sorted(names)]
-    for first in range(0, len(lines), 2_000):
-        send_all(lines[first:first + 2_000])
-
-
-def status(word, missing):
-    return (f"OK {word} listed={TESTS} passed={TESTS - missing} new=0 longstanding=0 flaky=0 "
-            f"missing={missing} skipped=0 lost=0")
+    send_all([f"{prefix} {name}" for name in sorted(names)])
 
 
 @contextmanager
@@ -61,14 +52,12 @@ def expect_answers(label, answers, event=()):
 
 
 with server("data", 4_096):
-    send_all(["OPEN big s r 600"])
-    send_for(NAMES, "LIST big")
-    send_all([f"SEAL big {TESTS}"])
+    send_all(set_up_lines("big", NAMES))
     send_for(NAMES, "ASSIGN big w")
     send_for(set(NAMES) - set(LAST_NAMES), "RESULT big w 1 pass")
 
     # Their waits run out while the build keeps changing, and its few lines are far apart.
-    running = status("running", missing=len(LAST_NAMES))
+    running = status_line("running", passed=TESTS - len(LAST_NAMES), missing=len(LAST_NAMES))
     lines = [f"missing 0 0 {name}" for name in LAST_NAMES]
     with pinging():
         expect_answers(
@@ -77,7 +66,7 @@ with server("data", 4_096):
         )
 
     send_for(LAST_NAMES, "RESULT big w 1 pass")
-    passed = status("passed", missing=0)
+    passed = status_line("passed", passed=TESTS)
     expect_answers(
         "the build passes",
         {"STATUS big 600": [passed], "VERDICT big 600": [passed, "END"]},

@@ -1,23 +1,12 @@
 #!/usr/bin/env python3
 """Has clients stream faster than the built server can save, so that real sockets fill up."""
-import threading
 import time
-from contextlib import ExitStack, suppress
+from contextlib import ExitStack
 
-from harness import connect, exchange, read_replies, send_all, server
-
-
-def start_build(build, timeout):
-    return [f"OPEN {build} {build} r {timeout}", f"LIST {build} t", f"SEAL {build} 1",
-            f"ASSIGN {build} w t"]
-
-
-def in_background(work):
-    def run():
-        with suppress(OSError):  # The server is killed in the end.
-            work()
-
-    threading.Thread(target=run, daemon=True).start()
+from harness import (
+    awaiting_retry_lines, connect, exchange, in_background, read_replies, retry_lines, send,
+    send_all, server, set_up_lines,
+)
 
 
 def flood(connection, line, reads):
@@ -37,10 +26,10 @@ def flood(connection, line, reads):
 def try_result_behind_burst():
     """The burst is more than the server's socket holds, so the result waits in the sender's."""
     burst = ["PING busy w"] * 250_000
-    with connect([*start_build("live", 1), "RESULT live w 1 fail t"]) as shared:
+    with connect(awaiting_retry_lines("live", timeout=1)) as shared:
         assert read_replies(shared, 5) == ["OK"] * 5
-        lines = [*burst, "RESULT live w 2 pass t", "DONE live w", "STATUS live"]
-        in_background(lambda: shared.sendall("".join(line + "\n" for line in lines).encode()))
+        lines = [*burst, *retry_lines("live"), "STATUS live"]
+        in_background(lambda: send(shared, lines))
         *replies, status = read_replies(shared, len(lines))
     assert set(replies) == {"OK"}, set(replies)
     assert status.startswith("OK passed ") and status.endswith(" lost=0"), status
@@ -48,6 +37,7 @@ def try_result_behind_burst():
 
 def try_dead_worker(connection):
     """It died on a connection that goes on streaming."""
+    send(connection, [*set_up_lines("dead", ["t"], timeout=1), "ASSIGN dead w t"])
     assert read_replies(connection, 4) == ["OK"] * 4
     flood(connection, "PING busy w", reads=True)
     began = time.monotonic()
@@ -57,9 +47,9 @@ def try_dead_worker(connection):
 
 
 with server("data", 1_024), ExitStack() as stack:
-    send_all(start_build("busy", 600))
+    send_all([*set_up_lines("busy", ["t"]), "ASSIGN busy w t"])
     flood(stack.enter_context(connect([])), "STATUS busy", reads=False)
     for _ in range(16):
         flood(stack.enter_context(connect([])), "PING busy w", reads=True)
     try_result_behind_burst()
-    try_dead_worker(stack.enter_context(connect(start_build("dead", 1))))
+    try_dead_worker(stack.enter_context(connect([])))

@@ -3,11 +3,10 @@
 import os
 import subprocess
 
-from harness import PORT, send_all, server
+from harness import COMMAND, send_all, server
 
 os.environ["TOKENS"] = ""
-command = [os.environ["PROGRAM"], "--listen", f"127.0.0.1:{PORT}"]
-refusal = subprocess.run(command, capture_output=True, text=True, timeout=30)
+refusal = subprocess.run(COMMAND, capture_output=True, text=True, timeout=30)
 assert refusal.returncode == 2 and refusal.stdout == "", refusal
 assert "TOKENS: it's empty" in refusal.stderr, refusal
 

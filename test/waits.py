@@ -6,21 +6,18 @@ import time
 from collections import Counter
 from contextlib import ExitStack, contextmanager
 
-from harness import connect, exchange, read_replies, send_all, server
+from harness import (
+    connect, exchange, read_replies, read_to_end, send_all, server, set_up_lines, status_line,
+)
 
 MAX_FILES = 1_024  # This makes room for 448 connections.
 PLACES = 224
 
 
-def status(word, listed=1, passed=0, lost=0):
-    return (f"OK {word} listed={listed} passed={passed} new=0 longstanding=0 flaky=0 "
-            f"missing={listed - passed} skipped=0 lost={lost}")
-
-
 @contextmanager
 def long_build(data):
     with server(data, MAX_FILES):
-        send_all(["OPEN long s r 3600", "LIST long t", "SEAL long 1", "ASSIGN long w t"])
+        send_all([*set_up_lines("long", ["t"], timeout=3_600), "ASSIGN long w t"])
         yield
 
 
@@ -28,11 +25,6 @@ def abandon_waits():
     for _ in range(600):
         connect(["STATUS long 3600"]).close()
         time.sleep(0.002)
-
-
-def read_to_end(connection):
-    with connection.makefile() as stream:
-        return stream.read().splitlines()
 
 
 def at_once(work):
@@ -54,7 +46,7 @@ def expect_refusal():
 def expect_free_place():
     send_all(["OPEN c s r 60"])
     began = time.monotonic()
-    expect(exchange(["STATUS c 1"]), [status("listing", listed=0)])
+    expect(exchange(["STATUS c 1"]), [status_line("listing")])
     assert time.monotonic() - began >= 1, "the reader didn't wait"
 
 
@@ -62,7 +54,7 @@ def try_other_clients():
     with long_build("others"):
         abandon_waits()
         send_all(["PING long w"])
-        expect(exchange(["STATUS long"]), [status("running")])
+        expect(exchange(["STATUS long"]), [status_line("running", missing=1)])
         expect(exchange(["STATUS nope 60"]), ["ERR nobuild"])
         expect_refusal()
 
@@ -70,12 +62,13 @@ def try_other_clients():
 def try_dead_worker():
     with long_build("dead"):
         abandon_waits()
-        send_all(["OPEN b s r 3", "LIST b t", "SEAL b 1", "ASSIGN b w t"])
+        send_all([*set_up_lines("b", ["t"], timeout=3), "ASSIGN b w t"])
         deadline = time.monotonic() + 10
         while time.monotonic() < deadline:
             expect_refusal()
             time.sleep(0.5)
-        expect(at_once(lambda: exchange(["STATUS b 60"])), [status("incomplete", lost=1)])
+        replies = at_once(lambda: exchange(["STATUS b 60"]))
+        expect(replies, [status_line("incomplete", missing=1, lost=1)])
 
 
 def try_freed_places():
@@ -105,7 +98,7 @@ def try_half_closed_readers():
         time.sleep(1.5)
         send_all(["RESULT long w 1 pass t", "DONE long w"])
         for reader in readers:
-            expect(read_replies(reader, 2), [status("passed", passed=1), "END"])
+            expect(read_replies(reader, 2), [status_line("passed", passed=1), "END"])
 
 
 def try_readers_that_stay():
@@ -116,7 +109,8 @@ def try_readers_that_stay():
         time.sleep(1)
         send_all(["CLOSE long"])
         replies = Counter(read_replies(reader, 1)[0] for reader in readers)
-        expect(replies, {status("incomplete", lost=1): PLACES, "ERR busy": 600 - PLACES})
+        status = status_line("incomplete", missing=1, lost=1)
+        expect(replies, {status: PLACES, "ERR busy": 600 - PLACES})
 
 
 try_other_clients()
