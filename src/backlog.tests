@@ -1,11 +1,11 @@
 fn hold_ticket(delay: Duration, length: Duration) {
   _ = tasks.sleep(delay)
-  _ticket = Backlog.enter(Backlog.round())
+  _ticket = Backlog.issue_ticket(Backlog.latest().number)
   _ = tasks.sleep(length)
 }
 
 test "a wait lasts until the earlier batches are done, and not the later ones"
-    with Backlog = Batches.new() {
+    with Backlog = Rounds.new() {
   began = Clock.monotonic()
   _ = tasks.all(
     () => hold_ticket(1s, 4s),

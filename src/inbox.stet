@@ -4,8 +4,9 @@ import lru
 import net
 import sockets
 import server/listener
-import ./backlog { Backlog, Suspects, Ticket }
+import ./backlog { Backlog, Round, Ticket }
 import ./protocol { Command, Sender }
+import ./words { Name }
 
 pub const max_line_size = 2_048
 const max_batch_size = 500
@@ -34,11 +35,11 @@ pub type Inbox {
 // sent comes before `sent`. Each moves nearer as more is known.
 data Goal { round: Size, arrived: Int, sent: Int, has_looked: Bool = false }
 
-pub fn Inbox.new() -> Inbox { Inbox { caught_up_with: Backlog.round() } }
+pub fn Inbox.new() -> Inbox { Inbox { caught_up_with: Backlog.latest().number } }
 
 // Hold this while waiting for the store, but not while sending a reply, or a client that doesn't
 // read would hold up the watchdog.
-pub fn Inbox.ticket(self) -> Ticket { Backlog.enter(@caught_up_with) }
+pub fn Inbox.ticket(self) -> Ticket { Backlog.issue_ticket(@caught_up_with) }
 
 // Call this only once the earlier lines have been carried out.
 pub fn Inbox.read_line(edit self, edit connection: listener.Connection) -> List<u8> {
@@ -47,11 +48,13 @@ pub fn Inbox.read_line(edit self, edit connection: listener.Connection) -> List<
   start = @taken
   @taken += line.size + 1 + Int(connection.had_crlf)
 
-  round = Backlog.round()
-  if was_idle or @caught_up_with == round or @catches_up(edit connection, round, start, line) {
-    @caught_up_with = round
+  round = Backlog.latest()
+  if was_idle
+      or @caught_up_with == round.number
+      or @catches_up(edit connection, round, start, line) {
+    @caught_up_with = round.number
   } else {
-    Backlog.stir()
+    Backlog.report_straggler()
   }
 
   line
@@ -66,7 +69,7 @@ pub fn Inbox.take_batch(
   var batch: List<Command> = [first]
   while batch.size < max_batch_size { batch.push(@take_ready_command(edit connection) else break) }
 
-  round = Backlog.round()
+  round = Backlog.latest().number
   for sender in batch.filter_map(command => command.sender()) { _ = @senders.put(sender, round, 1) }
   batch
 }
@@ -84,21 +87,20 @@ fn Inbox.take_ready_command(edit self, edit connection: listener.Connection) -> 
 fn Inbox.catches_up(
   edit self,
   edit connection: listener.Connection,
-  round: Size,
+  round: Round,
   start: Int,
   line: [u8],
 ) -> Bool {
-  suspects = Backlog.suspects()
-  if @goal.round != round {
+  if @goal.round != round.number {
     arrived = @received(connection) + socket_capacity(connection)
-    @goal = Goal { round, arrived, sent: arrived + max_held_back_size }
+    @goal = Goal { round: round.number, arrived, sent: arrived + max_held_back_size }
   }
 
   // Looking through the lines is far quicker than carrying them all out.
   if not @goal.has_looked and read_ahead(edit connection, @goal.arrived - @taken) {
     @goal.has_looked = true
     @goal.arrived =
-      start + end_of_lines_about(suspects, concat([line, "\n", connection.buffered()]))
+      start + end_of_lines_about(round.builds, concat([line, "\n", connection.buffered()]))
   }
 
   if @has_all_that_was_sent(connection) { @goal.sent = min(@goal.sent, @received(connection)) }
@@ -107,7 +109,9 @@ fn Inbox.catches_up(
   // Lines that the client holds back can't be looked through, so they're only waited for where a
   // suspect has been heard before.
   start >= @goal.sent
-    or not suspects.senders.any(suspect => @senders.get(suspect) is some(last) and last < round)
+    or not round.suspects.any(
+      suspect => @senders.get(suspect) is some(last) and last < round.number
+    )
 }
 
 fn Inbox.received(self, connection: listener.Connection) -> Int {
@@ -134,13 +138,11 @@ fn read_ahead(edit connection: listener.Connection, size: Int) -> Bool {
 }
 
 // Any command for a suspect's build matters, since giving up on the suspect may end that build.
-fn end_of_lines_about(suspects: Suspects, input: [u8]) -> Int {
+fn end_of_lines_about(builds: Set<Name>, input: [u8]) -> Int {
   var position = 0, end = 0
   for line in input.split('\n') {
     position += line.size + 1
-    if command_in(line)?.sender() is some(sender) and suspects.builds.has(sender.build) {
-      end = position
-    }
+    if command_in(line)?.sender() is some(sender) and builds.has(sender.build) { end = position }
   }
 
   end

@@ -11,7 +11,7 @@ import server/config
 import server/listener
 import server/saved_state
 import server/saved_state_disk
-import ./backlog { Backlog, Batches }
+import ./backlog { Backlog, Rounds }
 import ./drafts { Drafts, Shelf }
 import ./state { database }
 import ./talk { WaitingPlaces }
@@ -61,7 +61,7 @@ fn run(listening: listener.Options, max_draft_size: Size = drafts.max_draft_size
   tokens = read_tokens()
   data: Path = options.data?.path() else "data"
   with saved_state.Store = saved_state_disk.open_in(database, data),
-      Backlog = Batches.new(),
+      Backlog = Rounds.new(),
       Drafts = Shelf.new(max_draft_size),
       Trouble = TroubleFlag.new(),
       WaitingPlaces = talk.waiting_places(listening) {
