@@ -237,7 +237,7 @@ A *watchdog* looks at the open builds once a second, and gives up on workers and
 The replies and verdicts are also tested against a plain model, in src/model.tests. The tests in src/scenes/ run the whole server, with faults and with clients that race. test/load.py runs large builds and a rerun through the built one, test/crowd.py crowds it with clients while a worker tries to get through, test/waits.py sends it more waiting readers than it has room for, and test/outcome.py has many wait for a large build. test/lines.py times long chains of links and a build with a long line, test/backlog.py keeps its store busy while workers ping, and test/streams.py fills its sockets. test/tokens.py starts it with an empty `TOKENS`, and with none. slow/readers.py, which is run by hand, reads large verdicts slowly.
 
 ## The code
-main.stet starts the server, talk.stet handles a connection, inbox.stet reads its lines, and protocol.stet parses them. commands.stet applies them to the tables in state.stet, whose rows are in builds.stet, entries.stet, history.stet and ancestry.stet. verdicts.stet works out what readers are told, and drafts.stet reads that ahead and shares it among them. watchdog.stet notices silence, and backlog.stet has it wait for the lines that have arrived.
+main.stet starts the server, talk.stet handles a connection, inbox.stet reads its lines, and protocol.stet parses them. commands.stet applies them to the tables in state.stet, whose rows are in builds.stet, entries.stet, history.stet and ancestry.stet. verdicts.stet works out what readers are told, and drafts.stet reads that ahead and shares it among them. watchdog.stet notices silence, backlog.stet has it wait for the lines that have arrived, and progress.stet works out when a connection has carried those out.
 
 These files are only for the proofs:
 

@@ -8,7 +8,7 @@
 // 2. Every connection is now *behind*. It has *caught up* once it has carried out each line for a
 //    suspect's build that was on its way when the round began. Later lines aren't waited for, so a
 //    steady stream can't hold the round up. Each connection works this out as it reads its next
-//    lines (inbox.stet).
+//    lines (progress.stet).
 // 3. A connection that's behind is a *straggler* while it's busy: it reports each line that it
 //    reads, and holds a *ticket* while it waits for the store. One that stands still anywhere else
 //    isn't, since it's idle, or its client is waiting for a verdict or isn't reading.

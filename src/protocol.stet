@@ -63,6 +63,13 @@ pub fn parse(line: [u8]) -> Request fails Rejection {
   request
 }
 
+// Returns none unless the line is a valid command. It may still have the CR of its line ending.
+pub fn command_in(line: [u8]) -> Command? {
+  request = parse(line.strip_suffix("\r") else line) catch _ { return none }
+  :command(command) = request else return none
+  command
+}
+
 fn parse_command(verb: Str, edit fields: Fields) -> Command {
   match verb {
     "OPEN" => :open(fields.name(), Plan {

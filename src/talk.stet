@@ -11,7 +11,8 @@ import server/saved_state
 import server/store
 import ./commands
 import ./drafts { Reading }
-import ./inbox { Inbox, max_line_size }
+import ./inbox { max_line_size }
+import ./progress { Progress }
 import ./protocol { Command, Query, Since }
 import ./replies { Rejection }
 import ./state { database, State }
@@ -72,11 +73,11 @@ fn sign_in(edit connection: listener.Connection, tokens: config.Tokens) -> Bool 
 }
 
 fn answer_requests(edit connection: listener.Connection) {
-  var inbox = Inbox.new()
+  var progress = Progress.new()
   loop {
     connection.mark_idle()  // A shutdown doesn't wait for a connection that is between requests.
-    line = inbox.read_line(edit connection)
-    respond(edit connection, edit inbox, line) catch e {
+    line = inbox.read_line(edit connection, edit progress)
+    respond(edit connection, edit progress, line) catch e {
       match e {
         // The client may be speaking another protocol, so its later lines mustn't run as commands.
         Rejection(:unknown) => return connection.send("ERR unknown\n")
@@ -95,7 +96,7 @@ fn answer_requests(edit connection: listener.Connection) {
   }
 }
 
-fn respond(edit connection: listener.Connection, edit inbox: Inbox, line: [u8]) {
+fn respond(edit connection: listener.Connection, edit progress: Progress, line: [u8]) {
   match protocol.parse(line) {
     :query(query) => {
       if query.patience is some(seconds) {
@@ -106,32 +107,32 @@ fn respond(edit connection: listener.Connection, edit inbox: Inbox, line: [u8]) 
       connection.write_timeout = options.idle_timeout
       _ = send_verdict(edit connection, drafts.read(query))
     }
-    :since(since) => connection.send(look_up(inbox, since))
+    :since(since) => connection.send(look_up(progress, since))
     :command(command) => {
-      batch = inbox.take_batch(edit connection, command)
-      run_commands(edit connection, inbox, batch)
+      batch = inbox.take_batch(edit connection, edit progress, command)
+      run_commands(edit connection, progress, batch)
     }
   }
 }
 
-fn look_up(inbox: Inbox, since: Since) -> Text {
-  _ticket = inbox.ticket()
+fn look_up(progress: Progress, since: Since) -> Text {
+  _ticket = progress.ticket()
   store.read_state(database.state(), state => verdicts.where_broken(state, since))
 }
 
-fn run_commands(edit connection: listener.Connection, inbox: Inbox, batch: [Command]) {
+fn run_commands(edit connection: listener.Connection, progress: Progress, batch: [Command]) {
   // Nothing is confirmed until the store has said that it's on disk.
   claim before listener.Connection.send(_, bytes) {
     last saved_state.Database<State>.change<Text>(_, _) returned saved and bytes == saved.bytes
   }
 
-  connection.send(save(inbox, batch))
+  connection.send(save(progress, batch))
   connection.flush()  // The lines that have been read ahead may take long.
 }
 
 // Returns the replies.
-fn save(inbox: Inbox, batch: [Command]) -> Text {
-  _ticket = inbox.ticket()
+fn save(progress: Progress, batch: [Command]) -> Text {
+  _ticket = progress.ticket()
   database.change(rules.no_caller(), (state, _) => commands.run(edit state, batch)) catch e {
     Trouble.raise()
     fail e
