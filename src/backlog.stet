@@ -15,7 +15,7 @@
 // 4. The round is over when the watchdog has found no straggler several times in a row. It then
 //    gives up on the suspects, except those that have been heard from by then (`State.give_up`).
 import tasks
-import ./protocol { Sender }
+import ./builds { Sender }
 import ./words { Name }
 
 // A pause lets the other tasks take a turn, however busy the core is. In this many, a connection

@@ -4,6 +4,9 @@ import ./words { Name, Seconds }
 // What a build is opened with. A worker that's silent for `timeout` is taken for dead.
 pub data Plan { suite: Name, revision: Name, timeout: Seconds }
 
+// One of a build's workers, or with none, its CI.
+pub data Sender { build: Name, worker: Name? }
+
 pub data Build {
   plan: Plan,
   position: Int,            // Where its revision comes in the suite's history.

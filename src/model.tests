@@ -281,7 +281,7 @@ fn random_lines(id: Str) -> List<Text> {
 
 fn time_out(edit state: State, edit model: Model, id: Str) {
   for pulse in state.pulses() {
-    if pulse.build == id { state.give_up(pulse) }
+    if pulse.sender.build == id { state.give_up(pulse) }
   }
 
   model.fall_silent(id)

@@ -8,7 +8,8 @@ import net
 import sockets
 import server/listener
 import ./backlog { Backlog, Round, Ticket }
-import ./protocol { Command, Sender }
+import ./builds { Sender }
+import ./protocol { Command }
 import ./words { Name }
 
 const max_read_ahead_size = 512 << 10

@@ -1,5 +1,5 @@
 // Parses a line into a request. README.md lists the commands.
-import ./builds { Plan }
+import ./builds { Plan, Sender }
 import ./entries { ResultId }
 import ./replies { Rejection }
 import ./words { Attempt, Name, Outcome, Seconds, TestCount, TestName }
@@ -24,9 +24,6 @@ pub type Command =
   | close(build: Name)
   | link(suite: Name, revision: Name, parent: Name)
   | reuse(build: Name, earlier: Name, test_name: TestName)
-
-// One of a build's workers, or with none, its CI.
-pub data Sender { build: Name, worker: Name? }
 
 pub fn Command.sender(self) -> Sender? {
   match self {

@@ -3,12 +3,12 @@ part of state
 
 // The pulse is the latest sign of life from its worker, or from its build if that's idle.
 pub spec fn State.is_latest(self, pulse: Pulse) -> Bool {
-  @builds.row(pulse.build) is some(build)
+  @builds.row(pulse.sender.build) is some(build)
     and not build.has_ended
-    and if pulse.worker is some(worker) {
-      @working.row((pulse.build, worker))?.activity == pulse.activity
+    and if pulse.sender.worker is some(worker) {
+      @working.row((pulse.sender.build, worker))?.activity == pulse.activity
     } else {
-      build.activity == pulse.activity and @is_idle(pulse.build)
+      build.activity == pulse.activity and @is_idle(pulse.sender.build)
     }
 }
 
@@ -38,8 +38,9 @@ pub spec fn State.has_heard_since(self, before: State, id: Name, worker: Name) -
 
 // The pulse isn't the latest, and never will be again.
 spec fn State.has_outlived(self, pulse: Pulse) -> Bool {
-  @activity(pulse.build) > pulse.activity
-    and if pulse.worker is some(worker) and @working.row((pulse.build, worker)) is some(at_work) {
+  id = pulse.sender.build
+  @activity(id) > pulse.activity
+    and if pulse.sender.worker is some(worker) and @working.row((id, worker)) is some(at_work) {
       at_work.activity > pulse.activity
     }
 }
@@ -51,7 +52,7 @@ pub spec fn State.is_listing(self, id: Name) -> Bool {
 // No pulse that the watchdog had from the idle build can end it now.
 pub spec fn State.restarts_timeout_of(self, before: State, id: Name) -> Bool {
   every pulse: Pulse {
-    if pulse.build == id and pulse.worker is none and before.is_latest(pulse) {
+    if pulse.sender.build == id and pulse.sender.worker is none and before.is_latest(pulse) {
       @has_outlived(pulse)
     }
   }
@@ -68,8 +69,8 @@ pub proof fn new_state_is_numbered() { claim State.new().is_numbered() }
 // **Alive.** Once a worker is heard from, no earlier pulse can get it lost or its build ended.
 pub proof fn hearing_outlives_pulse(before: State, after: State, worker: Name, pulse: Pulse) {
   require before.is_numbered(), before.is_latest(pulse)
-  require pulse.worker is none or pulse.worker == worker
-  require after.has_heard_since(before, pulse.build, worker)
+  require pulse.sender.worker is none or pulse.sender.worker == worker
+  require after.has_heard_since(before, pulse.sender.build, worker)
 
   claim after.has_outlived(pulse)
 }

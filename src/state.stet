@@ -4,7 +4,7 @@ part acceptance, breakages, counters, endings, findings, invariants, links, runs
 import server/saved_state
 import server/store
 import ./ancestry { new_ancestry_is_sound }
-import ./builds { Build, Plan }
+import ./builds { Build, Plan, Sender }
 import ./entries { Entry, ResultId }
 import ./history { Breakage, History, HistoryKey, Seen }
 import ./replies { Ack, Rejection }
@@ -526,7 +526,7 @@ fn State.leave(edit self, id: Name, worker: Name, departure: Departure) {
 
 // The latest sign of life from a worker, or from an open build that has no worker at work. Any new
 // sign gives a different pulse.
-pub data Pulse { build: Name, worker: Name?, activity: Size, timeout: Seconds }
+pub data Pulse { sender: Sender, activity: Size, timeout: Seconds }
 
 // A proof can't read the index, so it's only tested that this finds every open build.
 pub fn State.pulses(self) -> List<Pulse> {
@@ -538,15 +538,22 @@ fn State.pulses_of(self, id: Name, build: Build) -> List<Pulse> {
   claim if @builds.row(id) == build and not build.has_ended {
     every pulse: Pulse {
       result.has(pulse)
-        == (pulse.build == id and pulse.timeout == build.plan.timeout and @is_latest(pulse))
+        == (pulse.sender.build == id and pulse.timeout == build.plan.timeout and @is_latest(pulse))
     }
   }
 
   proof count_shows_idleness(self, id)
-  idle = Pulse { build: id, worker: none, activity: build.activity, timeout: build.plan.timeout }
+  timeout = build.plan.timeout
   workers = @working.all().under(id).to_list()
-  if workers.is_empty() { return [idle] }
-  workers.map((((_, worker), at_work)) => Pulse { ..idle, worker, activity: at_work.activity })
+  if workers.is_empty() {
+    return [Pulse { sender: Sender { build: id, worker: none }, activity: build.activity, timeout }]
+  }
+
+  workers.map((((_, worker), at_work)) => Pulse {
+    sender: Sender { build: id, worker },
+    activity: at_work.activity,
+    timeout,
+  })
 }
 
 // Gives up on a silent worker or build, unless it has been heard from since this pulse.
@@ -558,18 +565,18 @@ pub fn State.give_up(edit self, pulse: Pulse) {
   // been heard from since, nothing changes.
   claim if not (old self).is_latest(pulse) {
     identical(self, old self)
-  } else if pulse.worker is some(silent) {
-    not @is_at_work(pulse.build, silent)
-      and @departed.row((pulse.build, silent)) == :lost
-      and @stops_only(old self, pulse.build, silent)
+  } else if pulse.sender.worker is some(silent) {
+    not @is_at_work(pulse.sender.build, silent)
+      and @departed.row((pulse.sender.build, silent)) == :lost
+      and @stops_only(old self, pulse.sender.build, silent)
   } else {
-    @is_ended(pulse.build) and @stops_nothing_outside(old self, pulse.build)
+    @is_ended(pulse.sender.build) and @stops_nothing_outside(old self, pulse.sender.build)
   }
 
-  id = pulse.build
+  id = pulse.sender.build
   build = @builds.get(id) else return
   if build.has_ended { return }
-  if pulse.worker is some(worker) {
+  if pulse.sender.worker is some(worker) {
     if @working.get((id, worker))?.activity != pulse.activity { return }
     @leave(id, worker, :lost)
   } else if build.activity == pulse.activity and @working.count_under(id) == 0 {

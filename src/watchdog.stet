@@ -8,7 +8,6 @@ import server/listener
 import server/rules
 import server/store
 import ./backlog
-import ./protocol { Sender }
 import ./state { database, Pulse, State, step_may_follow }
 
 const pulses_per_change = 1_000
@@ -45,11 +44,7 @@ fn tick(edit silent_seconds: Map<Pulse, Int>) {
   if overdue.is_empty() { return }
 
   // A sign of life may still be on its way to the store, which may yet fail to save it.
-  backlog.wait_for_arrived_lines(overdue.map(pulse => Sender {
-    build: pulse.build,
-    worker: pulse.worker,
-  }))
-
+  backlog.wait_for_arrived_lines(overdue.map(pulse => pulse.sender))
   if has_turned_anyone_away() { return silent_seconds.clear() }
   for batch in overdue.chunks(pulses_per_change) {
     database.change(rules.no_caller(), (state, _) => give_up_all(edit state, batch))
