@@ -10,8 +10,7 @@ import server/store
 import ./protocol { Query }
 import ./replies { Rejection }
 import ./state { database, State }
-import ./verdicts { Draft, Rest, rest_of }
-import ./words { Name }
+import ./verdicts { Draft, Page, Rest, rest_of }
 
 pub const max_draft_size = 32 << 20
 const size_when_memory_is_short = 64 << 10
@@ -74,30 +73,22 @@ fn read_afresh(query: Query) -> Reading {
   Reading { draft, snapshot: if draft.needs_snapshot() { snapshot } else { none } }
 }
 
-// Returns the next part of the verdict, and what's left after that.
-pub fn Reading.read_on(self, rest: Rest) -> (Text, Rest?) {
+pub fn Reading.next_page(self, rest: Rest) -> Page {
   proved require @draft.rest is not none
   spec source = @draft.source
   claim if succeeds
       and every saved_state.Database<State>.state(_) returned later { later.may_follow(source) } {
-    result.0.bytes + rest_of(source, @draft.id, result.1) == rest_of(source, @draft.id, rest)
+    result.text.bytes + rest_of(source, @draft.id, result.rest) == rest_of(source, @draft.id, rest)
   }
 
+  // With no snapshot the build has ended, and so it's the same in every later state.
   id = @draft.id
-  if @snapshot is some(kept) { return read_page(kept, id, rest) }
-
-  // An ended build is the same in every later state.
-  latest = database.state()
-  page = read_page(latest, id, rest)
-  proof if latest.may_follow(source) { verdicts.ended_rest_never_changes(source, latest, id, rest) }
+  snapshot = @snapshot else database.state()
+  page = store.read_state(copy snapshot, state => verdicts.read_page(state, id, rest))
+  proof if @snapshot is none and snapshot.may_follow(source) {
+    verdicts.ended_rest_never_changes(source, snapshot, id, rest)
+    verdicts.ended_rest_never_changes(source, snapshot, id, page.rest)
+  }
 
   page
-}
-
-fn read_page(snapshot: Frozen<State>, id: Name, rest: Rest) -> (Text, Rest?) {
-  claim if succeeds {
-    result.0.bytes + rest_of(snapshot, id, result.1) == rest_of(snapshot, id, rest)
-  }
-
-  store.read_state(copy snapshot, state => verdicts.read_on(state, id, rest))
 }

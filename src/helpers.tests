@@ -13,19 +13,19 @@ pub fn send(edit state: State, line: Str) -> Text {
 fn respond(edit state: State, line: Str) -> Text {
   match protocol.parse(line) {
     :command(command) => commands.run(edit state, [command])
-    :query(query) => verdict(state, query)
+    :query(query) => whole_reply(state, query)
     :since(since) => verdicts.where_broken(state, since)
   }
 }
 
 // Its draft and its pages are tiny, so that most verdicts have several pages, and many outgrow it.
-fn verdict(state: State, query: Query) -> Text {
+fn whole_reply(state: State, query: Query) -> Text {
   draft = verdicts.Draft.new(state, query, max_size: 100, page_size: 2)
   var reply = copy draft.text, rest = copy draft.rest
   while rest is some(left) {
-    (lines, later) = verdicts.read_on(state, query.build, left, page_size: 2)
-    reply.add(lines)
-    rest = later
+    page = verdicts.read_page(state, query.build, left, size: 2)
+    reply.add(page.text)
+    rest = page.rest
   }
 
   reply

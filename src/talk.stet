@@ -188,9 +188,9 @@ fn send_verdict(edit connection: listener.Connection, reading: Reading) -> Sent 
         == verdicts.reply_for(source, id, reading.draft.names_tests)
     }
 
-    (lines, later) = reading.read_on(left)
-    send_more(edit connection, edit sent, lines)
-    rest = later
+    page = reading.next_page(left)
+    send_more(edit connection, edit sent, page.text)
+    rest = page.rest
   }
 
   sent

@@ -159,14 +159,11 @@ pub spec fn lines_after(state: State, id: Name, after: TestName?) -> [u8] {
   tests_after(state, id, after).flat_map(row => line_for(row.0.1, row.1))
 }
 
-// This page and those after it have just the lines that are left, in order.
-pub spec fn Page.goes_on_from(self, state: State, id: Name, after: TestName?) -> Bool {
-  if @last is some(last) {
-    comes_after(last, after)
-      and @lines.bytes + lines_after(state, id, last) == lines_after(state, id, after)
-  } else {
-    @lines.is_empty() and lines_after(state, id, after).is_empty()
-  }
+// This page and those after it have just the lines that were left, in order. Unless it's the last,
+// it has moved on by at least one test.
+pub spec fn Page.goes_on_from(self, state: State, id: Name, before: Rest) -> Bool {
+  @text.bytes + rest_of(state, id, @rest) == rest_of(state, id, before)
+    and if @rest is some(left) { left.after is some(last) and comes_after(last, before.after) }
 }
 
 proof fn next_test_has_next_line(

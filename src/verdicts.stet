@@ -148,38 +148,44 @@ pub fn Summary.last_lines(self) -> Text {
   lines + "END\n"
 }
 
-// `last` is where the next page goes on from, or none if there are no more tests.
-pub data Page { lines: Text, last: TestName? }
+// What's left of a verdict: the tests that come after that name, or with none, all of them, and
+// then its last lines.
+pub data Rest { after: TestName?, last_lines: Text }
 
-// Looks at the next `size` tests, and returns a line for each one that didn't simply pass.
-fn page(state: State, id: Name, after: TestName?, size: Int) -> Page {
+// The next part of a verdict, and what's left after it.
+pub data Page { text: Text, rest: Rest? }
+
+// Looks at the next `size` tests, and gives a line for each one that didn't simply pass. Once there
+// are no more tests, it gives the last lines.
+pub fn read_page(state: State, id: Name, rest: Rest, size: Int = tests_per_page) -> Page {
   require size > 0
-  claim result.goes_on_from(state, id, after)
+  claim result.goes_on_from(state, id, rest)
 
-  var page = Page { lines: "", last: none }
+  after = rest.after
+  var text = "", last: TestName? = none
   for row in state.entries.all().under(id).after(after.map(name => (id, name))).limit(size) {
-    invariant if page.last is some(last) {
-      comes_after(last, after)
+    invariant if last is some(name) {
+      comes_after(name, after)
     } else {
-      page.lines.is_empty() and _rest.rows_allowed() > 0
+      text.is_empty() and _rest.rows_allowed() > 0
     }
 
     // The lines so far, and those of the tests still to come, are all the lines.
-    invariant page.lines.bytes + lines_after(state, id, page.last else after)
-      == lines_after(state, id, after)
+    invariant text.bytes + lines_after(state, id, last else after) == lines_after(state, id, after)
     invariant every name: TestName {
       _rest.rows_left().has((id, name))
-        == (comes_after(name, page.last else after) and state.entries.row((id, name)) is not none)
+        == (comes_after(name, last else after) and state.entries.row((id, name)) is not none)
     }
 
     (name, entry) = (row.key().1, row.value())
-    proof next_test_has_next_line(state, id, page.last else after, name, entry)
-    page.lines.add(line(name, entry))
-    page.last = name
+    proof next_test_has_next_line(state, id, last else after, name, entry)
+    text.add(line(name, entry))
+    last = name
   }
 
   proof no_test_has_no_line(state, id, after)
-  page
+  if last is none { return Page { text: rest.last_lines, rest: none } }
+  Page { text, rest: Rest { ..rest, after: last } }
 }
 
 fn line(name: TestName, entry: Entry) -> Text {
@@ -201,9 +207,6 @@ pub type Draft {
 }
   claim @source.builds.row(@id) == @build
   claim @text.bytes + rest_of(@source, @id, @rest) == reply_for(@source, @id, @names_tests)
-
-// The tests that come after that name are still to be read.
-pub data Rest { after: TestName?, last_lines: Text }
 
 // Stops at the first page that takes it over `max_size` bytes.
 pub fn Draft.new(
@@ -230,9 +233,9 @@ pub fn Draft.new(
     // What's been read, and what's left, make up the whole reply.
     invariant text.bytes + rest_of(state, id, rest) == reply_for(state, id, names_tests)
 
-    (lines, later) = read_on(state, id, left, page_size)
-    text.add(lines)
-    rest = later
+    page = read_page(state, id, left, page_size)
+    text.add(page.text)
+    rest = page.rest
   }
 
   Draft { id, names_tests, build: state.build(id), text, rest, source: proof_only(state) }
@@ -248,21 +251,6 @@ pub fn Draft.needs_snapshot(self) -> Bool { @rest is not none and not @build.has
 // Returns whether the draft has all that had happened to the build by the time of that row.
 pub fn Draft.is_as_new_as(self, build: Build) -> Bool {
   @build.has_ended or (not build.has_ended and @build.activity >= build.activity)
-}
-
-// Returns the next part of a verdict, and what's left after that.
-pub fn read_on(
-  state: State,
-  id: Name,
-  rest: Rest,
-  page_size: Int = tests_per_page,
-) -> (Text, Rest?) {
-  require page_size > 0
-  claim result.0.bytes + rest_of(state, id, result.1) == rest_of(state, id, rest)
-
-  next = page(state, id, rest.after, page_size)
-  if next.last is none { return (rest.last_lines, none) }
-  (next.lines, Rest { ..rest, after: next.last })
 }
 
 pub fn where_broken(state: State, since: Since) -> Text fails Rejection {
