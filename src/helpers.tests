@@ -1,5 +1,6 @@
 // Helpers for the tests that run commands on a plain State, with no server.
 import ./commands
+import ./drafts { Draft }
 import ./protocol { Query }
 import ./state { State }
 import ./verdicts
@@ -20,7 +21,7 @@ fn respond(edit state: State, line: Str) -> Text {
 
 // Its draft and its pages are tiny, so that most verdicts have several pages, and many outgrow it.
 fn whole_reply(state: State, query: Query) -> Text {
-  draft = verdicts.Draft.new(state, query, max_size: 100, page_size: 2)
+  draft = Draft.new(state, query, max_size: 100, page_size: 2)
   var reply = copy draft.text, rest = copy draft.rest
   while rest is some(left) {
     page = verdicts.read_page(state, query.build, left, size: 2)

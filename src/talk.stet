@@ -103,8 +103,7 @@ fn respond(edit connection: listener.Connection, edit progress: Progress, line: 
         wait_for_end(edit connection, query.build, Duration.from_seconds(seconds))
       }
 
-      // A slow reader's progress only shows every 360 KB or so, and until then it seems stalled.
-      connection.write_timeout = options.idle_timeout
+      lengthen_write_timeout_for_good(edit connection)
       _ = send_verdict(edit connection, drafts.read(query))
     }
     :since(since) => connection.send(look_up(progress, since))
@@ -113,6 +112,12 @@ fn respond(edit connection: listener.Connection, edit progress: Progress, line: 
       run_commands(edit connection, progress, batch)
     }
   }
+}
+
+// A slow reader's progress only shows every 360 KB or so, and until then it seems stalled. The
+// timeout isn't put back after the verdict, whose last lines may only go out with a later reply.
+fn lengthen_write_timeout_for_good(edit connection: listener.Connection) {
+  connection.write_timeout = options.idle_timeout
 }
 
 fn look_up(progress: Progress, since: Since) -> Text {

@@ -227,18 +227,25 @@ pub proof fn ended_rest_never_changes(before: State, after: State, id: Name, res
   }
 }
 
-// **Fresh.** If an older draft is taken to be as new as a later state, it gives that state's reply.
-pub proof fn shared_draft_is_up_to_date(draft: Draft, later: State, build: Build) {
-  require later.may_follow(draft.source), later.builds.row(draft.id) == build
-  require draft.is_as_new_as(build)
+// A build that hasn't ended keeps its verdict for as long as its `activity` stays the same.
+pub proof fn quiet_verdict_stays_the_same(
+  before: State,
+  after: State,
+  id: Name,
+  names_tests: Bool,
+) {
+  require after.may_follow(before)
+  require before.builds.row(id) is some(was)
+    and after.builds.row(id) is some(now)
+    and not now.has_ended
+    and now.activity <= was.activity
 
-  claim reply_for(later, draft.id, draft.names_tests)
-    == reply_for(draft.source, draft.id, draft.names_tests)
+  claim reply_for(after, id, names_tests) == reply_for(before, id, names_tests)
 
-  prove later.keeps_ended_builds_of(draft.source) and later.keeps_quiet_builds_of(draft.source)
+  prove after.keeps_quiet_builds_of(before)
 
-  same_tests_give_same_findings(draft.source, later, draft.id)
-  same_departures_give_same_lost(draft.source, later, draft.id)
+  same_tests_give_same_findings(before, after, id)
+  same_departures_give_same_lost(before, after, id)
 }
 
 proof fn same_tests_give_same_findings(a: State, b: State, id: Name) {

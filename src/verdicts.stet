@@ -4,7 +4,7 @@ part verdict_text
 import ./builds { Build }
 import ./entries { Entry, Finding }
 import ./history { Breakage }
-import ./protocol { Query, Since }
+import ./protocol { Since }
 import ./replies { Rejection }
 import ./state { State }
 import ./words { Name, TestName }
@@ -194,63 +194,6 @@ fn line(name: TestName, entry: Entry) -> Text {
   finding = entry.finding()
   if finding is :passed { return "" }
   "{finding.name} {entry.count(:pass)} {entry.count(:failure)} {name}\n"
-}
-
-// The reply to a query, as far as it has been read.
-pub type Draft {
-  pub readonly id: Name,
-  pub readonly names_tests: Bool,
-  pub readonly build: Build,
-  pub readonly text: Text,
-  pub readonly rest: Rest?,
-  pub readonly source: ProofOnly<State>,  // What it was read from.
-}
-  claim @source.builds.row(@id) == @build
-  claim @text.bytes + rest_of(@source, @id, @rest) == reply_for(@source, @id, @names_tests)
-
-// Stops at the first page that takes it over `max_size` bytes.
-pub fn Draft.new(
-  state: State,
-  query: Query,
-  max_size: Size,
-  page_size: Int = tests_per_page,
-) -> Draft fails Rejection {
-  require page_size > 0
-  claim succeeds == (state.builds.row(query.build) is not none)
-  claim if succeeds { result.answers(query) and identical(result.source, state) }
-
-  Query { build: id, names_tests, .. } = query
-  summary = summarize(state, id)
-  proof summary_gives_text(summary, state, id)
-  var text = summary.first_line()
-  var rest: Rest? = if names_tests {
-    Rest { after: none, last_lines: summary.last_lines() }
-  } else {
-    none
-  }
-
-  while rest is some(left) and text.size <= max_size {
-    // What's been read, and what's left, make up the whole reply.
-    invariant text.bytes + rest_of(state, id, rest) == reply_for(state, id, names_tests)
-
-    page = read_page(state, id, left, page_size)
-    text.add(page.text)
-    rest = page.rest
-  }
-
-  Draft { id, names_tests, build: state.build(id), text, rest, source: proof_only(state) }
-}
-
-pub fn Draft.answers(self, query: Query) -> Bool {
-  @id == query.build and @names_tests == query.names_tests
-}
-
-// The rest of a running build's verdict can only come from the same snapshot.
-pub fn Draft.needs_snapshot(self) -> Bool { @rest is not none and not @build.has_ended }
-
-// Returns whether the draft has all that had happened to the build by the time of that row.
-pub fn Draft.is_as_new_as(self, build: Build) -> Bool {
-  @build.has_ended or (not build.has_ended and @build.activity >= build.activity)
 }
 
 pub fn where_broken(state: State, since: Since) -> Text fails Rejection {
