@@ -14,12 +14,19 @@ pub data Build {
   has_ended: Bool = false,  // A build can be ended even before it's sealed.
   listed: Size = 0,
   reported: Size = 0,  // How many of the listed tests have a result.
-  activity: Size = 0,  // This goes up whenever the build is worked on.
+
+  // A counter that goes up at each sign of life, and at each change to the verdict short of the
+  // build's end. So while it stays the same, the watchdog knows that the build has been silent
+  // (`Pulse`), and a reader knows that a shared draft is up to date (`Draft.is_as_new_as`).
+  activity: Size = 0,
 
   // A reused pass excuses no failure in it. This is set as it ends, so it's only false of an ended
   // build if a server from before that rule ended it, and then its verdict has to stay as it was.
   is_strict: Bool = false,
 }
+
+// This starts an idle build's timeout again, and puts the drafts of its verdict out of date.
+pub fn Build.note_activity(edit self) { @activity += 1 }
 
 // A result for every test isn't enough, since a worker that's still at work may retry one.
 pub fn Build.is_complete(self, workers_at_work: Int) -> Bool {

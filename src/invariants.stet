@@ -5,14 +5,14 @@ pub spec fn State.may_follow(self, before: State) -> Bool {
   @keeps_results_of(before)
     and @keeps_ended_builds_of(before)
     and @ends_strictly_since(before)
-    and @reuses_no_number_of(before)
+    and @only_raises_activity_of(before)
     and @keeps_quiet_builds_of(before)
     and @keeps_links_of(before)
     and (if before.is_truthful() { @is_truthful() })
     and (if before.has_whole_history() { @has_whole_history() })
     and (if before.is_counted() { @is_counted() })
     and (if before.is_on_time() { @is_on_time() })
-    and (if before.is_numbered() { @is_numbered() })
+    and (if before.has_sound_activity() { @has_sound_activity() })
 }
 
 spec fn State.keeps_results_of(self, before: State) -> Bool {
@@ -116,7 +116,7 @@ spec fn State.has_truthful_entries(self) -> Bool {
 pub spec fn State.is_step_from(self, before: State) -> Bool {
   @keeps_records_of(before)
     and @keeps_time_of(before)
-    and @reuses_no_number_of(before)
+    and @only_raises_activity_of(before)
     and @keeps_quiet_builds_of(before)
 }
 
@@ -171,7 +171,7 @@ spec fn State.only_moves_workers(self, before: State, id: Name) -> Bool {
     and @builds.row(id) is some(now)
     and before.builds.row(id) is some(was)
     and now == Build { ..was, activity: now.activity }
-    and @reuses_no_number_of(before)
+    and @only_raises_activity_of(before)
     and every other: Name {
       other == id or identical(@builds.row(other), before.builds.row(other))
     }
@@ -204,7 +204,7 @@ pub proof fn step_may_follow(before: State, after: State) {
 
   step_keeps_truth(before, after)
   step_keeps_history(before, after)
-  step_keeps_numbers(before, after)
+  step_keeps_activity_sound(before, after)
 }
 
 proof fn step_keeps_truth(before: State, after: State) {

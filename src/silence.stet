@@ -14,16 +14,16 @@ pub spec fn State.is_latest(self, pulse: Pulse) -> Bool {
 
 spec fn State.activity(self, id: Name) -> Int { @builds.row(id)?.activity else 0 }
 
-// No worker's number is ahead of its build's.
-spec fn State.is_numbered(self) -> Bool {
+// No worker's `activity` is ahead of its build's.
+spec fn State.has_sound_activity(self) -> Bool {
   opaque
   every id: Name, worker: Name {
     if @working.row((id, worker)) is some(at_work) { at_work.activity <= @activity(id) }
   }
 }
 
-// A build's number never falls, and a worker's only changes to one that's new in its build.
-spec fn State.reuses_no_number_of(self, before: State) -> Bool {
+// A build's `activity` never falls, and a worker's only changes to a value that's new in its build.
+spec fn State.only_raises_activity_of(self, before: State) -> Bool {
   every id: Name { @activity(id) >= before.activity(id) } and every id: Name, worker: Name {
     @working.row((id, worker)) == before.working.row((id, worker))
       or not @is_at_work(id, worker)
@@ -58,17 +58,17 @@ pub spec fn State.restarts_timeout_of(self, before: State, id: Name) -> Bool {
   }
 }
 
-proof fn step_keeps_numbers(before: State, after: State) {
-  require after.reuses_no_number_of(before)
+proof fn step_keeps_activity_sound(before: State, after: State) {
+  require after.only_raises_activity_of(before)
 
-  claim if before.is_numbered() { after.is_numbered() }
+  claim if before.has_sound_activity() { after.has_sound_activity() }
 }
 
-pub proof fn new_state_is_numbered() { claim State.new().is_numbered() }
+pub proof fn new_state_has_sound_activity() { claim State.new().has_sound_activity() }
 
 // **Alive.** Once a worker is heard from, no earlier pulse can get it lost or its build ended.
 pub proof fn hearing_outlives_pulse(before: State, after: State, worker: Name, pulse: Pulse) {
-  require before.is_numbered(), before.is_latest(pulse)
+  require before.has_sound_activity(), before.is_latest(pulse)
   require pulse.sender.worker is none or pulse.sender.worker == worker
   require after.has_heard_since(before, pulse.sender.build, worker)
 
@@ -76,7 +76,7 @@ pub proof fn hearing_outlives_pulse(before: State, after: State, worker: Name, p
 }
 
 pub proof fn outlived_pulse_stays_so(before: State, after: State, pulse: Pulse) {
-  require before.has_outlived(pulse), after.reuses_no_number_of(before)
+  require before.has_outlived(pulse), after.only_raises_activity_of(before)
 
   claim after.has_outlived(pulse) and not after.is_latest(pulse)
 }

@@ -177,7 +177,7 @@ pub fn State.list(edit self, id: Name, test_name: TestName) -> Ack {
 
   @entries.insert((id, test_name), Entry.new())
   build.listed += 1
-  build.activity += 1
+  build.note_activity()
   @builds.put(id, build)
   :accepted
 }
@@ -199,7 +199,7 @@ pub fn State.seal(edit self, id: Name, count: TestCount) -> Ack {
   if build.has_ended { fail Rejection.ended }
 
   build.is_sealed = true
-  build.activity += 1
+  build.note_activity()
   @builds.put(id, build)
   :accepted
 }
@@ -364,9 +364,10 @@ fn State.hear_from(edit self, id: Name, worker: Name) {
   @working.put((id, worker), AtWork { activity })
 }
 
+// For a build whose row has no other change to save. Returns its new `activity`.
 fn State.note_activity(edit self, id: Name) -> Size {
   var build = @builds.get(id) else panic("the build that's worked on exists")
-  build.activity += 1
+  build.note_activity()
   @builds.put(id, build)
   build.activity
 }
