@@ -3,6 +3,14 @@
 // A verdict is proved against the rows, so a build would pass if anything else filled them in.
 part of state
 
+// What most changes are: a step that leaves the results, the seals and the parents as they were.
+pub spec fn State.is_bookkeeping_step_from(self, before: State) -> Bool {
+  @is_step_from(before)
+    and @has_same_results_as(before)
+    and @has_same_seals_as(before)
+    and @has_same_links_as(before)
+}
+
 pub spec fn State.has_same_results_as(self, before: State) -> Bool {
   @has_same_worker_results_as(before) and @has_same_reused_passes_as(before)
 }

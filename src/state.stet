@@ -132,8 +132,7 @@ pub fn State.breakage(self, suite: Name, revision: Name, test_name: TestName) ->
 // ## Setting up a build
 
 pub fn State.open(edit self, id: Name, plan: Plan) -> Ack {
-  claim @is_step_from(old self), @stops_nothing_since(old self)
-  claim @has_same_results_as(old self), @has_same_seals_as(old self), @has_same_links_as(old self)
+  claim @is_bookkeeping_step_from(old self), @stops_nothing_since(old self)
   claim if fails { identical(self, old self) }
   claim if succeeds { @builds.row(id)?.plan == plan }
 
@@ -158,8 +157,7 @@ pub fn State.open(edit self, id: Name, plan: Plan) -> Ack {
 }
 
 pub fn State.list(edit self, id: Name, test_name: TestName) -> Ack {
-  claim @is_step_from(old self), @stops_nothing_since(old self)
-  claim @has_same_results_as(old self), @has_same_seals_as(old self), @has_same_links_as(old self)
+  claim @is_bookkeeping_step_from(old self), @stops_nothing_since(old self)
   claim if fails { identical(self, old self) }
   claim (succeeds and result is :accepted) == (old self).can_list(id, test_name)
   claim if succeeds { @entries.row((id, test_name)) is not none }
@@ -208,8 +206,7 @@ pub fn State.seal(edit self, id: Name, count: TestCount) -> Ack {
 // A worker joins a build by its first command, and each one shows that it's alive.
 
 pub fn State.assign(edit self, id: Name, worker: Name, test_name: TestName) -> Ack {
-  claim @is_step_from(old self), @stops_nothing_since(old self)
-  claim @has_same_results_as(old self), @has_same_seals_as(old self), @has_same_links_as(old self)
+  claim @is_bookkeeping_step_from(old self), @stops_nothing_since(old self)
   claim if fails { identical(self, old self) }
   claim (succeeds and result is :accepted) == (old self).can_assign(id, worker, test_name)
   claim if succeeds {
@@ -284,8 +281,7 @@ pub fn State.record(
 }
 
 pub fn State.ping(edit self, id: Name, worker: Name) -> Ack {
-  claim @is_step_from(old self), @stops_nothing_since(old self)
-  claim @has_same_results_as(old self), @has_same_seals_as(old self), @has_same_links_as(old self)
+  claim @is_bookkeeping_step_from(old self), @stops_nothing_since(old self)
   claim if fails { identical(self, old self) }
   claim (succeeds and result is :accepted) == (old self).can_work(id, worker)
   claim if succeeds { @has_heard_since(old self, id, worker) }
@@ -296,8 +292,7 @@ pub fn State.ping(edit self, id: Name, worker: Name) -> Ack {
 }
 
 pub fn State.finish(edit self, id: Name, worker: Name) -> Ack {
-  claim @is_step_from(old self)
-  claim @has_same_results_as(old self), @has_same_seals_as(old self), @has_same_links_as(old self)
+  claim @is_bookkeeping_step_from(old self)
   claim if fails { identical(self, old self) }
   claim (succeeds and result is :accepted) == (old self).can_finish(id, worker)
   claim if succeeds { @departed.row((id, worker)) == :done }
@@ -455,8 +450,7 @@ pub fn State.reuse(edit self, id: Name, earlier: Name, test_name: TestName) -> A
 
 // Ends the build as it stands. Any workers that are still at work count as lost.
 pub fn State.close(edit self, id: Name) -> Ack {
-  claim @is_step_from(old self)
-  claim @has_same_results_as(old self), @has_same_seals_as(old self), @has_same_links_as(old self)
+  claim @is_bookkeeping_step_from(old self)
   claim if fails { identical(self, old self) }
   claim (succeeds and result is :accepted) == (old self).is_open(id)
   claim if succeeds { @is_ended(id) }
@@ -511,8 +505,7 @@ fn State.end_if_complete(edit self, id: Name) {
 // The last worker to leave a build ends it, if every test has a result.
 fn State.leave(edit self, id: Name, worker: Name, departure: Departure) {
   proved require @is_open(id)
-  claim @is_step_from(old self), @stops_only(old self, id, worker)
-  claim @has_same_results_as(old self), @has_same_seals_as(old self), @has_same_links_as(old self)
+  claim @is_bookkeeping_step_from(old self), @stops_only(old self, id, worker)
   claim not @is_at_work(id, worker) and @departed.row((id, worker)) == departure
 
   @depart(id, worker, departure)
@@ -559,8 +552,7 @@ fn State.pulses_of(self, id: Name, build: Build) -> List<Pulse> {
 
 // Gives up on a silent worker or build, unless it has been heard from since this pulse.
 pub fn State.give_up(edit self, pulse: Pulse) {
-  claim @is_step_from(old self)
-  claim @has_same_results_as(old self), @has_same_seals_as(old self), @has_same_links_as(old self)
+  claim @is_bookkeeping_step_from(old self)
 
   // **Silence.** A silent worker is lost, and a silent build with no worker at work ends. If it has
   // been heard from since, nothing changes.
