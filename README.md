@@ -76,7 +76,7 @@ A verdict has a line for each test that didn't simply pass, with its passes and 
 | Line | The test |
 |-|-|
 | `new` | has only failed on this revision, and wasn't broken before |
-| `longstanding` | has only failed on this revision, and on the nearest one in its line that ran it, or with no parent, on the last earlier one that did |
+| `longstanding` | has only failed on this revision, and on the nearest one in its lineage that ran it, or with no parent, on the last earlier one that did |
 | `flaky` | has both passed and failed on this revision, in this build or with an earlier one |
 | `missing` | has no result |
 | `skipped` | was only skipped |
@@ -128,7 +128,7 @@ The reply to `REUSE` is the first of these that applies. A refusal here changes 
 Like any command, it can also get `ERR long`, `ERR denied`, `ERR busy` or `ERR down`, which close the connection.
 
 ## Pull requests
-A revision's *line* is its parent, that one's parent, and so on, for **1,000 ancestors at most**. A revision with a parent is compared only with its line, and if nothing there ran the test, a failure is `new`. One with no parent is compared with all those opened before it. A revision *ran* a test if it passed or failed in any build of that suite and revision.
+A revision's *lineage* is its parent, that one's parent, and so on, for **1,000 ancestors at most**. A revision with a parent is compared only with its lineage, and if nothing there ran the test, a failure is `new`. One with no parent is compared with all those opened before it. A revision *ran* a test if it passed or failed in any build of that suite and revision.
 
 Say that `cart` failed and `login` passed on main's revision m1. A pull request's revision a1 is made from m1, and both fail there:
 
@@ -163,8 +163,8 @@ Links may come in any order, and neither revision need ever be built. But send t
 |-|-|
 | `ERR norun` | didn't run on that revision, or it, the suite or the revision is unknown |
 | `OK unbroken` | has passed on it, even if it has also failed |
-| `OK broken first=F good=G` | has only failed on it. G is the nearest in the line on which it has passed. F is the farthest before G on which it has failed, or else the revision itself |
-| `OK broken first=F` | the same, but it has passed nowhere in the line, so the whole line counts |
+| `OK broken first=F good=G` | has only failed on it. G is the nearest in the lineage on which it has passed. F is the farthest before G on which it has failed, or else the revision itself |
+| `OK broken first=F` | the same, but it has passed nowhere in the lineage, so the whole lineage counts |
 
 ## Quotas
 A build has up to 1,000,000 tests and 10,000 workers, and a test up to 100 workers and 500 results, counting a reused pass. At once, 10,000 builds can be open and 100,000 workers at work. A test's name has up to 1,024 bytes, and any other name up to 128 of printable ASCII. A test's name can't have a space at either end, a control character such as a tab, or a mark that changes the direction of text. A timeout or a wait is 1 to 3,600 seconds.
@@ -173,7 +173,7 @@ The server takes a little under half as many connections as `ulimit -Hn` allows 
 
 A reader's place is free as soon as its wait is over. One that closes its sending side still gets its answer, and one that hangs up looks the same, so it keeps its place too. Connections that aren't waiting can still fill the server, such as idle ones, or ones that go on sending after a refusal.
 
-Builds are kept on disk for good. On a four-core machine, 100 workers reported 100,000 tests in about 6 seconds, and the verdict took 0.3. Reusing their passes took about 5, and a million about 40. A chain of 100,000 links took about 3, in either order, and a line of 1,000 unbuilt revisions didn't slow a build. A failure does take a read for each built ancestor, up to the nearest that ran the test, which is 1 to 5 ms if none of 1,000 did.
+Builds are kept on disk for good. On a four-core machine, 100 workers reported 100,000 tests in about 6 seconds, and the verdict took 0.3. Reusing their passes took about 5, and a million about 40. A chain of 100,000 links took about 3, in either order, and a lineage of 1,000 unbuilt revisions didn't slow a build. A failure does take a read for each built ancestor, up to the nearest that ran the test, which is 1 to 5 ms if none of 1,000 did.
 
 Data from any older server still opens. Its builds count as runs, and their passes can be reused. But an older server can't open this one's data, so take a backup if you may go back.
 
@@ -234,7 +234,7 @@ A *watchdog* looks at the open builds once a second, and gives up on workers and
 
 **That a verdict arrives whole is only tested.** So is waiting for a build to end, and what a stop does to that. So are the limit on waiting readers, and that they keep no worker out and no build from ending.
 
-The replies and verdicts are also tested against a plain model, in src/model.tests. The tests in src/scenes/ run the whole server, with faults and with clients that race. test/load.py runs large builds and a rerun through the built one, test/crowd.py crowds it with clients while a worker tries to get through, test/waits.py sends it more waiting readers than it has room for, and test/outcome.py has many wait for a large build. test/lines.py times long chains of links and a build with a long line, test/backlog.py keeps its store busy while workers ping, and test/streams.py fills its sockets. test/tokens.py starts it with an empty `TOKENS`, and with none. slow/readers.py, which is run by hand, reads large verdicts slowly.
+The replies and verdicts are also tested against a plain model, in src/model.tests. The tests in src/scenes/ run the whole server, with faults and with clients that race. test/load.py runs large builds and a rerun through the built one, test/crowd.py crowds it with clients while a worker tries to get through, test/waits.py sends it more waiting readers than it has room for, and test/outcome.py has many wait for a large build. test/ancestry.py times long chains of links and a build with a long lineage, test/backlog.py keeps its store busy while workers ping, and test/streams.py fills its sockets. test/tokens.py starts it with an empty `TOKENS`, and with none. slow/readers.py, which is run by hand, reads large verdicts slowly.
 
 ## The code
 main.stet starts the server, talk.stet handles a connection, inbox.stet reads its lines, and protocol.stet parses them. commands.stet applies them to the tables in state.stet, whose rows are in builds.stet, entries.stet, history.stet and ancestry.stet. verdicts.stet works out what readers are told, and drafts.stet reads that ahead and shares it among them. watchdog.stet notices silence, backlog.stet has it wait for the lines that have arrived, and progress.stet works out when a connection has carried those out.
@@ -248,7 +248,7 @@ These files are only for the proofs:
 | endings.stet | When a build ends, and who is lost. |
 | silence.stet | A worker or a build that has been heard from isn't taken for silent. |
 | runs.stet | The history forgets no run. |
-| links.stet | Parents are kept, and the cache of lines is up to date. |
+| links.stet | Parents are kept, and the cache of lineages is up to date. |
 | findings.stet | A test's finding follows from all the results. |
 | families.stet | The links have no cycle, and just those that would make one are refused for it. |
 | breakages.stet | What `SINCE` has to name. |

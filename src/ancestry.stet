@@ -5,7 +5,7 @@ import server/store
 import ./replies { Ack, Rejection }
 import ./words { Name }
 
-const max_line_length = 1_000
+const max_lineage_length = 1_000
 
 // The revisions that links join up are a family, and following leaders from any of them reaches the
 // same one, its head. This is union-find, so a leader needn't be an ancestor. `size` counts this
@@ -22,19 +22,19 @@ pub Ancestry is store.Tables
 
 pub fn Ancestry.new() -> Ancestry { Ancestry {} }
 
-// Returns the revision's parent, that one's parent, and so on.
-pub fn Ancestry.line(self, suite: Name, revision: Name) -> List<Name> {
-  claim result == @line_of(suite, revision)
+// A revision's *lineage* is its parent, that one's parent, and so on, up to the limit.
+pub fn Ancestry.lineage(self, suite: Name, revision: Name) -> List<Name> {
+  claim result == @lineage_of(suite, revision)
 
-  var line = List<Name>()
-  while line.size < max_line_length {
-    invariant line + @ancestors(suite, line.last() else revision, 1_000 - line.size)
-      == @line_of(suite, revision)
+  var lineage = List<Name>()
+  while lineage.size < max_lineage_length {
+    invariant lineage + @ancestors(suite, lineage.last() else revision, 1_000 - lineage.size)
+      == @lineage_of(suite, revision)
 
-    line.push(@parents.get((suite, line.last() else revision)) else break)
+    lineage.push(@parents.get((suite, lineage.last() else revision)) else break)
   }
 
-  line
+  lineage
 }
 
 pub fn Ancestry.link(edit self, suite: Name, revision: Name, parent: Name) -> Ack fails Rejection {

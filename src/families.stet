@@ -13,7 +13,7 @@ pub spec fn Ancestry.ancestor(self, suite: Name, revision: Name, steps: Int) -> 
 }
 
 // The limit is written out as README.md gives it, so that a slip in the constant is caught.
-pub spec fn Ancestry.line_of(self, suite: Name, revision: Name) -> [Name] {
+pub spec fn Ancestry.lineage_of(self, suite: Name, revision: Name) -> [Name] {
   @ancestors(suite, revision, 1_000)
 }
 

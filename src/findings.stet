@@ -61,15 +61,15 @@ proof fn history_shows_breakage(state: State, build: Build, name: TestName) {
   }
 }
 
-// The test failed, and never passed, on the nearest revision in the line that ran it.
-spec fn State.was_broken_in_line(self, suite: Name, revision: Name, name: TestName) -> Bool {
-  line = @line_of(suite, revision)
-  any at in 0..line.size {
-    @has_run(suite, line[at], name, :failure)
-      and not @has_run(suite, line[at], name, :pass)
+// The test failed, and never passed, on the nearest revision in the lineage that ran it.
+spec fn State.was_broken_in_lineage(self, suite: Name, revision: Name, name: TestName) -> Bool {
+  lineage = @lineage_of(suite, revision)
+  any at in 0..lineage.size {
+    @has_run(suite, lineage[at], name, :failure)
+      and not @has_run(suite, lineage[at], name, :pass)
       and every nearer in 0..at {
-        not @has_run(suite, line[nearer], name, :pass)
-          and not @has_run(suite, line[nearer], name, :failure)
+        not @has_run(suite, lineage[nearer], name, :pass)
+          and not @has_run(suite, lineage[nearer], name, :failure)
       }
   }
 }
@@ -88,19 +88,24 @@ proof fn rows_show_runs(state: State, suite: Name, name: TestName) {
   }
 }
 
-proof fn history_shows_breakage_in_line(state: State, suite: Name, revision: Name, name: TestName) {
+proof fn history_shows_breakage_in_lineage(
+  state: State,
+  suite: Name,
+  revision: Name,
+  name: TestName,
+) {
   require state.is_truthful(), state.has_whole_history()
 
-  claim state.history.is_broken_in(state.line_of(suite, revision), suite, name)
-    == state.was_broken_in_line(suite, revision, name)
+  claim state.history.is_broken_in(state.lineage_of(suite, revision), suite, name)
+    == state.was_broken_in_lineage(suite, revision, name)
 
   rows_show_runs(state, suite, name)
 }
 
 // **Judged.** When a test gets a result, it's compared with every result that the server has by
 // then. It's flaky exactly if this revision has both answers. If it has only failed there, it's
-// longstanding if it was broken before, and otherwise new. With a parent, just its line counts as
-// before.
+// longstanding if it was broken before, and otherwise new. With a parent, just its lineage counts
+// as before.
 pub proof fn result_is_judged_by_all_runs(
   before: State,
   after: State,
@@ -122,8 +127,8 @@ pub proof fn result_is_judged_by_all_runs(
   claim (entry.finding() is :flaky) == (has_run and has_passed and has_failed)
   claim (entry.finding() is :new | :longstanding) == is_broken
   spec has_parent = before.parent(suite, revision) is not none
-  claim if is_broken and has_parent and before.history.has_fresh_lines() {
-    (entry.finding() is :longstanding) == before.was_broken_in_line(suite, revision, name)
+  claim if is_broken and has_parent and before.history.has_fresh_lineages() {
+    (entry.finding() is :longstanding) == before.was_broken_in_lineage(suite, revision, name)
   }
 
   claim if is_broken and not has_parent and before.history.is_cut_at(suite, name, build.position) {
@@ -134,5 +139,5 @@ pub proof fn result_is_judged_by_all_runs(
   prove before.history.gives(entry.earlier, build, name, entry.has(:failure))
   history_has_every_run(before, suite, revision, name)
   history_shows_breakage(before, build, name)
-  history_shows_breakage_in_line(before, suite, revision, name)
+  history_shows_breakage_in_lineage(before, suite, revision, name)
 }

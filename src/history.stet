@@ -5,7 +5,7 @@ import ./builds { Build, Plan }
 import ./replies { Ack, Rejection }
 import ./words { Name, Outcome, TestName }
 
-const max_cached_lines = 100
+const max_cached_lineages = 100
 
 pub data Seen { has_passed: Bool = false, has_failed: Bool = false }
 
@@ -15,7 +15,7 @@ fn Seen.is_broken(self) -> Bool { @has_failed and not @has_passed }
 pub data Earlier {
   on_this_revision: Seen = Seen {},
 
-  // It failed, and never passed, on the nearest revision in the line that ran it, or with no
+  // It failed, and never passed, on the nearest revision in the lineage that ran it, or with no
   // parent, on the last earlier one that did. This is only worked out once it has failed in the
   // build.
   was_broken: Bool = false,
@@ -24,7 +24,7 @@ pub data Earlier {
 // The suite, the test, and the revision's position and name. A test's rows sort oldest first.
 pub type HistoryKey = (Name, TestName, Int, Name)
 
-// A revision in another's line. It has no position unless it has been built.
+// A revision in another's lineage. It has no position unless it has been built.
 pub data Ancestor { revision: Name, position: Int? }
 
 // `good` is the nearest ancestor on which a test has passed, and `first` is the farthest revision
@@ -37,9 +37,9 @@ pub type History {
   pub readonly seen: store.Table<HistoryKey, Seen, store.OnDisk> = store.Table(),
   pub readonly ancestry: Ancestry = Ancestry.new(),
 
-  // A cache, by the suite and the revision, since a line takes up to 2,000 reads and each of a
+  // A cache, by the suite and the revision, since a lineage takes up to 2,000 reads and each of a
   // build's failures needs it. A new link or position empties it.
-  pub readonly lines: store.Table<(Name, Name), Frozen<List<Ancestor>>, store.Unsaved> =
+  pub readonly lineages: store.Table<(Name, Name), Frozen<List<Ancestor>>, store.Unsaved> =
     store.Table(),
 }
 
@@ -63,7 +63,7 @@ pub fn History.place_revision(edit self, suite: Name, revision: Name) -> Int {
   claim @positions.row((suite, revision)) == result
   claim @positions.differs_only_at(old @positions, (suite, revision))
   claim identical(@seen, old @seen), identical(@ancestry, old @ancestry)
-  claim if (old self).has_fresh_lines() { @has_fresh_lines() }
+  claim if (old self).has_fresh_lineages() { @has_fresh_lineages() }
   claim if (old self).is_ordered() { @is_ordered() }
 
   // A revision keeps its position, and a new one comes after all the others.
@@ -78,15 +78,15 @@ pub fn History.place_revision(edit self, suite: Name, revision: Name) -> Int {
   if @positions.get((suite, revision)) is some(position) { return position }
   position = @positions.size()
   @positions.insert((suite, revision), position)
-  @lines.clear()
+  @lineages.clear()
   position
 }
 
 pub fn History.link(edit self, suite: Name, revision: Name, parent: Name) -> Ack fails Rejection {
-  claim if (old self).has_fresh_lines() { @has_fresh_lines() }
+  claim if (old self).has_fresh_lineages() { @has_fresh_lineages() }
 
   ack = @ancestry.link(suite, revision, parent)
-  if ack is :accepted { @lines.clear() }
+  if ack is :accepted { @lineages.clear() }
   ack
 }
 
@@ -108,8 +108,8 @@ pub spec fn History.gives(
     and if not has_failed {
       not earlier.was_broken
     } else if @ancestry.parent(suite, revision) is not none {
-      if @has_fresh_lines() {
-        earlier.was_broken == @is_broken_in(@ancestry.line_of(suite, revision), suite, name)
+      if @has_fresh_lineages() {
+        earlier.was_broken == @is_broken_in(@ancestry.lineage_of(suite, revision), suite, name)
       }
     } else if @is_cut_at(suite, name, build.position) {
       earlier.was_broken == @is_broken_before(suite, name, build.position)
@@ -121,28 +121,28 @@ pub spec fn History.row_for(self, suite: Name, revision: Name, name: TestName) -
 }
 
 // The first of those revisions to have a row for the test has a failure and no pass.
-pub spec fn History.is_broken_in(self, line: [Name], suite: Name, name: TestName) -> Bool {
+pub spec fn History.is_broken_in(self, lineage: [Name], suite: Name, name: TestName) -> Bool {
   opaque
-  any at in 0..line.size {
-    @row_for(suite, line[at], name) == Seen { has_failed: true }
-      and every nearer in 0..at { @row_for(suite, line[nearer], name) is none }
+  any at in 0..lineage.size {
+    @row_for(suite, lineage[at], name) == Seen { has_failed: true }
+      and every nearer in 0..at { @row_for(suite, lineage[nearer], name) is none }
   }
 }
 
 // Those are the revisions, with the positions that they have now.
-spec fn History.locates(self, line: [Ancestor], suite: Name, revisions: [Name]) -> Bool {
-  line.size == revisions.size and every at in 0..line.size {
-    line[at].revision == revisions[at]
-      and line[at].position == @positions.row((suite, revisions[at]))
+spec fn History.locates(self, lineage: [Ancestor], suite: Name, revisions: [Name]) -> Bool {
+  lineage.size == revisions.size and every at in 0..lineage.size {
+    lineage[at].revision == revisions[at]
+      and lineage[at].position == @positions.row((suite, revisions[at]))
   }
 }
 
-// No line in the cache is out of date.
-pub spec fn History.has_fresh_lines(self) -> Bool {
+// No lineage in the cache is out of date.
+pub spec fn History.has_fresh_lineages(self) -> Bool {
   opaque
   every suite: Name, revision: Name {
-    if @lines.row((suite, revision)) is some(line) {
-      @locates(line, suite, @ancestry.line_of(suite, revision))
+    if @lineages.row((suite, revision)) is some(lineage) {
+      @locates(lineage, suite, @ancestry.lineage_of(suite, revision))
     }
   }
 }
@@ -183,13 +183,13 @@ fn History.walk_before(
 
 pub fn History.earlier(edit self, build: Build, test_name: TestName, has_failed: Bool) -> Earlier {
   claim (old self).gives(result, build, test_name, has_failed)
-  claim identical(self, History { ..old self, lines: @lines })
-  claim if (old self).has_fresh_lines() { @has_fresh_lines() }
+  claim identical(self, History { ..old self, lineages: @lineages })
+  claim if (old self).has_fresh_lineages() { @has_fresh_lineages() }
 
   Plan { suite, revision, .. } = build.plan
   was_broken = has_failed
     and if @ancestry.parents.has((suite, revision)) {
-      @was_broken_in_line(suite, revision, test_name)
+      @was_broken_in_lineage(suite, revision, test_name)
     } else {
       @was_broken(build, test_name)
     }
@@ -227,16 +227,21 @@ fn History.was_broken(self, build: Build, test_name: TestName) -> Bool {
   previous.is_broken()
 }
 
-fn History.was_broken_in_line(edit self, suite: Name, revision: Name, test_name: TestName) -> Bool {
-  spec revisions = (old @ancestry).line_of(suite, revision)
-  claim identical(self, History { ..old self, lines: @lines })
-  claim if (old self).has_fresh_lines() {
-    @has_fresh_lines() and result == (old self).is_broken_in(revisions, suite, test_name)
+fn History.was_broken_in_lineage(
+  edit self,
+  suite: Name,
+  revision: Name,
+  test_name: TestName,
+) -> Bool {
+  spec revisions = (old @ancestry).lineage_of(suite, revision)
+  claim identical(self, History { ..old self, lineages: @lineages })
+  claim if (old self).has_fresh_lineages() {
+    @has_fresh_lineages() and result == (old self).is_broken_in(revisions, suite, test_name)
   }
 
-  line = @cached_line(suite, revision)
-  for at, ancestor in line {
-    invariant if (old self).has_fresh_lines() {
+  lineage = @cached_lineage(suite, revision)
+  for at, ancestor in lineage {
+    invariant if (old self).has_fresh_lineages() {
       every nearer in 0..at { @row_for(suite, revisions[nearer], test_name) is none }
     }
 
@@ -254,14 +259,14 @@ pub spec fn History.shows(
   revision: Name,
   name: TestName,
 ) -> Bool {
-  line = @ancestry.line_of(suite, revision)
-  any end in 0..=line.size, back in 0..=end {
-    breakage.good == line.get(end)
-      and (end == line.size or @row_for(suite, line[end], name)?.has_passed == true)
-      and every at in 0..end { @row_for(suite, line[at], name)?.has_passed != true }
-      and breakage.first == (if back == 0 { revision } else { line[back - 1] })
-      and (back == 0 or @row_for(suite, line[back - 1], name) is not none)
-      and every at in back..end { @row_for(suite, line[at], name) is none }
+  lineage = @ancestry.lineage_of(suite, revision)
+  any end in 0..=lineage.size, back in 0..=end {
+    breakage.good == lineage.get(end)
+      and (end == lineage.size or @row_for(suite, lineage[end], name)?.has_passed == true)
+      and every at in 0..end { @row_for(suite, lineage[at], name)?.has_passed != true }
+      and breakage.first == (if back == 0 { revision } else { lineage[back - 1] })
+      and (back == 0 or @row_for(suite, lineage[back - 1], name) is not none)
+      and every at in back..end { @row_for(suite, lineage[at], name) is none }
   }
 }
 
@@ -280,13 +285,13 @@ pub fn History.breakage(self, suite: Name, revision: Name, test_name: TestName) 
   if here.has_passed { return none }
 
   var first = revision
-  spec line = @ancestry.line_of(suite, revision)
+  spec lineage = @ancestry.lineage_of(suite, revision)
   spec var back = 0
-  for done, ancestor in @line(suite, revision) {
-    invariant 0 <= back <= done and first == (if back == 0 { revision } else { line[back - 1] })
+  for done, ancestor in @lineage(suite, revision) {
+    invariant 0 <= back <= done and first == (if back == 0 { revision } else { lineage[back - 1] })
     invariant @row_for(suite, first, test_name) is not none
-    invariant every at in 0..done { @row_for(suite, line[at], test_name)?.has_passed != true }
-    invariant every at in back..done { @row_for(suite, line[at], test_name) is none }
+    invariant every at in 0..done { @row_for(suite, lineage[at], test_name)?.has_passed != true }
+    invariant every at in back..done { @row_for(suite, lineage[at], test_name) is none }
 
     seen = @seen_on(ancestor, suite, test_name) else continue
     if seen.has_passed { return Breakage { first, good: ancestor.revision } }
@@ -297,23 +302,23 @@ pub fn History.breakage(self, suite: Name, revision: Name, test_name: TestName) 
   Breakage { first, good: none }
 }
 
-fn History.line(self, suite: Name, revision: Name) -> List<Ancestor> {
-  claim @locates(result, suite, @ancestry.line_of(suite, revision))
+fn History.lineage(self, suite: Name, revision: Name) -> List<Ancestor> {
+  claim @locates(result, suite, @ancestry.lineage_of(suite, revision))
 
-  @ancestry.line(suite, revision).map(name => @locate(suite, name))
+  @ancestry.lineage(suite, revision).map(name => @locate(suite, name))
 }
 
-fn History.cached_line(edit self, suite: Name, revision: Name) -> Frozen<List<Ancestor>> {
-  claim identical(self, History { ..old self, lines: @lines })
-  claim if (old self).has_fresh_lines() {
-    @has_fresh_lines() and @locates(result, suite, @ancestry.line_of(suite, revision))
+fn History.cached_lineage(edit self, suite: Name, revision: Name) -> Frozen<List<Ancestor>> {
+  claim identical(self, History { ..old self, lineages: @lineages })
+  claim if (old self).has_fresh_lineages() {
+    @has_fresh_lineages() and @locates(result, suite, @ancestry.lineage_of(suite, revision))
   }
 
-  if @lines.get((suite, revision)) is some(known) { return known }
-  if @lines.size() >= max_cached_lines { @lines.clear() }
-  line = Frozen.of(@line(suite, revision))
-  @lines.put((suite, revision), line)
-  line
+  if @lineages.get((suite, revision)) is some(known) { return known }
+  if @lineages.size() >= max_cached_lineages { @lineages.clear() }
+  lineage = Frozen.of(@lineage(suite, revision))
+  @lineages.put((suite, revision), lineage)
+  lineage
 }
 
 fn History.locate(self, suite: Name, revision: Name) -> Ancestor {
@@ -331,7 +336,7 @@ pub fn History.add(edit self, build: Build, test_name: TestName, outcome: Outcom
   spec was = (old @seen).row(row) else Seen {}
   claim identical(@positions, old @positions), @seen.differs_only_at(old @seen, row)
   claim identical(@ancestry, old @ancestry)
-  claim if (old self).has_fresh_lines() { @has_fresh_lines() }
+  claim if (old self).has_fresh_lineages() { @has_fresh_lineages() }
   claim @seen.row(row) == match outcome {
     :pass => Seen { ..was, has_passed: true }
     :failure => Seen { ..was, has_failed: true }

@@ -23,12 +23,12 @@ test "a walk before a position has just that test's rows with a lower one" {
   }
 }
 
-test "the cache of lines stays small, and each suite and revision still gets its own" {
+test "the cache of lineages stays small, and each suite and revision still gets its own" {
   var history = History.new()
   for n in 0..250 { _ = history.link("s{n % 2}", "r{n / 2}", "base{n}") }
   for n in 0..250 {
-    expect history.cached_line("s{n % 2}", "r{n / 2}").map(it => it.revision) == ["base{n}"]
-    expect 1 <= history.lines.size() <= 100
+    expect history.cached_lineage("s{n % 2}", "r{n / 2}").map(it => it.revision) == ["base{n}"]
+    expect 1 <= history.lineages.size() <= 100
   }
 }
 

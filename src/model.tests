@@ -188,8 +188,8 @@ fn Model.finding(self, id: Str, name: Str) -> Text {
     if build.suite == suite { revisions.push_unique(build.revision) }
   }
 
-  line = @ancestors(suite, revision, latest)
-  if not line.is_empty() { revisions = line.first_items(1_000).reversed() }
+  lineage = @ancestors(suite, revision, latest)
+  if not lineage.is_empty() { revisions = lineage.first_items(1_000).reversed() }
 
   var was_broken = false
   for earlier in revisions {
@@ -207,12 +207,12 @@ fn Model.since(self, suite: Str, revision: Str, name: Str) -> Text {
   if here.has("pass") { return "OK unbroken" }
 
   ancestors = @ancestors(suite, revision, @log.size)
-  line = ancestors.first_items(1_000)
-  runs = line.map(ancestor => @outcomes(suite, ancestor, name, @log.size))
+  lineage = ancestors.first_items(1_000)
+  runs = lineage.map(ancestor => @outcomes(suite, ancestor, name, @log.size))
   good = runs.find_where(there => there.has("pass"))
   first = runs[..good else runs.size].find_last_where(there => there.has("fail"))
-  "OK broken first={first.map(at => line[at]) else revision}"
-    + (good.map(at => " good={line[at]}") else "")
+  "OK broken first={first.map(at => lineage[at]) else revision}"
+    + (good.map(at => " good={lineage[at]}") else "")
 }
 
 fn Model.count(self, id: Str, name: Str, outcome: Str) -> Int {
@@ -309,7 +309,7 @@ test "replies and verdicts agree with the model" {
   })
 }
 
-// The test above seldom makes a long line, so this one has more revisions and only one test.
+// The test above seldom makes a long lineage, so this one has more revisions and only one test.
 test "links, findings and SINCE agree with the model, in whatever order links and results come" {
   set_time_limit(120s)
   simulate(() => {

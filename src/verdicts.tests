@@ -233,7 +233,7 @@ test "a parent that comes after a result counts only from the test's next result
   expect verdict(edit state, "b") == ["running", line]
 }
 
-test "each result is judged by the line as it is then, though it grows while the build runs" {
+test "each result is judged by the lineage as it is then, though it grows while the build runs" {
   var state = State.new()
   build_each(edit state, [("r1", "fail")])
   start_build(edit state, "b", "r3", ["t"])
@@ -248,7 +248,7 @@ test "each result is judged by the line as it is then, though it grows while the
   expect verdict(edit state, "b") == ["running", "new 0 2 t"]
 }
 
-test "a line has at most 1,000 ancestors, but a cycle is refused however long it is" {
+test "a lineage has at most 1,000 ancestors, but a cycle is refused however long it is" {
   set_time_limit(120s)
   var state = State.new()
   for n in 1..=1_500 { send_all(edit state, ["PARENT app r{n} r{n - 1}"]) }

@@ -1,7 +1,7 @@
 #!/usr/bin/env python3
-"""Sends long chains of parents to the built server, and times a build whose line is unbuilt.
+"""Sends long chains of parents to the built server, and times a build whose lineage is unbuilt.
 
-usage: lines.py [LINKS [TESTS [FAILING]]]
+usage: ancestry.py [LINKS [TESTS [FAILING]]]
 """
 import hashlib
 import time
@@ -44,12 +44,12 @@ def build_lines(build, name):
 def compare_builds():
     """The builds take turns, so that a busy machine slows both alike."""
     orphan, child = build_lines("orphan", "no-parent"), build_lines("child", revision(LINKS))
-    without_line = with_line = 0
+    without_lineage = with_lineage = 0
     for start in range(0, len(orphan), LINES_PER_TURN):
-        without_line += time_all("OK", orphan[start:start + LINES_PER_TURN])
-        with_line += time_all("OK", child[start:start + LINES_PER_TURN])
-    print(f"a build with no parent: {without_line:.1f} s, and with a line: {with_line:.1f} s")
-    assert with_line <= 2 * without_line
+        without_lineage += time_all("OK", orphan[start:start + LINES_PER_TURN])
+        with_lineage += time_all("OK", child[start:start + LINES_PER_TURN])
+    print(f"a build with no parent: {without_lineage:.1f} s, with a lineage: {with_lineage:.1f} s")
+    assert with_lineage <= 2 * without_lineage
 
 
 with server("data", 1_024):
