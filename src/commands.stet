@@ -73,7 +73,9 @@ fn apply(edit state: State, command: Command) -> Ack fails Rejection {
   claim command is :link(..) or state.has_same_links_as(old state)
 
   // A worker's command shows that it's alive, even if it's a resend.
-  claim if succeeds and sender(command) is some((job, name)) and (old state).can_work(job, name) {
+  claim if succeeds
+      and worker_kept_alive_by(command) is some((job, name))
+      and (old state).can_work(job, name) {
     state.has_heard_since(old state, job, name)
   }
 
@@ -151,8 +153,9 @@ spec fn is_resent_result(state: State, command: Command) -> Bool {
     and is_done(state, command)
 }
 
-// The build and the worker, if the command is from one that means to go on working.
-spec fn sender(command: Command) -> (Name, Name)? {
+// The build and the worker, if the command is from one that means to go on working. Unlike
+// `Command.sender`, this leaves out DONE and the CI's commands.
+spec fn worker_kept_alive_by(command: Command) -> (Name, Name)? {
   match command {
     :assign(build, worker, _) | :ping(build, worker) => (build, worker)
     :record(build, id, _, _) => (build, id.worker)

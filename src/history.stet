@@ -191,13 +191,14 @@ pub fn History.earlier(edit self, build: Build, test_name: TestName, has_failed:
     and if @ancestry.parents.has((suite, revision)) {
       @was_broken_in_lineage(suite, revision, test_name)
     } else {
-      @was_broken(build, test_name)
+      @was_broken_with_no_parent(build, test_name)
     }
 
   Earlier { on_this_revision: @seen.get(key_of(build, test_name)) else Seen {}, was_broken }
 }
 
-fn History.was_broken(self, build: Build, test_name: TestName) -> Bool {
+// With no parent, a revision is compared with the last one opened before it that ran the test.
+fn History.was_broken_with_no_parent(self, build: Build, test_name: TestName) -> Bool {
   claim if @is_cut_at(build.plan.suite, test_name, build.position) {
     result == @is_broken_before(build.plan.suite, test_name, build.position)
   }

@@ -1,6 +1,7 @@
-// How a command can turn out.
+// How a request can turn out, whether it's a command or a reader's.
 
-// A duplicate repeats what the server already knows, so it's safe to send any command again.
+// A command's "OK" or "OK duplicate". A duplicate repeats what the server already knows, so it's
+// safe to send any command again.
 pub type Ack = accepted | duplicate
 
 // The client gets "ERR" and the case's name.
@@ -18,8 +19,9 @@ pub type Rejection =
   | unassigned  // The worker hasn't announced that test.
   | done        // The worker has said that it's done.
   | ended       // The build has ended.
-  | norun       // The test hasn't passed or failed on that revision.
   | nopass      // The earlier build hasn't ended, or its verdict doesn't count the test as passed.
   | mismatch    // The earlier build is of another suite or revision.
+  // These are only for readers.
+  | norun       // The test hasn't passed or failed on the revision that SINCE asks about.
   | busy        // The reader would have to wait, and too many are waiting already.
   | down        // The server is stopping, and the reader's answer isn't ready.

@@ -1,4 +1,4 @@
-// These tests break each rule in `State.rules` on purpose, which the commands never do.
+// These tests reach into a State, to try what commands can't bring about, or only slowly.
 import ./helpers { run_build, send, send_all, start_build }
 
 // Returns a State whose build "b" is running. Its test "t" has failed, and "u" has no result.
@@ -11,6 +11,9 @@ fn running_state() -> State {
   _ = state.record("b", "t", ResultId { worker: "w", attempt: 1 }, :failure)
   state
 }
+
+// ## The rules
+// These tests break each rule in `State.rules` on purpose, which the commands never do.
 
 fn is_allowed(before: State, make_edit: fn(edit State) fails Rejection) -> Bool {
   var after = copy before, tx = saved_state.fake_tx("", Moment.epoch())
@@ -61,6 +64,8 @@ test "a parent can be added, but not changed or removed" {
     state => history.overwrite_parent(edit state.history, "app", "r2", none),
   )
 }
+
+// ## Silence
 
 test "a worker that speaks just before the watchdog acts isn't lost, and its build goes on" {
   var state = running_state()

@@ -38,8 +38,9 @@ fn Tally.add(edit self, finding: Finding) {
   }
 }
 
-// The test has a result, and if it failed in this build then a worker passed it there too.
-spec fn is_in_order(entry: Entry, build: Build) -> Bool {
+// The test has a result, and if it failed in this build then a worker passed it there too. In a
+// build that an older server ended, which isn't strict, a reused pass will do as well.
+spec fn lets_build_pass(entry: Entry, build: Build) -> Bool {
   entry.result_count() > 0
     and if entry.has(:failure) {
       if build.is_strict { entry.has_from_worker(:pass) } else { entry.has(:pass) }
@@ -55,14 +56,14 @@ pub fn summarize(state: State, id: Name) -> Summary fails Rejection {
   // Each listed test is counted under exactly one finding.
   claim if succeeds and state.is_counted() { result.listed == result.tally.total() }
 
-  // **Passing.** A build passes exactly when it was sealed, has ended, and every test is in order.
+  // **Passing.** A build passes exactly when it was sealed, has ended, and every test lets it.
   claim if succeeds {
     (result.status is :passed)
       == (state.builds.row(id) is some(ended)
         and ended.is_sealed
         and ended.has_ended
         and every name: TestName {
-          if state.entries.row((id, name)) is some(listed) { is_in_order(listed, ended) }
+          if state.entries.row((id, name)) is some(listed) { lets_build_pass(listed, ended) }
         })
   }
 
