@@ -176,7 +176,6 @@ pub fn Reading.next_page(self, rest: Rest) -> Page {
   page = store.read_state(copy snapshot, state => verdicts.read_page(state, id, rest))
   proof if @snapshot is none and snapshot.may_follow(source) {
     verdicts.ended_rest_never_changes(source, snapshot, id, rest)
-    verdicts.ended_rest_never_changes(source, snapshot, id, page.rest)
   }
 
   page
