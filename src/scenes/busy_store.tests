@@ -1,7 +1,7 @@
 // A backlog gets nobody taken for silent, and keeps no dead worker's build from ending.
 import server/scenarios { checkpoint, set_disk_fault, wait, write_bytes, write_bytes_until }
 import ../main { with_server }
-import ./client { ask_verdict, send_all, set_up, whole_build }
+import ./client { ask_verdict, send_all, set_up, status_line, whole_build }
 
 with scenarios
 
@@ -40,6 +40,20 @@ test "a line that arrives in time counts, whatever is ahead of it on its connect
     [confirmation, summary] = replies.lines().last_items(2) else panic("both are answered")
     expect confirmation.starts_with("OK")
     expect summary.starts_with("OK {status} ") and summary.ends_with(" lost=0")
+  })
+}
+
+// Nothing tells the server to wait for this connection, except that it looks through its lines.
+test "a line that arrives in time counts, even on a connection that its worker hasn't used before" {
+  with_server(() => {
+    set_up("other", ["t"])
+    set_up("b", ["t"], timeout: 3)
+    send_all("before", ["ASSIGN b w t"])
+
+    set_disk_fault(:slow(2s))
+    text = "{backlog_of("stream")}PING b w\nSTATUS b\n"
+    reply = write_bytes_until("shared", text, 60s, it => it.bytes().contains(" lost="))
+    expect reply.bytes().ends_with("\nOK\n{status_line("running", missing: 1)}\n")
   })
 }
 
