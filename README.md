@@ -1,39 +1,67 @@
 # Sharded test result collector
 
-A TCP server that gathers test results from parallel workers, decides when a build is complete, and tells flaky tests from real breakages.
+This is a TCP server for a test suite that runs on many workers at once, some of which may die partway through. Your CI sends it each build's full list of tests, and the workers stream their results, including retries. The server decides when the build is complete, and compares it with earlier runs of the same suite. Anyone can then ask for a verdict, which names the new failures, the longstanding failures, the flaky tests and the tests that never ran.
 
-    stet build
-    tmp/main --listen 127.0.0.1:7000 --data data
+## Try it
+Build the server, and start it. It keeps its builds in the folder `data`.
 
-From another shell, this plays a whole build. Usually each worker has a connection of its own.
+```
+stet build
+tmp/main --listen 127.0.0.1:7000 --data data
+```
 
-    exec 3<>/dev/tcp/127.0.0.1/7000
-    cat >&3 <<END
-    OPEN b1 shop 4f2a9c 60
-    LIST b1 cart adds up
-    LIST b1 login works
-    LIST b1 search sorts
-    SEAL b1 3
-    ASSIGN b1 w1 cart adds up
-    ASSIGN b1 w1 login works
-    ASSIGN b1 w2 search sorts
-    RESULT b1 w1 1 fail cart adds up
-    RESULT b1 w1 1 fail login works
-    RESULT b1 w1 2 pass login works
-    DONE b1 w1
-    CLOSE b1
-    VERDICT b1
-    END
-    sed '/^END$/q' <&3
+Paste this into another bash shell. The CI opens the build b1, of the suite `shop` at the revision 4f2a9c, and lists its three tests. The worker w1 runs two of them and retries one. The worker w2 never reports, so the CI closes the build and asks for its verdict. In real use, each worker would have a connection of its own.
 
-After an `OK` for each command, it prints:
+```bash
+exec 3<>/dev/tcp/127.0.0.1/7000
+cat >&3 <<EOF
+OPEN b1 shop 4f2a9c 60
+LIST b1 cart adds up
+LIST b1 login works
+LIST b1 search sorts
+SEAL b1 3
+ASSIGN b1 w1 cart adds up
+ASSIGN b1 w1 login works
+ASSIGN b1 w2 search sorts
+RESULT b1 w1 1 fail cart adds up
+RESULT b1 w1 1 fail login works
+RESULT b1 w1 2 pass login works
+DONE b1 w1
+CLOSE b1
+VERDICT b1
+EOF
+sed '/^OK$/d; /^END$/q' <&3
+```
 
-    OK failed listed=3 passed=0 new=1 longstanding=0 flaky=1 missing=1 skipped=0 lost=1
-    new 0 1 cart adds up
-    flaky 1 1 login works
-    missing 0 0 search sorts
-    lost w2
-    END
+Each command gets `OK`, which `sed` leaves out. So it prints just the verdict, where the numbers before a test's name are its passes and its failures:
+
+```
+OK failed listed=3 passed=0 new=1 longstanding=0 flaky=1 missing=1 skipped=0 lost=1
+new 0 1 cart adds up
+flaky 1 1 login works
+missing 0 0 search sorts
+lost w2
+END
+```
+
+## What's proved, and what's only tested
+Stet's compiler proves these rules for every sequence of requests:
+- A build never passes while a listed test has no result. Nor does it pass if a test failed in it and no worker passed it there, unless an older server ended it.
+- A test is called flaky only if it has both passed and failed on the same revision.
+- A resent result is counted once, and no later request changes or removes a result.
+- Once a build has ended, no later request or timeout changes its verdict.
+- If the server is started with tokens, a connection can't read or change any build until its token has been accepted.
+
+The proofs start from a parsed request and from data that began empty, and they trust Stet's library for data on disk. These things are only tested:
+- Requests are parsed as they were written.
+- What got `OK` survives a crash or a power failure.
+- A dead worker's build ends in time, and a live worker isn't taken for dead while the server is busy.
+- A reader can wait for a build to end, and then gets its whole verdict, however large that is.
+
+`stet prove --thorough` checks the proofs, and `stet test --thorough --scripts` runs the tests. [The proofs in detail](#the-proofs-in-detail) gives every proved rule, with its limits.
+
+# Reference
+NOTES.md has the rules that must always hold, and some finer points that this page leaves out.
 
 ## The protocol
 A request is a line of UTF-8, with one space between its fields. A test's name comes last, and may have spaces. You can stream requests without waiting, as long as you read the replies, which come in order.
@@ -58,6 +86,7 @@ A command's reply is `OK` once it's on disk, `OK duplicate` if the server alread
 
 These replies close the connection: `ERR unknown` (not a command), `ERR long` (over 2,048 bytes), `ERR denied` (no good token), `ERR busy` (overloaded, or too many readers are waiting) and `ERR down` (the store failed, or the server is stopping). After the last two, wait a moment and resend. A `VERDICT` or `STATUS` whose wait is cut short by a stop gets only `ERR down`, so `running` after a wait means that its seconds were up.
 
+## Tokens
 Anyone who can connect can do anything, unless you set `TOKENS` to pairs such as `ci:SECRET,farm:SECRET2`. If `TOKENS` is set and empty, the server says so and exits with 2. With tokens, a connection has to begin with `AUTH SECRET`. All tokens have the same rights, and there's no TLS, so keep the server on a private network.
 
 ## When a build ends
@@ -69,7 +98,8 @@ Anyone who can connect can do anything, unless you set `TOKENS` to pairs such as
 - **But a line needn't count while it's held up behind its own connection's `VERDICT` or `STATUS`, or behind replies that its client isn't reading.** So wait for a verdict on a connection of its own.
 - Every timeout starts again when the server can't save, or has no room for a connection. This can delay a verdict: no dead worker is noticed while that happens at least once in each timeout.
 
-Its status is `listing` or `running` until then. After that it's `failed` if a test failed in it and no worker passed it there, or else `incomplete` if a test has no result or the list was never sealed, or else `passed`.
+## Verdicts
+A build's status is `listing` until it's sealed, and then `running`. Once it has ended, it's `failed` if a test failed in it and no worker passed it there, or else `incomplete` if a test has no result or the list was never sealed, or else `passed`. A skip is a result, so a build passes even if every test was skipped.
 
 A verdict has a line for each test that didn't simply pass, with its passes and failures in this build, and then one for each lost worker.
 
@@ -81,6 +111,8 @@ A verdict has a line for each test that didn't simply pass, with its passes and 
 | `missing` | has no result |
 | `skipped` | was only skipped |
 
+A revision *ran* a test if it passed or failed in any build of that suite and revision. [Pull requests](#pull-requests) explains parents and lineages.
+
 A test is judged when its latest result arrives. What another build reports after that doesn't change its finding, even if this build is still running, and nor does a later `PARENT`.
 
 ## Large verdicts
@@ -88,25 +120,40 @@ A test is judged when its latest result arrives. What another build reports afte
 
 A verdict on a build that hasn't ended shows one moment. If it has up to 32 MB, which is 250,000 lines with names of 110 bytes, it can be read just as slowly. **A longer one can stop partway with `ERR down`** if it takes over a minute to read. While other builds stream in, 10 seconds can be too long, and so can a stall of one second. While the server is short of memory, that goes for any over 64 KB. So check for `END`, and ask again once the build has ended.
 
-Readers who ask about the same build share the work. 200 who were waiting for a build of a million tests all had its verdict within a second of its end.
-
 ## Reruns
-Say that build b7 of revision 9d31e0 ended `incomplete`: `cart` passed, and its worker died before `login`. The CI opens and seals a new build of the same suite and revision, sends a `REUSE` for each test, and hands the refused ones to workers:
+To run only what didn't pass, the CI opens and seals a new build of the same suite and revision, sends a `REUSE` for each test, and hands the refused ones to workers. Here b7 is closed with `cart` passed and `login` missing, and b8 finishes the job:
 
-    OPEN b8 shop 9d31e0 60
-    LIST b8 cart
-    LIST b8 login
-    SEAL b8 2
-    REUSE b8 b7 cart
-    REUSE b8 b7 login
-    ASSIGN b8 w login
-    RESULT b8 w 1 pass login
-    DONE b8 w
-    STATUS b8
+```bash
+exec 3<>/dev/tcp/127.0.0.1/7000
+cat >&3 <<EOF
+OPEN b7 shop 9d31e0 60
+LIST b7 cart
+LIST b7 login
+SEAL b7 2
+ASSIGN b7 w cart
+RESULT b7 w 1 pass cart
+CLOSE b7
+OPEN b8 shop 9d31e0 60
+LIST b8 cart
+LIST b8 login
+SEAL b8 2
+REUSE b8 b7 cart
+REUSE b8 b7 login
+ASSIGN b8 w login
+RESULT b8 w 1 pass login
+DONE b8 w
+VERDICT b8
+EOF
+sed '/^OK$/d; /^END$/q' <&3
+```
 
-The second `REUSE` gets `ERR nopass`, the other commands get `OK`, and `STATUS` gets:
+The second `REUSE` is refused, and b8 passes:
 
-    OK passed listed=2 passed=2 new=0 longstanding=0 flaky=0 missing=0 skipped=0 lost=0
+```
+ERR nopass
+OK passed listed=2 passed=2 new=0 longstanding=0 flaky=0 missing=0 skipped=0 lost=0
+END
+```
 
 A reused pass is a result that belongs to no worker, and can be reused in turn. If it was the last one missing, and no worker is at work, the build ends at once. It's judged like any other pass, so the test is `flaky` if it has failed on that revision since, or fails in this build. But it excuses no failure in this build, which only a worker's pass does. A build that an older server ended as `passed` on such a pass keeps that verdict.
 
@@ -128,32 +175,49 @@ The reply to `REUSE` is the first of these that applies. A refusal here changes 
 Like any command, it can also get `ERR long`, `ERR denied`, `ERR busy` or `ERR down`, which close the connection.
 
 ## Pull requests
-A revision's *lineage* is its parent, that one's parent, and so on, for **1,000 ancestors at most**. A revision with a parent is compared only with its lineage, and if nothing there ran the test, a failure is `new`. One with no parent is compared with all those opened before it. A revision *ran* a test if it passed or failed in any build of that suite and revision.
+A revision's *lineage* is its parent, that one's parent, and so on, for **1,000 ancestors at most**. A revision with a parent is compared only with its lineage, and if nothing there ran the test, a failure is `new`. One with no parent is compared with all those opened before it.
 
-Say that `cart` failed and `login` passed on main's revision m1. A pull request's revision a1 is made from m1, and both fail there:
+Here `cart` fails and `login` passes on main's revision m1. A pull request's revision a1 is made from m1, and both tests fail there:
 
-    PARENT linux a1 m1
-    OPEN pr7 linux a1 60
-    LIST pr7 cart
-    LIST pr7 login
-    SEAL pr7 2
-    ASSIGN pr7 w cart
-    ASSIGN pr7 w login
-    RESULT pr7 w 1 fail cart
-    RESULT pr7 w 1 fail login
-    DONE pr7 w
-    VERDICT pr7
-    SINCE linux a1 login
-    SINCE linux a1 cart
+```bash
+exec 3<>/dev/tcp/127.0.0.1/7000
+cat >&3 <<EOF
+OPEN main1 linux m1 60
+LIST main1 cart
+LIST main1 login
+SEAL main1 2
+ASSIGN main1 w cart
+ASSIGN main1 w login
+RESULT main1 w 1 fail cart
+RESULT main1 w 1 pass login
+DONE main1 w
+PARENT linux a1 m1
+OPEN pr7 linux a1 60
+LIST pr7 cart
+LIST pr7 login
+SEAL pr7 2
+ASSIGN pr7 w cart
+ASSIGN pr7 w login
+RESULT pr7 w 1 fail cart
+RESULT pr7 w 1 fail login
+DONE pr7 w
+SINCE linux a1 login
+SINCE linux a1 cart
+VERDICT pr7
+EOF
+sed '/^OK$/d; /^END$/q' <&3
+```
 
-Whatever other pull requests were built in between, the last three get:
+Only `login` is the pull request's own breakage. The answers would be the same whatever other pull requests had been built in between:
 
-    OK failed listed=2 passed=0 new=1 longstanding=1 flaky=0 missing=0 skipped=0 lost=0
-    longstanding 0 1 cart
-    new 0 1 login
-    END
-    OK broken first=a1 good=m1
-    OK broken first=m1
+```
+OK broken first=a1 good=m1
+OK broken first=m1
+OK failed listed=2 passed=0 new=1 longstanding=1 flaky=0 missing=0 skipped=0 lost=0
+longstanding 0 1 cart
+new 0 1 login
+END
+```
 
 Links may come in any order, and neither revision need ever be built. But send them before the results that they should count for. A parent can't be changed, so another gets `ERR conflict`, and one that would make a revision its own ancestor gets `ERR cycle`.
 
@@ -169,15 +233,32 @@ Links may come in any order, and neither revision need ever be built. But send t
 ## Quotas
 A build has up to 1,000,000 tests and 10,000 workers, and a test up to 100 workers and 500 results, counting a reused pass. At once, 10,000 builds can be open and 100,000 workers at work. A test's name has up to 1,024 bytes, and any other name up to 128 of printable ASCII. A test's name can't have a space at either end, a control character such as a tab, or a mark that changes the direction of text. A timeout or a wait is 1 to 3,600 seconds.
 
+## Connections and waiting readers
 The server takes a little under half as many connections as `ulimit -Hn` allows open files. Waiting readers may hold half of those connections, rounded down, which is 224 of 448 with 1,024 files. When that many are waiting, a `VERDICT` or `STATUS` that would have to wait gets `ERR busy` at once, and its connection is closed. **A refused reader can still ask without waiting,** by leaving out the seconds. Nor does one need a place if its build has ended or doesn't exist.
 
 A reader's place is free as soon as its wait is over. One that closes its sending side still gets its answer, and one that hangs up looks the same, so it keeps its place too. Connections that aren't waiting can still fill the server, such as idle ones, or ones that go on sending after a refusal.
 
-Builds are kept on disk for good. On a four-core machine, 100 workers reported 100,000 tests in about 6 seconds, and the verdict took 0.3. Reusing their passes took about 5, and a million about 40. A chain of 100,000 links took about 3, in either order, and a lineage of 1,000 unbuilt revisions didn't slow a build. A failure does take a read for each built ancestor, up to the nearest that ran the test, which is 1 to 5 ms if none of 1,000 did.
+## Memory for verdicts
+The server reads up to 32 MB of a verdict into memory before it sends any, and readers who ask the same thing about a build share that copy. It keeps the latest copies for later readers, **up to 96 MB in all.** A reader holds on to its copy until the verdict has been sent, so **each slow reader with a different copy can take about 33 MB more.** While a copy is being made, it can take three times its size for a moment. The total has no fixed limit, but once memory is short, the server reads ahead only 64 KB and up to 1,000 more lines.
 
-Data from any older server still opens. Its builds count as runs, and their passes can be reused. But an older server can't open this one's data, so take a backup if you may go back.
+## Speed
+These times are from a four-core machine.
 
-## What's proved
+| Job | Time |
+|-|-|
+| 100 workers report 100,000 tests | about 6 seconds |
+| A reader gets that build's verdict | 0.3 seconds |
+| A rerun reuses 100,000 passes, or a million | about 5 seconds, or 40 |
+| 200 readers who were waiting for a build of a million tests all get its verdict | a second or two after its end |
+| The CI sends a chain of 100,000 parents, in either order | about 3 seconds |
+| A failure is judged, and none of 1,000 built ancestors ran the test | 1 to 5 ms |
+
+A failure takes a read for each built ancestor, up to the nearest that ran the test, and other builds' commands wait meanwhile. Ancestors that were never built don't slow a build.
+
+## Data and upgrades
+Builds are kept on disk for good. Data from any older server still opens. Its builds count as runs, and their passes can be reused. But an older server may not be able to open this one's data, so take a backup if you may go back.
+
+## The proofs in detail
 Every rule here has these limits:
 - It starts from a parsed request. Parsing, the word after `ERR`, and that a resent command other than `RESULT` gets `OK duplicate` are only tested.
 - It assumes that the store, Stet's library for data on disk, does what it claims. That what was saved survives a crash is only tested.
@@ -234,10 +315,28 @@ A *watchdog* looks at the open builds once a second, and gives up on workers and
 
 **That a verdict arrives whole is only tested.** So is waiting for a build to end, and what a stop does to that. So are the limit on waiting readers, and that they keep no worker out and no build from ending.
 
-The replies and verdicts are also tested against a plain model, in src/model.tests. The tests in src/scenes/ run the whole server, with faults and with clients that race. test/load.py runs large builds and a rerun through the built one, test/crowd.py crowds it with clients while a worker tries to get through, test/waits.py sends it more waiting readers than it has room for, and test/outcome.py has many wait for a large build. test/ancestry.py times long chains of links and a build with a long lineage, test/backlog.py keeps its store busy while workers ping, and test/streams.py fills its sockets. test/tokens.py starts it with an empty `TOKENS`, and with none. slow/readers.py, which is run by hand, reads large verdicts slowly.
+## The tests
+A module's tests are beside it in src/, in a file such as commands.tests. src/model.tests compares the replies and verdicts with a plain model's. src/main.tests and src/scenes/ run the whole server on a simulated network, disk and clock, with faults and with clients that race.
+
+These scripts run the built server, and share test/harness.py:
+
+| Script | What it does |
+|-|-|
+| test/load.py | It runs large builds and a rerun, with a kill in between. |
+| test/ancestry.py | It times long chains of parents, and a build with a long lineage. |
+| test/backlog.py | It keeps the store busy while workers ping. |
+| test/streams.py | It streams until the sockets are full. |
+| test/crowd.py | It crowds the server with clients while a worker tries to get through. |
+| test/waits.py | It sends more waiting readers than there's room for. |
+| test/outcome.py | It has many readers wait for a large build. |
+| test/tokens.py | It starts the server with an empty `TOKENS`, and with none. |
+| slow/readers.py | It reads large verdicts slowly. This one is run by hand. |
 
 ## The code
-main.stet starts the server, talk.stet handles a connection, inbox.stet reads its lines, and protocol.stet parses them. commands.stet applies them to the tables in state.stet, whose rows are in builds.stet, entries.stet, history.stet and ancestry.stet. verdicts.stet works out what readers are told, and drafts.stet reads that ahead and shares it among them. watchdog.stet notices silence, backlog.stet has it wait for the lines that have arrived, and progress.stet works out when a connection has carried those out.
+- main.stet starts the server, and talk.stet handles a connection. inbox.stet reads and batches its lines, and protocol.stet parses them.
+- commands.stet applies commands to the tables in state.stet, whose rows are in builds.stet, entries.stet, history.stet and ancestry.stet.
+- verdicts.stet works out what readers are told, and drafts.stet reads that ahead and shares it among them.
+- watchdog.stet notices silence. backlog.stet has it wait for the lines that have arrived, and progress.stet works out when a connection has carried those out.
 
 These files are only for the proofs:
 
