@@ -248,7 +248,7 @@ These times are from a four-core machine.
 |-|-|
 | 100 workers report 100,000 tests | about 6 seconds |
 | A reader gets that build's verdict | 0.3 seconds |
-| A rerun reuses 100,000 passes, or a million | about 5 seconds, or 40 |
+| A rerun reuses 100,000 passes, or a million | about 5 seconds, or up to a minute |
 | 200 readers who were waiting for a build of a million tests all get its verdict | a second or two after its end |
 | The CI sends a chain of 100,000 parents, in either order | about 3 seconds |
 | A failure is judged, and none of 1,000 built ancestors ran the test | 1 to 5 ms |
